@@ -1,0 +1,53 @@
+// The three kinds of row in a policy's outline: levels of cover, claimed items and earlier
+// payments.
+import json { Json }
+import ./money { Amount, Cents, Percent }
+
+pub type Id = Size
+pub type Years = Int where 0 <= it <= 999, "Enter whole years, from 0 to 999."
+
+// The outermost level is the policy itself, and its deductible is the claim's deductible.
+pub const policy_id: Id = 0
+
+// What a level says about everything inside it. Depreciation that it leaves out is taken from the
+// nearest level above that has it.
+pub data Terms is Json {
+  limit: Amount? = none,
+  item_cap: Amount? = none,
+  deductible: Amount = 0,
+  yearly_depreciation: Percent? = none,
+  max_depreciation: Percent? = none,
+}
+
+// An item's own `depreciation` replaces the figure that its age would give.
+pub data Loss is Json { claimed: Amount, age: Years = 0, depreciation: Percent? = none }
+
+pub type Kind = level(Terms) | item(Loss) | earlier_payment(Amount)
+pub Kind is Json
+
+// `above` lists all that the entry is inside, from the policy down. It's empty for the policy, and
+// for an item that hasn't been filed yet.
+pub data Entry is Json { key id: Id, above: List<Id>, name: Text, kind: Kind }
+
+pub fn Entry.holder(self) -> Id? { @above.last() }
+
+pub fn Entry.is_within(self, scope: Id) -> Bool { @id == scope or @above.has(scope) }
+
+pub fn Entry.is_filed(self) -> Bool { @id == policy_id or not @above.is_empty() }
+
+// An item can hold an earlier payment, which then counts against that item's cap too.
+pub fn Entry.can_hold(self, kind: Kind) -> Bool {
+  match @kind {
+    :level(_) => true
+    :item(_) => @is_filed() and kind is :earlier_payment(_)
+    :earlier_payment(_) => false
+  }
+}
+
+pub fn Entry.claimed(self) -> Cents {
+  if @kind is :item(loss) { loss.claimed.units } else { 0 }
+}
+
+pub fn Entry.paid_earlier_within(self, scope: Id) -> Cents {
+  if @kind is :earlier_payment(amount) and @is_within(scope) { amount.units } else { 0 }
+}

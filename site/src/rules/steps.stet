@@ -1,0 +1,44 @@
+// A step is one rule of the policy, applied to one item or to all the items within a level.
+import ./entries { Id, Years }
+import ./money { Cents, Percent }
+
+pub data Ceiling { amount: Cents, paid_earlier: Cents }
+
+pub fn Ceiling.room(self) -> Cents { max(@amount - @paid_earlier, 0) }
+
+// Where a percentage of depreciation came from.
+pub type Basis = assessed | by_age(age: Years, yearly: Percent)
+
+pub type Rule =
+  | unfiled
+  | depreciation(percent: Percent, basis: Basis)
+  | deductible(amount: Cents)
+  | item_cap(ceiling: Ceiling, level: Id)
+  | limit(ceiling: Ceiling)
+
+pub data Step { scope: Id, rule: Rule }
+
+// How much a rule holds back of the amount that reaches it. Depreciation is rounded down, in the
+// claimant's favor.
+pub fn Rule.due(self, reaching: Cents) -> Cents {
+  claim result <= reaching
+
+  match self {
+    :unfiled => reaching
+    :depreciation(percent, _) => Int(i128(reaching) * i128(percent) / 100)
+    :deductible(amount) => min(amount, reaching)
+    :item_cap(ceiling, _) | :limit(ceiling) => max(reaching - ceiling.room(), 0)
+  }
+}
+
+// The most that can get past a cap or a limit.
+pub fn Rule.room(self) -> Cents? {
+  match self {
+    :item_cap(ceiling, _) | :limit(ceiling) => ceiling.room()
+    else => none
+  }
+}
+
+pub fn Step.is_deductible_of(self, level: Id) -> Bool {
+  @scope == level and @rule is :deductible(_)
+}

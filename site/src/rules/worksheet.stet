@@ -1,0 +1,119 @@
+// A worksheet starts with every item paid in full, and records what each step takes from which
+// item.
+import ./entries { Entry, Id }
+import ./money { Cents }
+import ./sharing { share }
+import ./steps { Step }
+
+// A step that has been applied, with the total that reached it and the total that it held back.
+pub data Pass { step: Step, reaching: Cents, taken: Cents }
+
+// One item's share of what a pass took, and what the item stood at just before.
+pub data Reduction { pass: Pass, before: Cents, amount: Cents }
+
+pub type Line {
+  pub readonly item: Entry,
+  pub readonly payment: Cents,
+  pub readonly reductions: List<Reduction>,
+}
+  // Each item's payment and reductions add up to its claimed amount, to the cent.
+  claim @payment + @reductions.sum(reduction => reduction.amount) == @item.claimed()
+
+pub fn Line.payment_within(self, scope: Id) -> Cents {
+  if @item.is_within(scope) { @payment } else { 0 }
+}
+
+pub spec fn paid_within(lines: [Line], scope: Id) -> Int {
+  lines.sum(line => line.payment_within(scope))
+}
+
+pub spec fn Line.share_of_deductible(self, level: Id) -> Int {
+  @reductions.sum(it => if it.pass.step.is_deductible_of(level) { it.amount } else { 0 })
+}
+
+// All that the items have given up toward one level's deductible.
+pub spec fn deducted(lines: [Line], level: Id) -> Int {
+  lines.sum(line => line.share_of_deductible(level))
+}
+
+pub spec fn Pass.taken_as_deductible(self, level: Id) -> Int {
+  if @step.is_deductible_of(level) { @taken } else { 0 }
+}
+
+pub type Worksheet { pub readonly lines: List<Line>, pub readonly passes: List<Pass> }
+  // Each pass took just what its rule asks for.
+  claim every pass in @passes { pass.taken == pass.step.rule.due(pass.reaching) }
+  // Once a cap or a limit has been applied, the payments under it stay within it.
+  claim every pass in @passes {
+    if pass.step.rule.room() is some(room) { paid_within(@lines, pass.step.scope) <= room }
+  }
+  // The items' shares of a deductible add up to what was taken for it.
+  claim every level: Id {
+    deducted(@lines, level) == @passes.sum(pass => pass.taken_as_deductible(level))
+  }
+
+pub fn Worksheet.new(items: [Entry]) -> Worksheet {
+  claim result.passes.is_empty() and result.lines.map(line => line.item) == items
+  claim every line in result.lines { line.payment == line.item.claimed() }
+
+  lines = items.map(item => Line { item, payment: item.claimed(), reductions: [] })
+  Worksheet { lines, passes: [] }
+}
+
+pub fn Worksheet.apply(edit self, step: Step) {
+  claim @passes.map(pass => pass.step) == (old @passes).map(pass => pass.step) + [step]
+  claim @lines.map(line => line.item) == (old @lines).map(line => line.item)
+
+  // The items within the step's scope lose what its rule asks for, and the others lose nothing.
+  claim @passes.last() is some(last)
+    and last.reaching == paid_within(old @lines, step.scope)
+    and paid_within(@lines, step.scope) == last.reaching - last.taken
+  claim every i, line in old @lines {
+    line.item.is_within(step.scope) or @lines[i].payment == line.payment
+  }
+
+  weights = @lines.map(line => line.payment_within(step.scope))
+  reaching: Cents = weights.sum()
+  pass = Pass { step, reaching, taken: step.rule.due(reaching) }
+  if pass.taken > 0 { reduce_each(edit @lines, pass, share(pass.taken, weights)) }
+  @passes.push(pass)
+}
+
+fn reduce_each(edit lines: List<Line>, pass: Pass, amounts: [Int]) {
+  proved require amounts.size == lines.size and amounts.sum() == pass.taken
+  proved require every i, line in lines { 0 <= amounts[i] <= line.payment_within(pass.step.scope) }
+  claim lines.size == old lines.size
+  claim every i, line in old lines { lines[i].item == line.item }
+  claim every i, line in old lines { lines[i].payment == line.payment - amounts[i] }
+  claim paid_within(lines, pass.step.scope) == paid_within(old lines, pass.step.scope) - pass.taken
+  claim every scope: Id { paid_within(lines, scope) <= paid_within(old lines, scope) }
+  claim every level: Id {
+    deducted(lines, level) == deducted(old lines, level) + pass.taken_as_deductible(level)
+  }
+
+  for at, amount in amounts {
+    spec so_far = amounts[..at].sum()
+
+    invariant lines.size == old lines.size
+    invariant every i, line in old lines { lines[i].item == line.item }
+    invariant every i, line in old lines {
+      lines[i].payment == line.payment - (if i < at { amounts[i] } else { 0 })
+    }
+
+    invariant paid_within(lines, pass.step.scope)
+      == paid_within(old lines, pass.step.scope) - so_far
+    invariant every scope: Id { paid_within(lines, scope) <= paid_within(old lines, scope) }
+    invariant every level: Id {
+      deducted(lines, level)
+        == deducted(old lines, level) + (if pass.step.is_deductible_of(level) { so_far } else { 0 })
+    }
+
+    lines[at].reduce(pass, amount)
+  }
+}
+
+fn Line.reduce(edit self, pass: Pass, amount: Cents) {
+  if amount == 0 { return }
+  @reductions.push(Reduction { pass, before: @payment, amount })
+  @payment -= amount
+}

@@ -44,6 +44,11 @@ pub fn Entry.can_hold(self, kind: Kind) -> Bool {
   }
 }
 
+// Anything but a level has terms that say nothing.
+pub fn Entry.terms(self) -> Terms {
+  if @kind is :level(terms) { terms } else { Terms {} }
+}
+
 pub fn Entry.claimed(self) -> Cents {
   if @kind is :item(loss) { loss.claimed.units } else { 0 }
 }

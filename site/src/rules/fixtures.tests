@@ -1,0 +1,36 @@
+// A claim that's small enough to work out by hand, and meets every kind of reduction.
+import ./entries { Id, Loss, Terms, policy_id }
+import ./outline { Outline }
+
+pub const contents: Id = 1
+pub const valuables: Id = 2
+pub const watches: Id = 3
+pub const omega: Id = 4
+pub const seiko: Id = 5
+pub const ring: Id = 6
+pub const laptop: Id = 7
+pub const brooch: Id = 8
+pub const bicycle: Id = 9
+
+// In the usual order, it's settled like this:
+//
+//                       Omega   Seiko    Ring  Laptop
+//     Claimed           4,000   1,000   4,000   2,000
+//     Depreciation                              1,000   25% a year, for 2 years
+//     Deductible        3,600     900   3,600     900   1,000 of 10,000
+//     Cap per watch     1,500
+//     Valuables limit     750     450   1,800           3,000 is left, and 6,000 reaches it
+//     Contents limit      600     360   1,440     720   3,120 is left, and 3,900 reaches it
+pub fn small_outline() -> Outline {
+  var outline = Outline("Home policy", Terms { deductible: 1000 })
+  _ = outline.add(policy_id, "Contents", :level(Terms { limit: 4120, yearly_depreciation: 25 }))
+  _ = outline.add(contents, "Valuables", :level(Terms { limit: 4000, yearly_depreciation: 0 }))
+  _ = outline.add(valuables, "Watches", :level(Terms { item_cap: 1500 }))
+  _ = outline.add(watches, "Omega", :item(Loss { claimed: 4000, age: 5 }))
+  _ = outline.add(watches, "Seiko", :item(Loss { claimed: 1000, age: 1 }))
+  _ = outline.add(valuables, "Ring", :item(Loss { claimed: 4000 }))
+  _ = outline.add(contents, "Laptop", :item(Loss { claimed: 2000, age: 2 }))
+  _ = outline.add(valuables, "Lost brooch", :earlier_payment(1000))
+  _ = outline.add(none, "Bicycle", :item(Loss { claimed: 500 }))
+  outline
+}

@@ -1,0 +1,65 @@
+import ./entries { Entry, Id }
+import ./steps { Step }
+import ./order { Order }
+import ./outline { Outline }
+import ./plan { applies_cap, applies_limit, deducts_once, holds_to, plan, room_left }
+import ./worksheet { Line, Pass, Worksheet, deducted, paid_within }
+
+part lemmas/settlement
+
+// The payments within a level, at any depth, fit in what earlier payments have left of its limit.
+spec fn keeps_limit(sheet: Worksheet, outline: Outline, level: Entry) -> Bool {
+  limit = level.terms().limit else return true
+  paid_within(sheet.lines, level.id) <= room_left(outline, level.id, limit)
+}
+
+// Each item within a level is paid no more than its own earlier payments have left of the cap.
+spec fn keeps_cap(sheet: Worksheet, outline: Outline, level: Entry) -> Bool {
+  cap = level.terms().item_cap else return true
+  every line in sheet.lines {
+    if line.item.is_within(level.id) { line.payment <= room_left(outline, line.item.id, cap) }
+  }
+}
+
+// The items' shares of a level's deductible add up to it, or to all that reached it if that's less.
+spec fn takes_deductible_once(sheet: Worksheet, level: Entry) -> Bool {
+  :level(terms) = level.kind else return true
+  any pass in sheet.passes {
+    pass.step.is_deductible_of(level.id)
+      and deducted(sheet.lines, level.id) == min(terms.deductible.units, pass.reaching)
+  }
+}
+
+// Works out what each item is paid, and why.
+pub fn settle(outline: Outline, order: Order) -> Worksheet {
+  // Every item has one line.
+  claim result.lines.map(line => line.item)
+    == outline.entries.filter(entry => entry.kind is :item(_))
+
+  // The rules above hold at every level.
+  claim every level in outline.entries { keeps_limit(result, outline, level) }
+  claim every level in outline.entries { keeps_cap(result, outline, level) }
+  claim every level in outline.entries { takes_deductible_once(result, level) }
+
+  steps = plan(outline, order)
+  var sheet = Worksheet(outline.items())
+  for at, step in steps {
+    invariant sheet.passes.map(pass => pass.step) == steps[..at]
+
+    sheet.apply(step)
+  }
+
+  prove every level in outline.entries { keeps_limit(sheet, outline, level) } by {
+    limit_is_kept(sheet, steps, outline, level)
+  }
+
+  prove every level in outline.entries { keeps_cap(sheet, outline, level) } by {
+    cap_is_kept(sheet, steps, outline, level)
+  }
+
+  prove every level in outline.entries { takes_deductible_once(sheet, level) } by {
+    deductible_is_taken_once(sheet, steps, level)
+  }
+
+  sheet
+}

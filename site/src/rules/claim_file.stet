@@ -1,0 +1,65 @@
+// All that's saved about one claim.
+import json { Json }
+import ./entries { Entry, Id, Kind, Terms }
+import ./order { Order, usual_order }
+import ./outline { Outline }
+import ./settlement { settle }
+import ./worksheet { Worksheet }
+
+// What a statement is headed with.
+pub data Heading is Json { claimant: Text = "", reference: Text = "", loss: Text = "" }
+
+// `arrangement` is the order in which siblings are shown, and an entry that isn't in it comes last.
+// It's kept apart from the outline so that no amount can depend on it.
+pub data ClaimFile is Json {
+  heading: Heading,
+  order: Order,
+  outline: Outline,
+  arrangement: List<Id> = [],
+}
+
+pub fn ClaimFile.new(take outline: Outline) -> ClaimFile {
+  ClaimFile { heading: Heading {}, order: usual_order, outline }
+}
+
+pub fn ClaimFile.blank() -> ClaimFile { ClaimFile(Outline("Policy", Terms {})) }
+
+pub fn ClaimFile.settled(self) -> Worksheet { settle(@outline, @order) }
+
+// Puts an entry in a holder, just before a sibling or else last. Returns false if it can't go
+// there.
+pub fn ClaimFile.move(edit self, id: Id, holder: Id?, before: Id? = none) -> Bool {
+  claim result or identical(self, old self)
+
+  // Reordering siblings changes no amount, since it changes nothing that `settle` is given.
+  claim if (old @outline).get(id) is some(entry) and entry.holder() == holder {
+    result and identical(@outline, old @outline) and @order == old @order
+  }
+
+  is_staying = (@outline.get(id) else return false).holder() == holder
+  if not is_staying and not @outline.move(id, holder) { return false }
+
+  var ids = @arranged().map(entry => entry.id).filter(other => other != id)
+  ids.insert(ids.find_where(other => before == other) else ids.size, id)
+  @arrangement = ids
+  true
+}
+
+pub fn ClaimFile.remove(edit self, id: Id) -> Bool {
+  if not @outline.remove(id) { return false }
+  @arrangement.retain(other => other != id)
+  true
+}
+
+// Every entry, as the outline reads from top to bottom. Items that aren't filed come last.
+pub fn ClaimFile.arranged(self) -> List<Entry> {
+  var places = Map<Id, Int>()
+  for place, id in @arrangement { places[id] = place }
+
+  keyed = @outline.entries.map(entry => {
+    path = (entry.above + [entry.id]).map(id => places.get(id) else (@arrangement.size + id))
+    (path, entry)
+  })
+
+  keyed.sorted_by(((path, entry)) => (not entry.is_filed(), path[..])).map(((_, entry)) => entry)
+}

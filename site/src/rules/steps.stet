@@ -1,6 +1,7 @@
 // A step is one rule of the policy, applied to one item or to all the items within a level.
 import ./entries { Id, Years }
 import ./money { Cents, Percent }
+import ./order { Stage }
 
 pub data Ceiling { amount: Cents, paid_earlier: Cents }
 
@@ -36,6 +37,15 @@ pub fn Rule.room(self) -> Cents? {
   match self {
     :item_cap(ceiling, _) | :limit(ceiling) => ceiling.room()
     else => none
+  }
+}
+
+pub fn Rule.stage(self) -> Stage? {
+  match self {
+    :unfiled => none
+    :depreciation(_, _) => Stage.depreciation
+    :deductible(_) => Stage.deductibles
+    :item_cap(_, _) | :limit(_) => Stage.limits
   }
 }
 

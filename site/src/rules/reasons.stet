@@ -1,0 +1,76 @@
+// Puts each reduction into words that a claimant can check against the policy.
+import ./entries { Id, Terms, policy_id }
+import ./money { dollars, round_dollars }
+import ./outline { Outline }
+import ./steps { Ceiling, Step }
+import ./worksheet { Pass, Reduction }
+
+pub fn step_title(outline: Outline, step: Step) -> Text {
+  match step.rule {
+    :unfiled => "Not yet filed"
+    :depreciation(_, _) => "Depreciation"
+    :deductible(_) if step.scope == policy_id => "Claim deductible"
+    :deductible(_) => "{outline.name_of(step.scope)} deductible"
+    :item_cap(_, level) => "{outline.name_of(level)} cap per item"
+    :limit(_) => "{outline.name_of(step.scope)} limit"
+  }
+}
+
+// Why a pass took what it did from all that reached it.
+pub fn pass_reason(pass: Pass) -> Text {
+  reaching = dollars(pass.reaching)
+  match pass.step.rule {
+    :unfiled => "Nothing is paid until it has been placed under a category of the policy."
+    :depreciation(percent, :assessed) => "{percent}% of {reaching}, as assessed for this item."
+    :depreciation(percent, :by_age(age, yearly)) => {
+      ending = if percent < age * yearly { ", held to the maximum" } else { "" }
+      "{percent}% of {reaching}, for {age.with_noun("year", "years")} at {yearly}% a year{ending}."
+    }
+    :deductible(amount) if pass.taken < amount =>
+      "{dollars(amount)} is due, which takes all of the {reaching} that reached it."
+    :deductible(amount) => "{dollars(amount)} is taken once, from the {reaching} that reached it."
+    :item_cap(ceiling, _) => "{reaching} is over {ceiling_phrase(ceiling, "cap")}."
+    :limit(ceiling) => "{reaching} in all is over {ceiling_phrase(ceiling, "limit")}."
+  }
+}
+
+// Why one item lost what it did.
+pub fn reduction_reason(reduction: Reduction) -> Text {
+  pass = reduction.pass
+  if reduction.before == pass.reaching { return pass_reason(pass) }
+
+  shared = if pass.step.rule is :limit(_) { "over the limit" } else { "deducted" }
+
+  proportion = "{dollars(reduction.before)} of {dollars(pass.reaching)}"
+  "Its share of the {dollars(pass.taken)} {shared}, as it made up {proportion}."
+}
+
+fn ceiling_phrase(ceiling: Ceiling, noun: Str) -> Text {
+  whole = "the {round_dollars(ceiling.amount)} {noun}"
+  if ceiling.paid_earlier == 0 { return whole }
+  "the {dollars(ceiling.room())} left of {whole} after {dollars(ceiling.paid_earlier)} paid earlier"
+}
+
+// A level's terms in a few words each, as in "$1,500 per item".
+pub fn terms_in_brief(terms: Terms) -> List<Text> {
+  var parts = List<Text>()
+  if terms.limit is some(limit) { parts.push("{round_dollars(limit.units)} limit") }
+  if terms.item_cap is some(cap) { parts.push("{round_dollars(cap.units)} per item") }
+  if terms.deductible > 0 {
+    parts.push("{round_dollars(terms.deductible.units)} deductible")
+  }
+
+  match terms.yearly_depreciation {
+    some(0) => parts.push("no depreciation")
+    some(yearly) => parts.push("{yearly}% a year")
+    none => {}
+  }
+
+  parts
+}
+
+// The levels that an entry is in, below the policy itself, as in "Contents › Valuables".
+pub fn place_name(outline: Outline, path: [Id]) -> Text {
+  if path.is_empty() { return "Not yet filed" }
+  path[min(1, path.size - 1)..].map(id => outline.name_of(id)).join(" › ")
+}

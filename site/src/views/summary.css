@@ -1,0 +1,21 @@
+.summary { display: grid; grid-template-columns: 1fr 1fr 3.6fr 1.25fr; gap: .6rem; align-items: start; }
+
+.figure { display: grid; padding: .55rem .9rem; border-radius: var(--radius); }
+.figure span { color: var(--muted-foreground); font-size: .8rem; }
+.figure strong { color: var(--tone-color, inherit); font-size: 1.25rem; font-weight: 600; white-space: nowrap; }
+.unfiled strong { color: var(--muted-foreground); }
+.payable { background: #0f6b5c; color: #fff; }
+.payable span { color: #d3efe8; }
+
+.stages small { display: block; margin-top: .2rem; color: var(--muted-foreground); text-align: center; }
+.stages :global(ul) { display: grid; grid-template-columns: repeat(3, 1fr); gap: .5rem; counter-reset: stage; }
+.stages :global(li) { gap: 0; padding: 0 .3rem; border: 1px solid var(--border); border-radius: var(--radius); background: var(--sheet); }
+.stages .figure { padding-inline: .3rem; counter-increment: stage; }
+.stages .figure span::before { content: counter(stage) ". "; }
+
+@media (max-width: 66rem) {
+  .summary { grid-template-columns: repeat(3, 1fr); gap: .4rem; }
+  .stages { grid-area: 2 / 1 / 3 / -1; }
+  .figure { padding-inline: .6rem; }
+  .figure strong { font-size: clamp(.8rem, 3.4vw, 1.25rem); }
+}

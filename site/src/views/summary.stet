@@ -1,0 +1,46 @@
+import extra/sortable { Sortable }
+import ../desk
+import ../rules/money { dollars, minus_dollars }
+import ../rules/order { Order, Stage }
+
+// The whole claim as one sum, whose stages are dragged into the order that the policy specifies.
+pub view Summary() {
+  fn reorder(move: sortable.Move<Stage>) {
+    var stages = desk.file.order.stages()
+    move.apply(edit stages, stage => stage)
+    desk.set_order(Order.from_stages(stages) else panic("a move never drops or repeats a row"))
+  }
+
+  <section class="summary" aria-label="Summary">
+    <div class="figure claimed">
+      <span>"Claimed"</span>
+      <strong>{dollars(desk.totals.claimed)}</strong>
+    </div>
+    <div class="figure unfiled">
+      <span>"Not yet filed"</span>
+      <strong>{minus_dollars(desk.totals.unfiled)}</strong>
+    </div>
+    <div class="stages">
+      <Sortable
+        items={desk.file.order.stages()}
+        id={stage => stage}
+        name={stage => stage.title}
+        label="Order of stages"
+        flow={:across}
+        on.move={reorder(value)}
+      >
+        view row(stage) {
+          <div class="figure tone-{stage.name}">
+            <span>{stage.title}</span>
+            <strong>{minus_dollars(desk.totals.taken_by(stage))}</strong>
+          </div>
+        }
+      </Sortable>
+      <small>"Drag these into the order that the policy specifies."</small>
+    </div>
+    <div class="figure payable">
+      <span>"To be paid"</span>
+      <strong>{dollars(desk.totals.paid)}</strong>
+    </div>
+  </section>
+}

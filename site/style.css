@@ -32,3 +32,16 @@ html, body { background: var(--paper); font-variant-numeric: tabular-nums; }
 }
 
 .app > main { display: flex; flex: 1; flex-direction: column; gap: .75rem; min-height: 0; }
+
+/* A wide window holds the whole desk, and each panel scrolls by itself. */
+@media screen and (min-width: 66rem) { .app { height: 100dvh; min-height: 36rem; } }
+
+.panel {
+  display: flex;
+  flex-direction: column;
+  min-height: 0;
+  overflow: auto;
+  border: 1px solid var(--border);
+  border-radius: calc(var(--radius) * 1.5);
+  background: var(--sheet);
+}

@@ -1,8 +1,10 @@
 import widgets/shortcuts
+import widgets/toasts
 import widgets/tooltips
 import ./desk
 import ./views/summary { Summary }
 import ./views/top_bar { TopBar }
+import ./views/workbench { Workbench }
 
 type Shortcut = undo | redo
 
@@ -27,7 +29,9 @@ view Page() {
     <TopBar/>
     <main>
       <Summary/>
+      <Workbench/>
     </main>
     <tooltips.Tooltips/>
+    <toasts.ToastList/>
   </div>
 }

@@ -1,6 +1,7 @@
 import json
 import test_tabs { BrowserTab, css, open_blank_tab }
 import ./rules/claim_file { ClaimFile }
+import ./rules/entries { Id }
 import ./rules/fixtures { small_outline }
 
 pub fn open_claim(file: ClaimFile) -> BrowserTab {
@@ -17,3 +18,10 @@ pub fn open_small_claim() -> BrowserTab { open_claim(ClaimFile(small_outline()))
 pub fn summary(tab: BrowserTab) -> Text { tab.texts(css(".summary strong")).join(" ") }
 
 pub fn to_be_paid(tab: BrowserTab) -> Text { tab.texts(css(".summary .payable strong")).join("") }
+
+pub fn row(id: Id) -> Text { css("[data-entry='{id}']") }
+
+// The outline's names and its column of payments, from top to bottom.
+pub fn names(tab: BrowserTab) -> Text { tab.texts(css(".entry b")).join(", ") }
+
+pub fn payments(tab: BrowserTab) -> Text { tab.texts(css(".entry .paid")).join(" ") }

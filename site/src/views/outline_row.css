@@ -1,0 +1,17 @@
+.entry { display: flex; flex: 1; align-items: center; gap: .5rem; min-width: 0; }
+
+.words { display: flex; flex: 1; align-items: baseline; gap: .5rem; min-width: 0; }
+.words > * { overflow: hidden; text-overflow: ellipsis; }
+.words b { font-weight: inherit; }
+.words small { flex: 1; color: var(--muted-foreground); font-size: .75rem; }
+.level b, .level .paid { font-weight: 600; }
+
+.earlier { align-items: center; gap: .4rem; color: var(--earlier); }
+.earlier b { font-style: italic; }
+
+.gauge { flex: none; width: 8.5rem; }
+.amount { flex: none; min-width: var(--amount-width); text-align: end; }
+.claimed { color: var(--muted-foreground); }
+
+@container (max-width: 39rem) { .gauge { display: none; } }
+@container (max-width: 28rem) { .claimed { display: none; } }

@@ -1,0 +1,42 @@
+import icons { Icon }
+import ../desk
+import ../rules/entries { Entry }
+import ../rules/money { dollars }
+import ../rules/reasons { terms_in_brief }
+import ../rules/totals { Totals, totals_within, usage_of }
+import ./bars { ShareBar, UsageBar }
+
+pub view OutlineRow(entry: Entry) {
+  live totals = totals_within(desk.sheet, entry.id)
+
+  <span class="entry" class.level={entry.kind is :level(_)} data-entry="{entry.id}">
+    match entry.kind {
+      :level(terms) => {
+        <span class="words">
+          <b>{entry.name}</b> <small>{terms_in_brief(terms).join(" · ")}</small>
+        </span>
+        <span class="gauge">
+          if usage_of(desk.sheet, entry.id) is some(usage) { <UsageBar usage={usage}/> }
+        </span>
+        <Amounts totals={@totals}/>
+      }
+      :item(_) => {
+        <span class="words"><b>{entry.name}</b></span>
+        <span class="gauge"><ShareBar totals={@totals}/></span>
+        <Amounts totals={@totals}/>
+      }
+      :earlier_payment(amount) => {
+        <span class="words earlier">
+          <Icon name={icons.history}/>
+          <b>{entry.name}</b>
+          <small>"{dollars(amount.units)} paid earlier"</small>
+        </span>
+      }
+    }
+  </span>
+}
+
+view Amounts(totals: Totals) {
+  <span class="amount claimed">{dollars(totals.claimed)}</span>
+  <span class="amount paid">{dollars(totals.paid)}</span>
+}

@@ -45,3 +45,12 @@ html, body { background: var(--paper); font-variant-numeric: tabular-nums; }
   border-radius: calc(var(--radius) * 1.5);
   background: var(--sheet);
 }
+
+.panel h2 { margin: 0; font-size: 1.1rem; }
+
+.fields { display: grid; grid-template-columns: 1fr 1fr; gap: .6rem; align-items: end; }
+.fields label { gap: .2rem; min-width: 0; font-size: .8rem; }
+.fields :is(input, select) { width: 100%; min-width: 0; }
+.fields .whole-row { grid-column: 1 / -1; }
+.fields .thirds { display: grid; grid-template-columns: 1.2fr 1fr 1.3fr; gap: .6rem; align-items: end; }
+.fields input:invalid { border-color: var(--limits); }

@@ -1,8 +1,9 @@
 // The page's state: the claim that's open, what's selected, and every way to change them.
 import storage
+import unicode
 import extra/undo
 import widgets/toasts
-import ./rules/entries { Id, policy_id }
+import ./rules/entries { Id, Kind, policy_id }
 import ./rules/claim_file { ClaimFile }
 import ./rules/order { Order }
 import ./rules/totals { Totals }
@@ -26,7 +27,39 @@ pub live can_redo = @history.can_redo()
 // The policy stands in for a selected entry that has gone.
 pub live selected = @outline.get(@selected_id) else @outline.entries[0]
 
+// The selected level, or else the nearest one above the selected entry.
+pub live current_level = (@selected.above + [@selected.id]).last_where(
+  id => @outline.get(id)?.kind is some(:level(_))
+) else policy_id
+
 pub fn select(id: Id) { @selected_id = id }
+
+pub fn add_inside(level: Id, name: Str, kind: Kind) {
+  var changed = copy @file
+  id = changed.outline.add(level, name, kind) else panic("a level can hold anything")
+  save(changed)
+  select(id)
+}
+
+// A blank name is ignored, so its field goes back to the old one.
+pub fn rename(id: Id, typed: Str) {
+  entry = @outline.get(id) else return
+  name = unicode.trim(typed)
+  var changed = copy @file
+  if not name.is_empty() and changed.outline.revise(id, name, entry.kind) { save(changed) }
+}
+
+pub fn revise(id: Id, kind: Kind) {
+  var changed = copy @file
+  if changed.outline.revise(id, @outline.name_of(id), kind) { save(changed) }
+}
+
+pub fn remove(id: Id) {
+  holder = @outline.get(id)?.holder() else policy_id
+  var changed = copy @file
+  if changed.remove(id) { save(changed) }
+  select(holder)
+}
 
 pub fn move(id: Id, holder: Id?, before: Id? = none) {
   var changed = copy @file

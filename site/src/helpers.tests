@@ -25,3 +25,8 @@ pub fn row(id: Id) -> Text { css("[data-entry='{id}']") }
 pub fn names(tab: BrowserTab) -> Text { tab.texts(css(".entry b")).join(", ") }
 
 pub fn payments(tab: BrowserTab) -> Text { tab.texts(css(".entry .paid")).join(" ") }
+
+pub fn enter(tab: BrowserTab, field: Str, text: Str) {
+  tab.type(field, text)
+  tab.press("enter")
+}

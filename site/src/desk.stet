@@ -27,16 +27,14 @@ pub live can_redo = @history.can_redo()
 // The policy stands in for a selected entry that has gone.
 pub live selected = @outline.get(@selected_id) else @outline.entries[0]
 
-// The selected level, or else the nearest one above the selected entry.
-pub live current_level = (@selected.above + [@selected.id]).last_where(
-  id => @outline.get(id)?.kind is some(:level(_))
-) else policy_id
+pub live current_level = @outline.nearest_level(@selected.id) else policy_id
 
 pub fn select(id: Id) { @selected_id = id }
 
-pub fn add_inside(level: Id, name: Str, kind: Kind) {
+pub fn add(level: Id?, name: Str, kind: Kind) {
   var changed = copy @file
-  id = changed.outline.add(level, name, kind) else panic("a level can hold anything")
+  id = changed.outline.add(level, name, kind)
+    else panic("a level can hold anything, and an item needs no level")
   save(changed)
   select(id)
 }

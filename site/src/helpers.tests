@@ -4,9 +4,10 @@ import ./rules/claim_file { ClaimFile }
 import ./rules/entries { Id }
 import ./rules/fixtures { small_outline }
 
-pub fn open_claim(file: ClaimFile) -> BrowserTab {
+pub fn open_claim(file: ClaimFile, has_touch_screen: Bool = false) -> BrowserTab {
   tab = open_blank_tab()
   tab.resize(1440, 900)
+  if has_touch_screen { tab.add_touch_screen() }
   tab.store(:local, "claim", json.encode(file))
   tab.visit("/")
   tab

@@ -1,6 +1,7 @@
 // All that's saved about one claim.
 import json { Json }
 import ./entries { Entry, Id, Kind, Terms }
+import ./money { Cents }
 import ./order { Order, usual_order }
 import ./outline { Outline }
 import ./settlement { settle }
@@ -25,6 +26,12 @@ pub fn ClaimFile.new(take outline: Outline) -> ClaimFile {
 pub fn ClaimFile.blank() -> ClaimFile { ClaimFile(Outline("Policy", Terms {})) }
 
 pub fn ClaimFile.settled(self) -> Worksheet { settle(@outline, @order) }
+
+pub fn ClaimFile.payment_if_filed(self, item: Id, level: Id) -> Cents? {
+  var trial = copy @outline
+  if not trial.move(item, level) { return none }
+  settle(trial, @order).lines.first_where(line => line.item.id == item)?.payment
+}
 
 // Puts an entry in a holder, just before a sibling or else last. Returns false if it can't go
 // there.

@@ -43,6 +43,11 @@ pub fn Outline.name_of(self, id: Id) -> Text { @get(id)?.name else "" }
 
 pub fn Outline.items(self) -> List<Entry> { @entries.filter(entry => entry.kind is :item(_)) }
 
+// The entry itself if it's a level, or else the level that it's in.
+pub fn Outline.nearest_level(self, id: Id) -> Id? {
+  (try @path_into(id)).last_where(other => @get(other)?.kind is some(:level(_)))
+}
+
 // What earlier claims were paid under a level or for an item, at any depth.
 pub fn Outline.paid_earlier(self, scope: Id) -> Cents {
   @entries.sum(entry => entry.paid_earlier_within(scope))

@@ -6,10 +6,15 @@ import ../rules/reasons { terms_in_brief }
 import ../rules/totals { Totals, totals_within, usage_of }
 import ./bars { ShareBar, UsageBar }
 
-pub view OutlineRow(entry: Entry) {
+pub view OutlineRow(entry: Entry, is_drop_target: Bool) {
   live totals = totals_within(desk.sheet, entry.id)
 
-  <span class="entry" class.level={entry.kind is :level(_)} data-entry="{entry.id}">
+  <span
+    class="entry"
+    class.level={entry.kind is :level(_)}
+    class.drop-target={is_drop_target}
+    data-entry="{entry.id}"
+  >
     match entry.kind {
       :level(terms) => {
         <span class="words">

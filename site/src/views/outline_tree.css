@@ -26,4 +26,6 @@
 
 .outline :global(.tree-row[aria-expanded]:not([aria-selected="true"])) { background-color: color-mix(in srgb, var(--paper) 70%, transparent); }
 
+.outline :global(.tree-row:has(.drop-target)) { box-shadow: inset 0 0 0 2px var(--paid); }
+
 @container (max-width: 28rem) { .column-heads span:nth-child(2) { display: none; } }

@@ -6,7 +6,7 @@ import ../rules/entries { Entry, Id, policy_id }
 import ./outline_row { OutlineRow }
 
 // The policy and all that's filed in it. Rows are dragged into, above or below one another.
-pub view OutlineTree() {
+pub view OutlineTree(drop_level: Id?) {
   live filed = desk.arranged.filter(entry => entry.is_filed())
   live content = trees.from_records(@filed, tree_item, entry => entry.holder().map(id => "{id}"))
   live tree = tree_view.tree(
@@ -28,7 +28,9 @@ pub view OutlineTree() {
     on.move={desk.move(read_id(value.id), value.parent.map(read_id), value.before.map(read_id))}
   >
     view text(row) {
-      if desk.outline.get(read_id(row.id)) is some(entry) { <OutlineRow entry={entry}/> }
+      if desk.outline.get(read_id(row.id)) is some(entry) {
+        <OutlineRow entry={entry} is_drop_target={drop_level == entry.id}/>
+      }
     }
   </movable.Movable>
 }

@@ -6,5 +6,5 @@ header small { color: var(--muted-foreground); }
 
 @media (min-width: 66rem) {
   .workbench { grid-template: minmax(0, 1fr) / 15.5rem minmax(0, 1fr) clamp(18rem, 25vw, 23rem); }
-  .middle { grid-column: 2; height: auto; }
+  .middle { height: auto; }
 }

@@ -5,6 +5,7 @@ import extra/undo
 import widgets/toasts
 import ./rules/entries { Id, Kind, policy_id }
 import ./rules/claim_file { ClaimFile }
+import ./rules/item_list { ListedItem }
 import ./rules/order { Order }
 import ./rules/totals { Totals }
 import ./sample
@@ -37,6 +38,12 @@ pub fn add(level: Id?, name: Str, kind: Kind) {
     else panic("a level can hold anything, and an item needs no level")
   save(changed)
   select(id)
+}
+
+pub fn add_listed(items: [ListedItem]) {
+  var changed = copy @file
+  changed.outline.add_unfiled(items)
+  save(changed)
 }
 
 // A blank name is ignored, so its field goes back to the old one.

@@ -1,5 +1,6 @@
 import json { Json }
 import ./entries { Entry, Id, Kind, Terms, policy_id }
+import ./item_list { ListedItem }
 import ./money { Cents }
 
 // A policy's levels and all that's in them. The entries stay in the order that they were entered,
@@ -57,10 +58,24 @@ pub fn Outline.paid_earlier(self, scope: Id) -> Cents {
 pub fn Outline.add(edit self, holder: Id?, name: Str, kind: Kind) -> Id? {
   claim if result is none { identical(self, old self) }
 
-  id: Id = @entries[@entries.size - 1].id + 1
+  id = next_id(@entries)
   var proposed = copy @entries
   proposed.push(Entry { id, above: try @path_into(holder), name, kind })
   if @accept(proposed) { id } else { none }
+}
+
+pub fn Outline.add_unfiled(edit self, items: [ListedItem]) {
+  var proposed = copy @entries
+  for item in items {
+    proposed.push(Entry {
+      id: next_id(proposed),
+      above: [],
+      name: item.name,
+      kind: :item(item.loss),
+    })
+  }
+
+  if not @accept(proposed) { panic("an item needs no holder") }
 }
 
 pub fn Outline.revise(edit self, id: Id, name: Str, kind: Kind) -> Bool {
@@ -110,3 +125,5 @@ fn Outline.path_into(self, holder: Id?) -> List<Id>? {
   id = holder else return some([])
   (try @get(id)).above + [id]
 }
+
+fn next_id(entries: [Entry]) -> Id { entries[entries.size - 1].id + 1 }

@@ -2,11 +2,14 @@ import unicode
 import ../desk
 import ../rules/entries { Loss, Years }
 import ../rules/money { Amount }
+import ./paste_dialog { PasteDialog }
 
 pub view NewItemForm() {
   var name = ""
   var claimed: Amount? = none
   var age: Years? = none
+  var is_pasting = false
+  var pasted = ""
   live is_complete = not unicode.trim(@name).is_empty() and @claimed is not none
 
   fn add() {
@@ -24,5 +27,9 @@ pub view NewItemForm() {
     <label>"Amount ($)" <input inputmode="decimal" value={edit @claimed}/></label>
     <label>"Years old" <input inputmode="numeric" placeholder="0" value={edit @age}/></label>
     <button class="small" disabled={not @is_complete}>"Add item"</button>
+    <button type="button" class="small ghost" on.click={@is_pasting = true}>"Paste a list"</button>
   </form>
+  if @is_pasting {
+    <PasteDialog text={edit @pasted} on.close={@is_pasting = false}/>
+  }
 }

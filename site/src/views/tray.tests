@@ -85,3 +85,21 @@ test "a half-filled form adds nothing, and a second Enter adds no second item" {
   tab.press("enter")
   expect tab.count(css(".slip")) == 1 and tab.is_focused("New item")
 }
+
+test "a pasted list is added whole or not at all, and is undone in one step" {
+  tab = open_claim(ClaimFile.blank())
+  tab.click("Paste a list")
+  tab.type("List of items", "Lamp, 45.50, 2\nRug, lots")
+  expect tab.is_visible("Line 2 needs an amount such as 1250.50.")
+  expect tab.is_disabled("Add these items")
+
+  // The text outlasts a dialog that's closed by mistake.
+  tab.type("List of items", "Lamp, 45.50, 2\nRug, 300")
+  tab.press("escape")
+  tab.click("Paste a list")
+  expect tab.is_visible("2 items, for $345.50")
+  tab.click("Add these items")
+  expect tab.texts(css(".slip span")) == ["Lamp", "Rug"]
+  tab.click("Undo")
+  expect tab.count(css(".slip")) == 0
+}

@@ -1,0 +1,70 @@
+// Reads a claimant's list of items, as it's pasted from a spreadsheet or typed with commas.
+import csv
+import unicode
+import ./entries { Loss, Years }
+import ./money { Amount, Dollars }
+
+pub data ListedItem { name: Text, loss: Loss }
+pub data ItemList { items: List<ListedItem> = [], problems: List<Text> = [] }
+
+table Problem | message: Str {
+  shape       | "needs a name, an amount and perhaps an age"
+  amount      | "needs an amount such as 1250.50"
+  age         | "needs its age in whole years"
+  thousands   | "seems to have a comma in its amount, so take that out"
+}
+
+const amount_headings: List<Text> = ["amount", "claimed", "cost", "price", "value"]
+
+pub fn read_item_list(text: Str) -> ItemList {
+  var list = ItemList {}
+  for index, line in text.lines() {
+    item = read_line(line) catch problem {
+      list.problems.push("Line {index + 1} {problem.message}.")
+      continue
+    }
+
+    list.items.push(item else continue)
+  }
+
+  list
+}
+
+// Returns none for a blank line or a row of headings.
+fn read_line(line: Str) -> ListedItem? {
+  if line.is_blank() { return none }
+  cells = cells_of(line)
+  [name, amount, ..] = cells else fail Problem.shape
+  if amount_headings.has(amount.trim().lower_ascii()) { return none }
+
+  age = cells.get(2) else ""
+  if not line.has('\t') and read_amount("{amount},{age}") is not none { fail Problem.thousands }
+  if cells.size > 3 or unicode.trim(name).is_empty() { fail Problem.shape }
+
+  claimed = read_amount(amount) else fail Problem.amount
+  years = read_age(age) else fail Problem.age
+  ListedItem { name: unicode.trim(name), loss: Loss { claimed, age: years } }
+}
+
+fn cells_of(line: Str) -> List<Text> {
+  separator: csv.Separator = if line.has('\t') { '\t' } else { ',' }
+
+  // A bare quote is usually inches, as in 65" television.
+  repaired = csv.repair(line, separator, csv.Leniency { quotes: :allow_bare })
+  rows = csv.rows(repaired, separator) catch _ { fail Problem.shape }
+  [cells] = rows else fail Problem.shape
+  cells
+}
+
+// A comma has to mark thousands, so that 12,50 isn't taken for 1,250.
+fn read_amount(text: Str) -> Amount? {
+  number = text.trim().strip_prefix("$") else text.trim()
+  (whole, fraction) = number.cut('.')
+  groups = whole.split(',').list()
+  if groups[1..].any(group => group.size != 3) or (fraction else "").has(',') { return none }
+  Amount.of(try Dollars.read(number.replace(",", "")))
+}
+
+fn read_age(text: Str) -> Years? {
+  if text.is_blank() { 0 } else { Years.of(try text.trim().to_int()) }
+}

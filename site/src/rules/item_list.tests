@@ -1,0 +1,34 @@
+fn items_in(text: Str) -> List<Text> {
+  list = read_item_list(text)
+  list.items.map(item => "{item.name}|{item.loss.claimed}|{item.loss.age}") + list.problems
+}
+
+test "rows from a spreadsheet are read, without their headings" {
+  expect items_in("Item\tValue\tAge\r\n65\" TV, black\t$1,599.99\t3\r\n\r\nCash\t80\t\r\n")
+    == ["65\" TV, black|1599.99|3", "Cash|80.00|0"]
+}
+
+test "lines with commas are read" {
+  expect items_in("Lamp, 45.5, 2\n\"Ring, gold\",\"1,200\"")
+    == ["Lamp|45.50|2", "Ring, gold|1200.00|0"]
+}
+
+test "1,200 is never read as one dollar for a 200-year-old item" {
+  line = each("Ring, 1,200", "Ring,$1,200.50,3")
+  expect items_in(line) == ["Line 1 seems to have a comma in its amount, so take that out."]
+}
+
+test "an amount that's malformed or out of range is reported" {
+  amount = each("", "-5", "12,50", "1.234", "1.2,5", "a lot", "1000000000")
+  expect items_in("\nRing\t{amount}") == ["Line 2 needs an amount such as 1250.50."]
+}
+
+test "a line with the wrong cells is reported" {
+  line = each("Ring", ", 5", "Ring, 5, 2, gold", "\"Ring, 5")
+  expect items_in(line) == ["Line 1 needs a name, an amount and perhaps an age."]
+  expect items_in("Ring, 5, 1.5") == ["Line 1 needs its age in whole years."]
+}
+
+test "any text gives at most one item or problem for each line" (text: Text) {
+  expect items_in(text).size <= text.lines().size
+}

@@ -5,6 +5,7 @@
 /* Each kind of amount has one color, wherever it's shown. */
 :root {
   --font-heading: "Iowan Old Style", "Palatino Linotype", Charter, Georgia, serif;
+  --details-width: clamp(18rem, 25vw, 23rem);
   --paper: light-dark(#f6f3ec, #151412);
   --sheet: light-dark(#fffefb, #1f1d1a);
   --paid: light-dark(#0f7564, #56c7b0);
@@ -54,3 +55,10 @@ html, body { background: var(--paper); font-variant-numeric: tabular-nums; }
 .fields .whole-row { grid-column: 1 / -1; }
 .fields .thirds { display: grid; grid-template-columns: 1.2fr 1fr 1.3fr; gap: .6rem; align-items: end; }
 .fields input:invalid { border-color: var(--limits); }
+
+.screen, .with-details { display: grid; flex: 1; gap: .75rem; grid-template-columns: minmax(0, 1fr); min-height: 0; margin: 0; padding: 0; }
+
+@media screen and (min-width: 66rem) {
+  .screen { grid-template-rows: minmax(0, 1fr); }
+  .with-details { grid-template: minmax(0, 1fr) / minmax(0, 1fr) var(--details-width); }
+}

@@ -1,14 +1,23 @@
 import widgets/shortcuts
+import widgets/tabs
 import widgets/toasts
 import widgets/tooltips
 import ./desk
+import ./views/flow { Flow }
+import ./views/inspector { Inspector }
 import ./views/summary { Summary }
 import ./views/top_bar { TopBar }
 import ./views/workbench { Workbench }
 
+table Screen | title: Str {
+  outline    | "Outline"
+  flow       | "Flow"
+}
+
 type Shortcut = undo | redo
 
 view Page() {
+  var screen = Screen.outline
   var listener = shortcuts.Listener()
   live commands = [
     shortcuts.Command { id: Shortcut.undo, label: "Undo", keys: "mod+z" },
@@ -26,12 +35,34 @@ view Page() {
     class="app"
     on.keydown={if @listener.press(event, @commands) is some(shortcut) { run(shortcut) }}
   >
-    <TopBar/>
+    <TopBar>
+      <tabs.Tabs
+        id="screens"
+        aria-label="Views"
+        items={Screen.all}
+        selected={@screen}
+        on.select={@screen = value}
+      >
+        view label(choice) { {choice.title} }
+      </tabs.Tabs>
+    </TopBar>
     <main>
       <Summary/>
-      <Workbench/>
+      <tabs.Panel id="screens" class="screen">
+        match @screen {
+          :outline => <Workbench/>
+          :flow => <WithDetails><Flow/></WithDetails>
+        }
+      </tabs.Panel>
     </main>
     <tooltips.Tooltips/>
     <toasts.ToastList/>
+  </div>
+}
+
+view WithDetails(children: view()) {
+  <div class="with-details">
+    children()
+    <Inspector key={desk.selected.id} entry={desk.selected}/>
   </div>
 }

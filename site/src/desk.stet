@@ -21,6 +21,7 @@ pub live file = @saved.value
 pub live outline = @file.outline
 pub live arranged = @file.arranged()
 pub live sheet = @file.settled()
+pub live lines = @sheet.lines_for(@arranged)
 pub live totals = Totals.of(@sheet.lines)
 pub live can_undo = @history.can_undo()
 pub live can_redo = @history.can_redo()

@@ -60,6 +60,12 @@ pub fn Worksheet.new(items: [Entry]) -> Worksheet {
   Worksheet { lines, passes: [] }
 }
 
+// The lines of those entries that are items, in the entries' order.
+pub fn Worksheet.lines_for(self, entries: [Entry]) -> List<Line> {
+  positions = Map.of(List.filled_by(@lines.size, at => at), at => (@lines[at].item.id, at))
+  entries.filter_map(entry => positions.get(entry.id)).map(at => @lines[at])
+}
+
 pub fn Worksheet.apply(edit self, step: Step) {
   claim @passes.map(pass => pass.step) == (old @passes).map(pass => pass.step) + [step]
   claim @lines.map(line => line.item) == (old @lines).map(line => line.item)

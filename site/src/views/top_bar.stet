@@ -1,7 +1,7 @@
 import icons { Icon }
 import ../desk
 
-pub view TopBar() {
+pub view TopBar(children: view()) {
   <header class="top-bar">
     <svg class="mark" viewBox="0 0 32 32" aria-hidden="true">
       <path d="M3 29V16a13 13 0 0 1 26 0v13"/>
@@ -9,6 +9,7 @@ pub view TopBar() {
       <path d="M14 29v-9a2 2 0 0 1 4 0v9"/>
     </svg>
     <h1>"Limits Within Limits"</h1>
+    children()
     <div class="row end">
       <button
         class="ghost icon"

@@ -62,3 +62,10 @@ html, body { background: var(--paper); font-variant-numeric: tabular-nums; }
   .screen { grid-template-rows: minmax(0, 1fr); }
   .with-details { grid-template: minmax(0, 1fr) / minmax(0, 1fr) var(--details-width); }
 }
+
+/* A printed statement is just the letter. */
+@media print {
+  html, body { background: none; }
+  .app, .app > main, .screen, .with-details { display: block; }
+  .app:has(.letter) :is(.top-bar, .summary) { display: none; }
+}

@@ -5,6 +5,7 @@ import widgets/tooltips
 import ./desk
 import ./views/flow { Flow }
 import ./views/inspector { Inspector }
+import ./views/letter { StatementScreen }
 import ./views/summary { Summary }
 import ./views/top_bar { TopBar }
 import ./views/workbench { Workbench }
@@ -12,6 +13,7 @@ import ./views/workbench { Workbench }
 table Screen | title: Str {
   outline    | "Outline"
   flow       | "Flow"
+  statement  | "Statement"
 }
 
 type Shortcut = undo | redo
@@ -52,6 +54,7 @@ view Page() {
         match @screen {
           :outline => <Workbench/>
           :flow => <WithDetails><Flow/></WithDetails>
+          :statement => <StatementScreen/>
         }
       </tabs.Panel>
     </main>

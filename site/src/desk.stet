@@ -4,7 +4,7 @@ import unicode
 import extra/undo
 import widgets/toasts
 import ./rules/entries { Id, Kind, policy_id }
-import ./rules/claim_file { ClaimFile }
+import ./rules/claim_file { ClaimFile, Heading }
 import ./rules/item_list { ListedItem }
 import ./rules/order { Order }
 import ./rules/totals { Totals }
@@ -78,6 +78,8 @@ pub fn move(id: Id, holder: Id?, before: Id? = none) {
 }
 
 pub fn set_order(order: Order) { save(ClaimFile { ..@file, order }) }
+
+pub fn set_heading(heading: Heading) { save(ClaimFile { ..@file, heading }) }
 
 pub fn undo_change() {
   var earlier = copy @file

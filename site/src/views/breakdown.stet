@@ -1,23 +1,21 @@
 import ../desk
 import ../rules/entries { Entry }
 import ../rules/money { dollars, minus_dollars }
-import ../rules/reasons { reduction_reason, step_title }
+import ../rules/statement { Account }
 import ../rules/totals { totals_within, usage_of }
-import ../rules/worksheet { Line }
 
-// An item's way from what was claimed to what's paid.
-pub view ItemBreakdown(line: Line) {
+// The way from what was claimed to what's paid, with a reason for each difference.
+pub view AccountBreakdown(account: Account) {
   <dl class="breakdown">
-    <Figure title="Claimed" amount={dollars(line.item.claimed())}/>
-    for at, reduction in line.reductions key at {
-      step = reduction.pass.step
-      <div class="tone-{step.rule.stage()?.name else "unfiled"}">
-        <dt>{step_title(desk.outline, step)}</dt>
-        <dd class="sum">{minus_dollars(reduction.amount)}</dd>
-        <dd class="reason">{reduction_reason(reduction)}</dd>
+    <Figure title="Claimed" amount={dollars(account.claimed)}/>
+    for at, difference in account.differences key at {
+      <div class="tone-{difference.stage?.name else "unfiled"}">
+        <dt>{difference.title}</dt>
+        <dd class="sum">{minus_dollars(difference.amount)}</dd>
+        <dd class="reason">{difference.reason}</dd>
       </div>
     }
-    <Figure class="total tone-paid" title="To be paid" amount={dollars(line.payment)}/>
+    <Figure class="total tone-paid" title="To be paid" amount={dollars(account.paid)}/>
   </dl>
 }
 

@@ -3,7 +3,8 @@ import icons { Icon }
 import ../desk
 import ../rules/entries { Entry, Id, Kind, policy_id }
 import ../rules/reasons { place_name }
-import ./breakdown { ItemBreakdown, LevelBreakdown }
+import ../rules/statement { item_account }
+import ./breakdown { AccountBreakdown, LevelBreakdown }
 import ./entry_fields { ItemFields, LevelFields, PaymentFields }
 
 // The selected entry's details, each of which is saved as it's left, and how its payment came
@@ -46,7 +47,7 @@ pub view Inspector(entry: Entry) {
     </div>
     if entry.kind is :level(_) { <LevelBreakdown level={entry}/> }
     if desk.sheet.lines.first_where(line => line.item.id == entry.id) is some(line) {
-      <ItemBreakdown line={line}/>
+      <AccountBreakdown account={item_account(desk.outline, line)}/>
     }
   </aside>
 }

@@ -13,7 +13,7 @@
 .stages .figure { padding-inline: .3rem; counter-increment: stage; }
 .stages .figure span::before { content: counter(stage) ". "; }
 
-@media (max-width: 66rem) {
+@media (width < 66rem) {
   .summary { grid-template-columns: repeat(3, 1fr); gap: .4rem; }
   .stages { grid-area: 2 / 1 / 3 / -1; }
   .figure { padding-inline: .6rem; }

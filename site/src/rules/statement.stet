@@ -1,0 +1,128 @@
+// Drafts the statement that explains every difference between what was claimed and what's paid.
+import ./claim_file { ClaimFile, Heading }
+import ./entries { Id }
+import ./gates { gates_of }
+import ./money { Cents, dollars, minus_dollars }
+import ./order { Order, Stage }
+import ./outline { Outline }
+import ./reasons { place_name, reduction_reason, step_title }
+import ./totals { Totals }
+import ./worksheet { Line, Worksheet }
+
+pub data Difference { stage: Stage?, title: Text, amount: Cents, reason: Text }
+
+// The way from a claimed amount to its payment, for one item or for the whole claim.
+pub data Account { name: Text, claimed: Cents, differences: List<Difference>, paid: Cents }
+
+pub data Section { place: Text, items: List<Account> }
+
+pub data Statement { subject: Text, opening: List<Text>, overall: Account, sections: List<Section> }
+
+pub const title = "Statement of settlement"
+
+const sharing_note = "A deductible or a limit that covers several items is shared among them in proportion to what each stood at by then. Odd cents go to the largest remainders."
+
+pub fn draft(file: ClaimFile, sheet: Worksheet) -> Statement {
+  overall = overall_account(file.outline, sheet)
+  Statement {
+    subject: subject(file),
+    opening: [
+      outcome(file.heading, sheet.lines.size, overall),
+      "{order_sentence(file.order)} {sharing_note}",
+    ],
+    overall,
+    sections: sections(file.outline, sheet.lines_for(file.arranged())),
+  }
+}
+
+pub fn item_account(outline: Outline, line: Line) -> Account {
+  // The payment and the reductions that are explained add up to the claimed amount.
+  claim result.claimed == line.item.claimed() and result.paid == line.payment
+  claim result.paid + result.differences.sum(it => it.amount) == result.claimed
+
+  var differences = List<Difference>()
+  for reduction in line.reductions {
+    step = reduction.pass.step
+    differences.push(Difference {
+      stage: step.rule.stage(),
+      title: step_title(outline, step),
+      amount: reduction.amount,
+      reason: reduction_reason(reduction),
+    })
+  }
+
+  Account { name: line.item.name, claimed: line.item.claimed(), differences, paid: line.payment }
+}
+
+fn overall_account(outline: Outline, sheet: Worksheet) -> Account {
+  totals = Totals.of(sheet.lines)
+  var differences = gates_of(outline, sheet.passes, sheet.lines).map(gate => Difference {
+    stage: gate.stage,
+    title: gate.title,
+    amount: gate.taken(),
+    reason: gate.reason,
+  })
+
+  if totals.unfiled > 0 {
+    reason = "Nothing is paid for an item until it has been placed under a category of the policy."
+    differences.insert(0, Difference {
+      stage: none,
+      title: "Not yet filed",
+      amount: totals.unfiled,
+      reason,
+    })
+  }
+
+  Account { name: "The whole claim", claimed: totals.claimed, differences, paid: totals.paid }
+}
+
+fn sections(outline: Outline, lines: [Line]) -> List<Section> {
+  var groups = Map<List<Id>, List<Account>>()
+  for line in lines {
+    groups.get_or_insert(line.item.above, []).push(item_account(outline, line))
+  }
+
+  groups.map((above, items) => Section { place: place_name(outline, above), items })
+}
+
+fn subject(file: ClaimFile) -> Text {
+  reference = if file.heading.reference.is_blank() { "" } else { "Claim {file.heading.reference}" }
+  parts: List<Text> = [file.heading.claimant, reference, file.outline.entries[0].name]
+  parts.filter(part => not part.is_blank()).join(" · ")
+}
+
+fn outcome(heading: Heading, count: Int, overall: Account) -> Text {
+  occasion = if heading.loss.is_blank() { "" } else { " after {heading.loss.trim()}" }
+  items = count.with_noun("item", "items")
+  difference = overall.claimed - overall.paid
+  ending = if difference == 0 {
+    "which is all of it"
+  } else {
+    "and the difference of {dollars(difference)} is explained below"
+  }
+
+  "You claimed {dollars(overall.claimed)} for {items}{occasion}. The policy pays {dollars(overall.paid)}, {ending}."
+}
+
+fn order_sentence(order: Order) -> Text {
+  "Your policy applies {order.first.name} first, then {order.second.name}, and then {order.third.name}."
+}
+
+// The same statement as plain text, for an email.
+pub fn Statement.as_text(self) -> Text {
+  var blocks: List<Text> = ["{title}\n{@subject}"]
+  blocks.extend(@opening)
+  blocks.push(@overall.as_text())
+  for section in @sections {
+    blocks.push("== {section.place} ==")
+    blocks.append(section.items.map(item => item.as_text()))
+  }
+
+  "{blocks.join("\n\n")}\n"
+}
+
+fn Account.as_text(self) -> Text {
+  differences =
+    @differences.map(it => "  {it.title}: {minus_dollars(it.amount)}\n    {it.reason}\n")
+  "{@name}\n  Claimed: {dollars(@claimed)}\n{differences.join("")}  To be paid: {dollars(@paid)}"
+}

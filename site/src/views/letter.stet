@@ -1,0 +1,90 @@
+import icons { Icon }
+import widgets/toasts
+import ../desk
+import ../rules/claim_file { Heading }
+import ../rules/statement { Statement }
+import ./breakdown { AccountBreakdown }
+
+pub view StatementScreen() {
+  live drafted = statement.draft(desk.file, desk.sheet)
+
+  <div class="with-details">
+    <Letter drafted={@drafted}/>
+    <aside class="panel" aria-label="Send the statement">
+      <h2>"Send the statement"</h2>
+      <HeadingFields heading={desk.file.heading}/>
+      if desk.arranged.any(entry => not entry.is_filed()) {
+        <p class="alert warning">
+          "Not every item is filed. Nothing is paid for those that aren't."
+        </p>
+      }
+      <div class="row">
+        <button class="primary" on.click={Window.print()}>
+          <Icon name={icons.printer}/>"Print"
+        </button>
+        <button on.click={copy_text(@drafted.as_text())}>"Copy as text"</button>
+      </div>
+    </aside>
+  </div>
+}
+
+view Letter(drafted: Statement) {
+  <article class="panel letter" tabindex="0" aria-label={statement.title}>
+    <hgroup>
+      <h2>{statement.title}</h2>
+      <p>{drafted.subject}</p>
+    </hgroup>
+    for at, paragraph in drafted.opening key at { <p class="opening">{paragraph}</p> }
+    <section class="overall">
+      <h3>{drafted.overall.name}</h3>
+      <AccountBreakdown account={drafted.overall}/>
+    </section>
+    for at, section in drafted.sections key at {
+      <section>
+        <h3>{section.place}</h3>
+        <div class="accounts">
+          for place, item in section.items key place {
+            <div><h4>{item.name}</h4><AccountBreakdown account={item}/></div>
+          }
+        </div>
+      </section>
+    }
+  </article>
+}
+
+view HeadingFields(heading: Heading) {
+  <div class="fields">
+    <label>
+      "Claimant"
+      <input
+        value={heading.claimant}
+        on.change={desk.set_heading(Heading { ..heading, claimant: value })}
+      />
+    </label>
+    <label>
+      "Claim number"
+      <input
+        value={heading.reference}
+        on.change={desk.set_heading(Heading { ..heading, reference: value })}
+      />
+    </label>
+    <label class="whole-row">
+      "Claimed after"
+      <input
+        placeholder="the burglary on May 3"
+        value={heading.loss}
+        on.change={desk.set_heading(Heading { ..heading, loss: value })}
+      />
+    </label>
+  </div>
+}
+
+action copy_text(text: Text) {
+  skip if running
+
+  if await Clipboard.write(text) {
+    toasts.show("The statement is copied.", kind: :success)
+  } else {
+    toasts.show("This browser wouldn't copy it.", kind: :error)
+  }
+}

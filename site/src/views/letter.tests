@@ -1,0 +1,44 @@
+import test_tabs { css }
+import ../helpers { enter, open_small_claim }
+
+with test_tabs
+
+test "the statement accounts for the whole claim and for every item" {
+  tab = open_small_claim()
+  tab.click("Statement")
+  expect tab.texts(css(".overall .sum")).join(" ")
+    == "$11,500.00 −$500.00 −$1,000.00 −$1,000.00 −$2,100.00 −$3,000.00 −$780.00 $3,120.00"
+  expect tab.texts(css(".letter :is(h3, h4)"))[1..].join(", ")
+    == "Contents › Valuables › Watches, Omega, Seiko, Contents › Valuables, Ring, Contents, Laptop, Not yet filed, Bicycle"
+  expect tab.texts(css(".accounts .sum")).join(" ")
+    == [
+      "$4,000.00 −$400.00 −$2,100.00 −$750.00 −$150.00 $600.00",
+      "$1,000.00 −$100.00 −$450.00 −$90.00 $360.00",
+      "$4,000.00 −$400.00 −$1,800.00 −$360.00 $1,440.00",
+      "$2,000.00 −$1,000.00 −$100.00 −$180.00 $720.00",
+      "$500.00 −$500.00 $0.00",
+    ].join(" ")
+  expect tab.is_visible(css(".alert.warning"))
+}
+
+test "a heading that's still being typed is in the text that's copied" {
+  tab = open_small_claim()
+  tab.click("Statement")
+  enter(tab, "Claimant", "Ann Lee")
+  enter(tab, "Claimed after", "the fire")
+  tab.type("Claim number", "A-1")
+  tab.click("Copy as text")
+  copied = tab.copied() else ""
+  expect copied.contains(
+    "Ann Lee · Claim A-1 · Home policy\n\nYou claimed $11,500.00 for 5 items after the fire."
+  )
+}
+
+test "only the letter is printed" {
+  tab = open_small_claim()
+  tab.click("Statement")
+  others = [css(".summary"), css(".top-bar"), css("aside")]
+  expect others.all(part => tab.is_visible(part))
+  tab.set_printing(true)
+  expect tab.is_visible(css(".letter")) and not others.any(part => tab.is_visible(part))
+}

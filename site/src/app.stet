@@ -5,6 +5,7 @@ import widgets/tooltips
 import ./desk
 import ./views/flow { Flow }
 import ./views/inspector { Inspector }
+import ./views/items_table { ItemsTable }
 import ./views/letter { StatementScreen }
 import ./views/summary { Summary }
 import ./views/top_bar { TopBar }
@@ -13,6 +14,7 @@ import ./views/workbench { Workbench }
 table Screen | title: Str {
   outline    | "Outline"
   flow       | "Flow"
+  items      | "Items"
   statement  | "Statement"
 }
 
@@ -54,6 +56,7 @@ view Page() {
         match @screen {
           :outline => <Workbench/>
           :flow => <WithDetails><Flow/></WithDetails>
+          :items => <WithDetails><ItemsTable/></WithDetails>
           :statement => <StatementScreen/>
         }
       </tabs.Panel>

@@ -77,6 +77,12 @@ pub fn move(id: Id, holder: Id?, before: Id? = none) {
   }
 }
 
+pub fn file_all(items: [Id], level: Id) {
+  var changed = copy @file
+  for item in items { _ = changed.move(item, level) }
+  save(changed)
+}
+
 pub fn set_order(order: Order) { save(ClaimFile { ..@file, order }) }
 
 pub fn set_heading(heading: Heading) { save(ClaimFile { ..@file, heading }) }

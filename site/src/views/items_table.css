@@ -1,0 +1,4 @@
+.items { --background: var(--sheet); gap: .6rem; padding: .7rem .75rem; }
+.schedule { flex: 1; min-height: 0; max-height: 100dvh; }
+.place { display: block; color: var(--muted-foreground); font-size: .72rem; }
+.taken { color: var(--tone-color); }

@@ -1,0 +1,89 @@
+import browser
+import extra/data_table { column }
+import widgets/menus
+import ../desk
+import ../rules/entries { Id }
+import ../rules/money { Dollars, dollars, minus_dollars }
+import ../rules/order { Stage }
+import ../rules/reasons { place_name }
+import ../rules/schedule { Row }
+
+// Every item in one table, to sort and search, and to file several at once.
+pub view ItemsTable() {
+  live rows = desk.lines.map(line => Row.of(desk.outline, line))
+  live columns = [
+    column("item", "Item", width: 260, also_shows: ["level"]),
+    column("claimed", "Claimed"),
+    column("depreciation", "Depreciation"),
+    column("deductibles", "Deductibles"),
+    column("limits", "Limits"),
+    column("paid", "To be paid"),
+  ]
+  live table =
+    data_table.table(@rows, row => "{row.id}", @columns, is_paged: false, selectable: true)
+
+  fn file_ticked(level: Id) {
+    desk.file_all(@table.selected_rows().map(row => row.id), level)
+    @table.clear_selection()
+  }
+
+  <section class="panel items" aria-label="Items">
+    <header class="row">
+      <data_table.Search table={@table} label="Search the items"/>
+      <LevelMenu is_disabled={@table.selected.is_empty()} on.choose={file_ticked(value)}/>
+      <button
+        class="ghost end"
+        on.click={Files.download(File([schedule.as_csv(@rows)], "items.csv"))}
+      >
+        "Download all as CSV"
+      </button>
+    </header>
+    <data_table.Table
+      table={@table}
+      label="Items"
+      empty="There are no items yet."
+      class="in-pane schedule"
+    >
+      view cell(row, field) { <Cell row={row} field={field}/> }
+    </data_table.Table>
+  </section>
+}
+
+view LevelMenu(is_disabled: Bool, on.choose: Id) {
+  <menus.Menu disabled={is_disabled}>
+    view label() { "File ticked items under…" }
+    for level in desk.arranged.filter(entry => entry.kind is :level(_)) {
+      <menus.MenuItem on.click={on.choose(level.id)}>
+        {place_name(desk.outline, level.above + [level.id])}
+      </menus.MenuItem>
+    }
+  </menus.Menu>
+}
+
+view Cell(row: Row, field: Str) {
+  match field {
+    "item" => {
+      <button
+        class="plain row-link"
+        aria-current={desk.selected.id == row.id}
+        on.click={desk.select(row.id)}
+      >
+        {row.item}
+      </button>
+      <small class="place">{row.level}</small>
+    }
+    "claimed" => <span class="sum">{dollars(row.claimed.units)}</span>
+    "depreciation" => <Taken stage={:depreciation} amount={row.depreciation}/>
+    "deductibles" => <Taken stage={:deductibles} amount={row.deductibles}/>
+    "limits" => <Taken stage={:limits} amount={row.limits}/>
+    else => <b class="sum">{dollars(row.paid.units)}</b>
+  }
+}
+
+view Taken(stage: Stage, amount: Dollars) {
+  if amount == 0 {
+    <span class="sum muted">"–"</span>
+  } else {
+    <span class="sum taken tone-{stage.name}">{minus_dollars(amount.units)}</span>
+  }
+}

@@ -1,0 +1,53 @@
+import test_tabs { BrowserTab, css, in_row, role }
+import ../helpers { names, open_small_claim }
+import ../rules/fixtures { valuables }
+
+with test_tabs
+
+fn open_items() -> BrowserTab {
+  tab = open_small_claim()
+  tab.click(role(:tab, "Items"))
+  tab
+}
+
+test "each item's row has its reductions by stage, and sorts by its amounts" {
+  tab = open_items()
+  expect tab.texts(css(".schedule .sum")).join(" ")
+    == [
+      "$4,000.00 – −$400.00 −$3,000.00 $600.00",
+      "$1,000.00 – −$100.00 −$540.00 $360.00",
+      "$4,000.00 – −$400.00 −$2,160.00 $1,440.00",
+      "$2,000.00 −$1,000.00 −$100.00 −$180.00 $720.00",
+      "$500.00 – – – $0.00",
+    ].join(" ")
+  tab.click(role(:button, "To be paid"))
+  expect tab.texts(css(".row-link")) == ["Bicycle", "Seiko", "Omega", "Laptop", "Ring"]
+  tab.click(role(:button, "Ring"))
+  expect tab.value("Name") == "Ring"
+}
+
+test "ticked items are filed together, but not one that a search has since hidden" {
+  tab = open_items()
+  tab.click(in_row("Laptop", role(:checkbox)))
+  tab.type("Search the items", "watches")
+  expect tab.texts(css(".row-link")) == ["Omega", "Seiko"]
+  for watch in ["Omega", "Seiko"] { tab.click(in_row(watch, role(:checkbox))) }
+  tab.click("File ticked items under…")
+  tab.click(role(:menuitem, "Contents › Valuables"))
+  expect tab.is_disabled("File ticked items under…")
+  tab.click("Outline")
+  expect names(tab).ends_with("Watches, Ring, Lost brooch, Omega, Seiko, Laptop")
+  expect tab.texts(css("[data-entry='{valuables}'] .claimed")) == ["$9,000.00"]
+  tab.click("Undo")
+  expect tab.is_disabled("Undo")
+}
+
+test "the spreadsheet has every item" {
+  tab = open_items()
+  tab.click("Download all as CSV")
+  expect tab.downloads()[0].text().lines()[3..] == [
+    "Ring,Contents › Valuables,4000.00,0.00,0.00,400.00,2160.00,1440.00",
+    "Laptop,Contents,2000.00,0.00,1000.00,100.00,180.00,720.00",
+    "Bicycle,Not yet filed,500.00,500.00,0.00,0.00,0.00,0.00",
+  ]
+}

@@ -87,6 +87,11 @@ pub fn set_order(order: Order) { save(ClaimFile { ..@file, order }) }
 
 pub fn set_heading(heading: Heading) { save(ClaimFile { ..@file, heading }) }
 
+pub fn open(other: ClaimFile) {
+  save(other)
+  select(policy_id)
+}
+
 pub fn undo_change() {
   var earlier = copy @file
   if @history.undo(edit earlier) { @saved.set(earlier) }

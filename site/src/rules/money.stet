@@ -2,8 +2,10 @@
 
 pub type Dollars = Decimal(2)
 
+pub const largest_amount: Dollars = 999_999_999.99
+
 pub type Amount = Dollars
-  where 0 <= it <= 999_999_999.99, "Enter an amount from 0 to 999,999,999.99."
+  where 0 <= it <= largest_amount, "Enter an amount from 0 to 999,999,999.99."
 
 pub type Cents = Int where it >= 0
 pub type Percent = Int where 0 <= it <= 100, "Enter a whole percentage from 0 to 100."

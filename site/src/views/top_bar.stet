@@ -1,5 +1,6 @@
 import icons { Icon }
 import ../desk
+import ./file_actions { FileActions }
 
 pub view TopBar(children: view()) {
   <header class="top-bar">
@@ -29,6 +30,7 @@ pub view TopBar(children: view()) {
       >
         <Icon name={icons.redo_2}/>
       </button>
+      <FileActions/>
     </div>
   </header>
 }

@@ -1,0 +1,20 @@
+import ./entries { Loss, Terms, policy_id }
+import ./fixtures { contents, omega, small_outline, valuables, watches }
+
+test "this claim's payments count against every limit in the next" {
+  var outline = small_outline()
+  _ = outline.add(omega, "Repair", :earlier_payment(0))
+  next = next_claim(ClaimFile(outline)).outline
+  expect next.items().is_empty() and next.entries.any(entry => entry.name == "Repair")
+  expect [contents, valuables, watches].map(id => next.paid_earlier(id))
+    == [412_000, 340_000, 96_000]
+}
+
+test "a payment of more than the largest amount is carried whole" {
+  var outline = Outline("Policy", Terms {})
+  for _ in 0..3 {
+    _ = outline.add(policy_id, "Painting", :item(Loss { claimed: 900_000_000 }))
+  }
+
+  expect next_claim(ClaimFile(outline)).outline.paid_earlier(policy_id) == 270_000_000_000
+}

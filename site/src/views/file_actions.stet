@@ -1,0 +1,80 @@
+import browser
+import icons { Icon }
+import json
+import uploads
+import widgets/dialog
+import widgets/menus
+import widgets/toasts
+import ../desk
+import ../rules/claim_file { ClaimFile }
+import ../rules/next_claim { next_claim }
+import ../sample
+
+table Start | label: Str                  | effect: Str {
+  blank     | "Blank policy"              | "You'll have a policy with no levels or items."
+  next      | "Next claim on this policy" | "The items are cleared, and what they're paid becomes earlier payments against the limits."
+  burglary  | "Sample burglary"           | "You'll have the forty items that the page first opened with."
+}
+
+// The browser keeps one claim. Others are saved to files, and opened from them.
+pub view FileActions() {
+  <uploads.FileButton
+    class="ghost icon"
+    aria-label="Open a claim"
+    data-tip="Open a claim"
+    accept=".json"
+    multiple={false}
+    on.files={for file in value { open_file(file) }}
+  >
+    <Icon name={icons.folder_open}/>
+  </uploads.FileButton>
+  <button
+    class="ghost icon"
+    aria-label="Save to a file"
+    data-tip="Save to a file"
+    on.click={save_file()}
+  >
+    <Icon name={icons.download}/>
+  </button>
+  <menus.Menu>
+    view label() { "New" }
+    for choice in Start.all {
+      <menus.MenuItem on.click={start(choice)}>{choice.label}</menus.MenuItem>
+    }
+  </menus.Menu>
+}
+
+action start(choice: Start) {
+  skip if running
+
+  if not await may_replace(choice.effect) { return }
+  desk.open(match choice {
+    :blank => ClaimFile.blank()
+    :next => next_claim(desk.file)
+    :burglary => sample.burglary()
+  })
+}
+
+action open_file(file: File) {
+  queue if running
+
+  text = (await Files.read_text(file)) else ""
+  opened = json.try_decode<ClaimFile>(text) else {
+    toasts.show("That isn't a claim that this page saved.", kind: :error)
+    return
+  }
+
+  count = opened.outline.items().size
+  if await may_replace("The file has {count.with_noun("item", "items")}.") { desk.open(opened) }
+}
+
+fn save_file() {
+  reference = desk.file.heading.reference.trim()
+  name = if reference.is_empty() { "claim.json" } else { "claim {reference}.json" }
+  Files.download(File([json.encode(desk.file)], name))
+}
+
+fn may_replace(effect: Str) -> Bool {
+  detail = "{effect} To keep the claim that's open, save it to a file first."
+  await dialog.confirm("Replace this claim?", detail: detail, accept: "Replace")
+}

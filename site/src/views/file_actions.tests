@@ -1,0 +1,49 @@
+import test_tabs { BrowserTab, css, wait }
+import ../helpers { names, open_small_claim, to_be_paid }
+
+with test_tabs
+
+fn start_new(tab: BrowserTab, choice: Str, answer: Str = "Replace") {
+  tab.click("New")
+  tab.click(choice)
+  wait(1s)
+  tab.click(answer)
+}
+
+fn choose_file(tab: BrowserTab, text: Str) {
+  tab.add_file("claim.json", "application/json", text.bytes)
+  tab.type(css("input[type=file]"), "claim.json")
+}
+
+test "a claim is only replaced after a yes, and that can be undone" {
+  tab = open_small_claim()
+  start_new(tab, "Blank policy", answer: "Cancel")
+  expect to_be_paid(tab) == "$3,120.00"
+  start_new(tab, "Blank policy")
+  expect names(tab) == "Policy"
+  tab.click("Undo")
+  expect to_be_paid(tab) == "$3,120.00"
+}
+
+test "the next claim has only what this one left of each limit" {
+  tab = open_small_claim()
+  start_new(tab, "Next claim on this policy")
+  expect tab.texts(css(".usage")) == ["$0.00 left", "$600.00 left"] and to_be_paid(tab) == "$0.00"
+}
+
+test "a saved file opens as it was" {
+  tab = open_small_claim()
+  tab.click("Save to a file")
+  start_new(tab, "Sample burglary")
+  expect names(tab).starts_with("Homeowners policy")
+  choose_file(tab, tab.downloads()[0].text())
+  tab.click("Replace")
+  expect to_be_paid(tab) == "$3,120.00"
+}
+
+test "a file that would take the deductible twice is refused" {
+  tab = open_small_claim()
+  tab.click("Save to a file")
+  choose_file(tab, tab.downloads()[0].text().replace(`"third":"limits"`, `"third":"deductibles"`))
+  expect tab.is_visible("That isn't a claim that this page saved.") and tab.is_disabled("Undo")
+}

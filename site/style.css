@@ -5,7 +5,7 @@
 /* Each kind of amount has one color, wherever it's shown. */
 :root {
   --font-heading: "Iowan Old Style", "Palatino Linotype", Charter, Georgia, serif;
-  --details-width: clamp(18rem, 25vw, 23rem);
+  --details-width: clamp(19.5rem, 25vw, 23rem);
   --paper: light-dark(#f6f3ec, #151412);
   --sheet: light-dark(#fffefb, #1f1d1a);
   --paid: light-dark(#0f7564, #56c7b0);

@@ -60,6 +60,7 @@ view Streams(lines: [Line], before: [Cents], after: [Cents]) {
   <svg viewBox="0 0 {river_width} 100" preserveAspectRatio="none" aria-hidden="true">
     for at, line in lines key line.item.id {
       <path
+        role="presentation"
         d={stream_path(@bottom[at], @bottom[at + 1], @top[at], @top[at + 1])}
         data-item="{line.item.id}"
         data-tip="{line.item.name}: {dollars(after[at])}"

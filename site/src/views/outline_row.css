@@ -1,7 +1,7 @@
 .entry { display: flex; flex: 1; align-items: center; gap: .5rem; min-width: 0; }
 
 .words { display: flex; flex: 1; align-items: baseline; gap: .5rem; min-width: 0; }
-.words > * { overflow: hidden; text-overflow: ellipsis; }
+.words > * { overflow: hidden; text-overflow: ellipsis; white-space: nowrap; }
 .words b { font-weight: inherit; }
 .words small { flex: 1; color: var(--muted-foreground); font-size: .75rem; }
 .level b, .level .paid { font-weight: 600; }
@@ -13,5 +13,12 @@
 .amount { flex: none; min-width: var(--amount-width); text-align: end; }
 .claimed { color: var(--muted-foreground); }
 
-@container (max-width: 39rem) { .gauge { display: none; } }
+@container (max-width: 45rem) {
+  .level .words { display: grid; gap: 0; }
+  .level .words > * { line-height: 1.15; }
+  .words small { font-size: .7rem; }
+  .earlier small { flex: none; }
+}
+
+@container (max-width: 34rem) { .gauge { display: none; } }
 @container (max-width: 28rem) { .claimed { display: none; } }

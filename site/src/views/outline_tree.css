@@ -1,7 +1,7 @@
 .column-heads {
   display: flex;
   gap: .5rem;
-  padding: .4rem .75rem;
+  padding: .4rem .5rem .4rem .75rem;
   overflow: hidden;
   flex: none;
   scrollbar-gutter: stable;

@@ -19,3 +19,9 @@
   .figure { padding-inline: .6rem; }
   .figure strong { font-size: clamp(.8rem, 3.4vw, 1.25rem); }
 }
+
+/* On a phone, each stage's handle goes in its corner. */
+@media (width < 32rem) {
+  .stages :global(li) { position: relative; }
+  .stages :global(li > button) { position: absolute; inset: auto -.3rem .2rem auto; }
+}

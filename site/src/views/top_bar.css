@@ -10,5 +10,6 @@ h1 { margin: 0; font-size: clamp(1rem, 4vw, 1.35rem); white-space: nowrap; }
 
 @media (max-width: 50rem) {
   .top-bar { flex-wrap: wrap; row-gap: 0; }
+  h1 { flex: 1; line-height: 1; white-space: normal; }
   .top-bar :global([role="tablist"]) { order: 1; width: 100%; margin: 0; }
 }

@@ -43,3 +43,9 @@ li { margin: 0; }
 
 /* A finger would hide what's beside it. */
 @media (pointer: coarse) { .in-hand { translate: -50% -160%; } }
+
+/* Where the panels are stacked, the items are a strip just above the outline. */
+@media (width < 66rem) {
+  .hint, ul { order: 1; }
+  ul { grid-template-columns: none; grid-auto-columns: 10rem; grid-auto-flow: column; }
+}

@@ -5,6 +5,6 @@ header { display: flex; flex-wrap: wrap; align-items: center; gap: .5rem; paddin
 header small { color: var(--muted-foreground); }
 
 @media (min-width: 66rem) {
-  .workbench { grid-template: minmax(0, 1fr) / 15.5rem minmax(0, 1fr) var(--details-width); }
+  .workbench { grid-template: minmax(0, 1fr) / clamp(13.5rem, 17vw, 16rem) minmax(0, 1fr) var(--details-width); }
   .middle { height: auto; }
 }

@@ -52,6 +52,11 @@ view Page() {
       </tabs.Tabs>
     </TopBar>
     <main>
+      if desk.is_unreadable {
+        <p class="alert warning" role="alert">
+          "The claim that this browser had saved couldn't be read, so this is the sample."
+        </p>
+      }
       <Summary/>
       <tabs.Panel id="screens" class="screen">
         match @screen {

@@ -1,5 +1,6 @@
 import test_tabs { css, open_tab, role }
-import ./helpers { summary }
+import ./helpers { enter, names, open_small_claim, row, summary }
+import ./rules/fixtures { omega, seiko }
 import ./sample
 
 with test_tabs
@@ -16,4 +17,29 @@ test "every screen fits a phone" {
     tab.click(role(:tab, screen.title))
     expect not tab.overflows_horizontally(css("html"))
   }
+}
+
+test "two tabs keep each other's changes, and Undo in one doesn't erase the other's" {
+  first = open_small_claim()
+  second = open_tab("/")
+  first.click(row(omega))
+  second.click(row(seiko))
+  second.type("Name", "Casio")
+  enter(first, "Name", "Rolex")
+  second.press("enter")
+  expect names(first).contains("Rolex, Casio") and names(second) == names(first)
+  expect first.is_disabled("Undo")
+}
+
+test "the page says so if what was saved can't be read" {
+  tab = open_small_claim()
+  expect not tab.is_visible(css("main > .alert"))
+  tab.store(:local, "claim", "damaged")
+  tab.reload()
+  expect tab.is_visible(css("main > .alert"))
+}
+
+test "clicking and typing at random breaks nothing" {
+  set_time_limit(120s)
+  open_small_claim().run_random_steps(150)
 }

@@ -18,6 +18,7 @@ var selected_id = policy_id
 live saved = storage.slot("claim", sample.burglary(), on.outside_change: @history.clear())
 
 pub live file = @saved.value
+pub live is_unreadable = @saved.is_unreadable
 pub live outline = @file.outline
 pub live arranged = @file.arranged()
 pub live sheet = @file.settled()
@@ -72,6 +73,8 @@ pub fn move(id: Id, holder: Id?, before: Id? = none) {
   if changed.move(id, holder, before) {
     save(changed)
     select(id)
+  } else if holder is some(target) and @outline.nearest_level(target) != target {
+    toasts.show("An item can only hold earlier payments.", kind: :warning)
   } else {
     toasts.show("Levels and earlier payments have to stay inside the policy.", kind: :warning)
   }

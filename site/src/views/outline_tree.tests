@@ -1,6 +1,10 @@
 import test_tabs { css }
-import ../helpers { names, open_small_claim, payments, row, to_be_paid }
-import ../rules/fixtures { contents, laptop, seiko, valuables, watches }
+import ../helpers { names, open_claim, open_small_claim, payments, row, to_be_paid }
+import ../rules/claim_file { ClaimFile }
+import ../rules/fixtures {
+  brooch, contents, laptop, omega, seiko, small_outline, valuables, watches,
+}
+import ../sample
 
 with test_tabs
 
@@ -60,4 +64,19 @@ test "a level can't go inside itself, or out of the policy" {
   tab.press("alt+shift+left")
   expect tab.is_visible("Levels and earlier payments have to stay inside the policy.")
   expect tab.is_disabled("Undo")
+}
+
+test "an item can't go inside one that holds an earlier payment" {
+  var file = ClaimFile(small_outline())
+  expect file.move(brooch, omega)
+  tab = open_claim(file)
+  tab.drag(row(laptop), row(omega))
+  expect tab.is_visible("An item can only hold earlier payments.") and tab.is_disabled("Undo")
+}
+
+test "a row lands where it's dropped at the end of a long outline" {
+  tab = open_claim(sample.burglary())
+  tab.scroll_by(css(".outline"), 0.0, 5000.0)
+  tab.drag(css(".entry b", text: "Cordless drill"), css(".entry b", text: "Break-in damage"))
+  expect names(tab).ends_with("Kitchen window, Cordless drill")
 }

@@ -53,10 +53,25 @@ html, body { background: var(--paper); font-variant-numeric: tabular-nums; }
 .fields label { gap: .2rem; min-width: 0; font-size: .8rem; }
 .fields :is(input, select) { width: 100%; min-width: 0; }
 .fields .whole-row { grid-column: 1 / -1; }
-.fields .thirds { display: grid; grid-template-columns: 1.2fr 1fr 1.3fr; gap: .6rem; align-items: end; }
+
+.fields .thirds {
+  display: grid;
+  grid-template-columns: 1.2fr 1fr 1.3fr;
+  gap: .6rem;
+  align-items: end;
+}
+
 .fields input:invalid { border-color: var(--limits); }
 
-.screen, .with-details { display: grid; flex: 1; gap: .75rem; grid-template-columns: minmax(0, 1fr); min-height: 0; margin: 0; padding: 0; }
+.screen, .with-details {
+  display: grid;
+  flex: 1;
+  gap: .75rem;
+  grid-template-columns: minmax(0, 1fr);
+  min-height: 0;
+  margin: 0;
+  padding: 0;
+}
 
 @media screen and (min-width: 66rem) {
   .screen { grid-template-rows: minmax(0, 1fr); }

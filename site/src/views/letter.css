@@ -4,14 +4,39 @@ aside p { margin: 0; }
 .letter { display: block; padding: 2.2rem 1rem; overflow-wrap: anywhere; }
 .letter > * { max-width: 46rem; margin-inline: auto; }
 .letter :is(h2, h3) { font-family: var(--font-heading); }
-hgroup { margin-bottom: 1.2rem; padding-bottom: 1rem; border-bottom: 3px double var(--border); text-align: center; }
-.letter hgroup h2 { font-size: 1.8rem; }
-.opening { margin-block: .7rem; font-family: var(--font-heading); font-size: 1.1rem; line-height: 1.5; }
 
-h3 { margin: 1.8rem 0 .7rem; padding-bottom: .25rem; border-bottom: 1px solid var(--foreground); font-size: 1.15rem; break-after: avoid; }
+hgroup {
+  margin-bottom: 1.2rem;
+  padding-bottom: 1rem;
+  border-bottom: 3px double var(--border);
+  text-align: center;
+}
+
+.letter hgroup h2 { font-size: 1.8rem; }
+
+.opening {
+  margin-block: .7rem;
+  font-family: var(--font-heading);
+  font-size: 1.1rem;
+  line-height: 1.5;
+}
+
+h3 {
+  margin: 1.8rem 0 .7rem;
+  padding-bottom: .25rem;
+  border-bottom: 1px solid var(--foreground);
+  font-size: 1.15rem;
+  break-after: avoid;
+}
+
 h4 { margin: 0 0 .3rem; font-family: var(--font-sans); font-size: .9rem; }
 
-.accounts { display: grid; grid-template-columns: repeat(auto-fill, minmax(min(19rem, 100%), 1fr)); gap: 1rem; }
+.accounts {
+  display: grid;
+  grid-template-columns: repeat(auto-fill, minmax(min(19rem, 100%), 1fr));
+  gap: 1rem;
+}
+
 .accounts > div { break-inside: avoid; }
 
 @media screen and (width < 66rem) { aside { order: -1; } }

@@ -24,7 +24,9 @@
   background-size: calc(var(--depth) * 16px) 100%;
 }
 
-.outline :global(.tree-row[aria-expanded]:not([aria-selected="true"])) { background-color: color-mix(in srgb, var(--paper) 70%, transparent); }
+.outline :global(.tree-row[aria-expanded]:not([aria-selected="true"])) {
+  background-color: color-mix(in srgb, var(--paper) 70%, transparent);
+}
 
 .outline :global(.tree-row:has(.drop-target)) { box-shadow: inset 0 0 0 2px var(--paid); }
 

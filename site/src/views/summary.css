@@ -1,15 +1,46 @@
-.summary { display: grid; grid-template-columns: 1fr 1fr 3.6fr 1.25fr; gap: .6rem; align-items: start; }
+.summary {
+  display: grid;
+  grid-template-columns: 1fr 1fr 3.6fr 1.25fr;
+  gap: .6rem;
+  align-items: start;
+}
 
 .figure { display: grid; padding: .55rem .9rem; border-radius: var(--radius); }
 .figure span { color: var(--muted-foreground); font-size: .8rem; }
-.figure strong { color: var(--tone-color, inherit); font-size: 1.25rem; font-weight: 600; white-space: nowrap; }
+
+.figure strong {
+  color: var(--tone-color, inherit);
+  font-size: 1.25rem;
+  font-weight: 600;
+  white-space: nowrap;
+}
+
 .unfiled strong { color: var(--muted-foreground); }
 .payable { background: #0f6b5c; color: #fff; }
 .payable span { color: #d3efe8; }
 
-.stages small { display: block; margin-top: .2rem; color: var(--muted-foreground); text-align: center; }
-.stages :global(ul) { display: grid; grid-template-columns: repeat(3, 1fr); gap: .5rem; counter-reset: stage; }
-.stages :global(li) { gap: 0; padding: 0 .3rem; border: 1px solid var(--border); border-radius: var(--radius); background: var(--sheet); }
+.stages small {
+  display: block;
+  margin-top: .2rem;
+  color: var(--muted-foreground);
+  text-align: center;
+}
+
+.stages :global(ul) {
+  display: grid;
+  grid-template-columns: repeat(3, 1fr);
+  gap: .5rem;
+  counter-reset: stage;
+}
+
+.stages :global(li) {
+  gap: 0;
+  padding: 0 .3rem;
+  border: 1px solid var(--border);
+  border-radius: var(--radius);
+  background: var(--sheet);
+}
+
 .stages .figure { padding-inline: .3rem; counter-increment: stage; }
 .stages .figure span::before { content: counter(stage) ". "; }
 

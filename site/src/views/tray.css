@@ -2,7 +2,18 @@
 .badge { font-family: var(--font-sans); vertical-align: middle; }
 .hint { margin: 0; color: var(--muted-foreground); font-size: .8rem; }
 
-ul { display: grid; grid-template-columns: repeat(auto-fill, minmax(12rem, 1fr)); gap: .4rem; align-content: start; max-height: 60dvh; margin: 0; padding: 2px; overflow: auto; list-style: none; }
+ul {
+  display: grid;
+  grid-template-columns: repeat(auto-fill, minmax(min(12rem, 100%), 1fr));
+  gap: .4rem;
+  align-content: start;
+  max-height: 60dvh;
+  margin: 0;
+  padding: 2px;
+  overflow: auto;
+  list-style: none;
+}
+
 li { margin: 0; }
 
 .slip {
@@ -47,5 +58,5 @@ li { margin: 0; }
 /* Where the panels are stacked, the items are a strip just above the outline. */
 @media (width < 66rem) {
   .hint, ul { order: 1; }
-  ul { grid-template-columns: none; grid-auto-columns: 10rem; grid-auto-flow: column; }
+  ul { grid-template-columns: none; grid-auto-columns: 8.75rem; grid-auto-flow: column; }
 }

@@ -109,14 +109,8 @@ fn depreciation_rule(outline: Outline, above: [Id], loss: Loss) -> Rule {
 fn deductible_steps(outline: Outline) -> List<Step> {
   claim deducts_each_once(result, outline)
 
-  levels = levels_upward(outline)
-  steps =
-    levels.map(level => Step { scope: level.id, rule: :deductible(level.terms().deductible.units) })
-  prove every at, level in levels { deducts_once(steps, level) } by {
-    is_only_deductible(steps, at, level.id)
-  }
-
-  steps
+  levels_upward(outline)
+    .map(level => Step { scope: level.id, rule: :deductible(level.terms().deductible.units) })
 }
 
 fn cap_steps(outline: Outline) -> List<Step> {
@@ -132,9 +126,7 @@ fn cap_steps(outline: Outline) -> List<Step> {
       every item in outline.entries { applies_cap(steps, outline, levels[i], item) }
     }
 
-    more = cap_each_item(outline, level)
-    proof joining_keeps_rooms(steps, more)
-    steps.append(more)
+    steps.append(cap_each_item(outline, level))
   }
 
   steps

@@ -44,6 +44,7 @@ pub fn settle(outline: Outline, order: Order) -> Worksheet {
   steps = plan(outline, order)
   var sheet = Worksheet(outline.items())
   for at, step in steps {
+    // Every planned step gets one pass, which is what ties the plan's claims to the worksheet's.
     invariant sheet.passes.map(pass => pass.step) == steps[..at]
 
     sheet.apply(step)

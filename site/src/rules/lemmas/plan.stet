@@ -8,9 +8,6 @@ proof fn joining_keeps_rooms(a: [Step], b: [Step]) {
   claim every step in b {
     if step.rule.room() is some(room) { holds_to(a + b, step.scope, room) }
   }
-
-  prove every i, step in a { (a + b)[i] == step }
-  prove every i, step in b { (a + b)[a.size + i] == step }
 }
 
 proof fn joining_keeps_rules(a: [Step], b: [Step], outline: Outline) {
@@ -31,10 +28,4 @@ proof fn joining_keeps_rules(a: [Step], b: [Step], outline: Outline) {
 
 spec fn deducts_nothing(steps: [Step]) -> Bool {
   every step in steps { step.rule is not :deductible(_) }
-}
-
-proof fn is_only_deductible(steps: [Step], at: Int, level: Id) {
-  require 0 <= at < steps.size and steps[at].is_deductible_of(level)
-  require every i, step in steps { i == at or step.scope != level }
-  claim steps.count(step => step.is_deductible_of(level)) == 1
 }

@@ -2,21 +2,10 @@ part of settlement
 
 // These carry what the plan promises over to a worksheet that has applied all of its steps.
 
-proof fn rooms_are_kept(sheet: Worksheet, steps: [Step]) {
-  require sheet.passes.map(pass => pass.step) == steps
-  claim every step in steps {
-    if step.rule.room() is some(room) { paid_within(sheet.lines, step.scope) <= room }
-  }
-
-  prove every i, step in steps { sheet.passes[i].step == step }
-}
-
 proof fn limit_is_kept(sheet: Worksheet, steps: [Step], outline: Outline, level: Entry) {
   require sheet.passes.map(pass => pass.step) == steps
   require applies_limit(steps, outline, level)
   claim keeps_limit(sheet, outline, level)
-
-  rooms_are_kept(sheet, steps)
 }
 
 proof fn cap_is_kept(sheet: Worksheet, steps: [Step], outline: Outline, level: Entry) {
@@ -25,26 +14,6 @@ proof fn cap_is_kept(sheet: Worksheet, steps: [Step], outline: Outline, level: E
     == outline.entries.filter(entry => entry.kind is :item(_))
   require every item in outline.entries { applies_cap(steps, outline, level, item) }
   claim keeps_cap(sheet, outline, level)
-
-  rooms_are_kept(sheet, steps)
-  prove every i, line in sheet.lines {
-    line.item == outline.entries.filter(entry => entry.kind is :item(_))[i]
-  }
-
-  prove every line in sheet.lines {
-    line.item.kind is :item(_) and applies_cap(steps, outline, level, line.item)
-  }
-
-  prove every at, line in sheet.lines {
-    line.payment <= paid_within(sheet.lines, line.item.id)
-  } by {
-    counts_toward_itself(sheet.lines, at)
-  }
-}
-
-proof fn counts_toward_itself(lines: [Line], at: Int) {
-  require 0 <= at < lines.size
-  claim lines[at].payment <= paid_within(lines, lines[at].item.id)
 }
 
 proof fn deductible_is_taken_once(sheet: Worksheet, steps: [Step], level: Entry) {
@@ -55,7 +24,6 @@ proof fn deductible_is_taken_once(sheet: Worksheet, steps: [Step], level: Entry)
   if level.kind is :level(terms)
       and steps.find(Step { scope: level.id, rule: :deductible(terms.deductible.units) })
         is some(at) {
-    prove sheet.passes[at].step == steps[at]
     only_pass_takes_all(sheet.passes, at, level.id)
   }
 }
@@ -64,7 +32,4 @@ proof fn only_pass_takes_all(passes: [Pass], at: Int, level: Id) {
   require 0 <= at < passes.size and passes[at].step.is_deductible_of(level)
   require passes.count(pass => pass.step.is_deductible_of(level)) == 1
   claim passes.sum(pass => pass.taken_as_deductible(level)) == passes[at].taken
-
-  prove passes.without(at).count(pass => pass.step.is_deductible_of(level)) == 0
-  prove passes.without(at).sum(pass => pass.taken_as_deductible(level)) == 0
 }

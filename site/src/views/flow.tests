@@ -43,3 +43,17 @@ test "a claim with nothing filed has no river" {
   tab.click("Flow")
   expect tab.is_visible(css(".river .empty")) and tab.count(css(".band")) == 0
 }
+
+test "a stream narrows on its way up through a gate" {
+  tab = open_small_claim()
+  tab.click("Flow")
+  stream = css(".tone-depreciation .cut")
+  expect tab.attribute(stream, "data-tip") == "Laptop: $1,000.00"
+
+  // The laptop runs from $9,000 to $11,000 across the bottom, and $9,500 to $10,500 across the top.
+  numbers = (tab.attribute(stream, "d") else "").words()
+    .list()
+    .filter_map(word => word.trim_chars(ascii_set("MCH")).to_float())
+  corners = [0, 13, 6, 8].map(at => (numbers[at] * 11.0).round())
+  expect corners == [9000.0, 11_000.0, 9500.0, 10_500.0]
+}

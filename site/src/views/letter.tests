@@ -1,5 +1,8 @@
 import test_tabs { css }
-import ../helpers { enter, open_small_claim }
+import ../helpers { enter, open_claim, open_small_claim }
+import ../rules/claim_file { ClaimFile }
+import ../rules/fixtures { bicycle, brooch, omega, small_outline }
+import ../rules/order { Order }
 
 with test_tabs
 
@@ -41,4 +44,21 @@ test "only the letter is printed" {
   expect others.all(part => tab.is_visible(part))
   tab.set_printing(true)
   expect tab.is_visible(css(".letter")) and not others.any(part => tab.is_visible(part))
+}
+
+test "the statement of a fully filed claim follows its policy's order, and has no warning" {
+  order = Order { first: :limits, second: :depreciation, third: :deductibles }
+  var file = ClaimFile { ..ClaimFile(small_outline()), order }
+  expect file.remove(bicycle) and file.move(brooch, omega)
+  tab = open_claim(file)
+  tab.click("Statement")
+  expect tab.has_text(css(".letter"), "limits first, then depreciation, and then deductibles.")
+  expect tab.texts(css(".overall .reason")) == [
+    "1 item went over the $1,500 cap, counting earlier payments.",
+    "$5,500.00 in all is over the $3,000.00 left of the $4,000 limit after $1,000.00 paid earlier.",
+    "$5,000.00 in all is over the $3,120.00 left of the $4,120 limit after $1,000.00 paid earlier.",
+    "Taken from 1 item, for age and wear.",
+    "$1,000.00 is taken once, from the $2,496.00 that reached it.",
+  ]
+  expect not tab.is_visible(css(".alert.warning"))
 }

@@ -51,6 +51,24 @@ test "depreciation has the nearest rate and maximum, unless the item has its own
   expect payments(outline) == [7_000, 4_000, 3_000, 500]
 }
 
+test "an item that's assessed at 0% loses nothing, however old it is" {
+  var outline = Outline("Policy", Terms { yearly_depreciation: 10 })
+  _ = outline.add(policy_id, "Violin", :item(Loss { claimed: 100, age: 8, depreciation: 0 }))
+  expect payments(outline) == [10_000]
+}
+
+test "the nearest maximum applies, whether it's larger or smaller than the one above it" {
+  var outline = Outline("Policy", Terms { yearly_depreciation: 10, max_depreciation: 50 })
+  clothes = outline.add(policy_id, "Clothes", :level(Terms { max_depreciation: 80 }))
+  furs = outline.add(clothes, "Furs", :level(Terms { max_depreciation: 0 }))
+  shoes = outline.add(clothes, "Shoes", :level(Terms {}))
+  for level in [some(policy_id), clothes, furs, shoes] {
+    _ = outline.add(level, "Old thing", :item(Loss { claimed: 100, age: 9 }))
+  }
+
+  expect payments(outline) == [5_000, 2_000, 10_000, 2_000]
+}
+
 test "a claim with no items has no lines" {
   expect payments(Outline("Policy", Terms { limit: 0, deductible: 500 })).is_empty()
 }

@@ -16,6 +16,10 @@ pub fn open_claim(file: ClaimFile, has_touch_screen: Bool = false) -> BrowserTab
 // Opens the claim that's worked out by hand in rules/fixtures.tests.
 pub fn open_small_claim() -> BrowserTab { open_claim(ClaimFile(small_outline())) }
 
+pub fn saved_claim(tab: BrowserTab) -> ClaimFile {
+  json.try_decode<ClaimFile>(tab.stored(:local, "claim") else "") else panic("no claim is saved")
+}
+
 pub fn summary(tab: BrowserTab) -> Text { tab.texts(css(".summary strong")).join(" ") }
 
 pub fn to_be_paid(tab: BrowserTab) -> Text { tab.texts(css(".summary .payable strong")).join("") }

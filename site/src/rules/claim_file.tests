@@ -1,5 +1,7 @@
 import ./entries { Loss, policy_id }
-import ./fixtures { bicycle, contents, laptop, omega, seiko, small_outline, valuables, watches }
+import ./fixtures {
+  bicycle, contents, laptop, omega, seiko, small_outline, unusual_file, valuables, watches,
+}
 
 fn names(file: ClaimFile) -> Text { file.arranged().map(entry => entry.name).join(", ") }
 
@@ -22,4 +24,15 @@ test "an odd cent stays with its item when equal siblings are reordered" {
   expect file.move(3, policy_id, 1) and names(file) == "Policy, C, A, B"
   expect file.settled().lines.map(line => "{line.item.name} {line.payment}")
     == ["A 6666", "B 6667", "C 6667"]
+}
+
+test "what an item would be paid under a level follows the policy's order" {
+  order = Order { first: :limits, second: :deductibles, third: :depreciation }
+  terms = Terms { limit: 600, deductible: 100, yearly_depreciation: 10 }
+  var file = ClaimFile { ..ClaimFile(Outline("Policy", terms)), order }
+  expect file.outline.add(none, "Sofa", :item(Loss { claimed: 1000, age: 2 })) == 1
+
+  // 1,000 is held to 600, loses 100, and then a fifth. The usual order would pay 600.
+  expect file.payment_if_filed(1, policy_id) == 40_000
+  expect file.payment_if_filed(1, 99) is none
 }

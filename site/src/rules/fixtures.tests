@@ -1,5 +1,7 @@
 // A claim that's small enough to work out by hand, and meets every kind of reduction.
+import ./claim_file { ClaimFile, Heading }
 import ./entries { Id, Loss, Terms, policy_id }
+import ./order { Order }
 import ./outline { Outline }
 
 pub const contents: Id = 1
@@ -33,4 +35,14 @@ pub fn small_outline() -> Outline {
   _ = outline.add(valuables, "Lost brooch", :earlier_payment(1000))
   _ = outline.add(none, "Bicycle", :item(Loss { claimed: 500 }))
   outline
+}
+
+// The same outline in a file where nothing has its default, so a test sees any part that's reset.
+pub fn unusual_file() -> ClaimFile {
+  ClaimFile {
+    heading: Heading { claimant: "Ann Lee", reference: "7", loss: "the theft" },
+    order: Order { first: :limits, second: :depreciation, third: :deductibles },
+    outline: small_outline(),
+    arrangement: [laptop, valuables, brooch, watches, seiko, omega],
+  }
 }

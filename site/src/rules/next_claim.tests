@@ -1,5 +1,5 @@
 import ./entries { Loss, Terms, policy_id }
-import ./fixtures { contents, omega, small_outline, valuables, watches }
+import ./fixtures { brooch, contents, omega, small_outline, unusual_file, valuables, watches }
 
 test "this claim's payments count against every limit in the next" {
   var outline = small_outline()
@@ -17,4 +17,11 @@ test "a payment of more than the largest amount is carried whole" {
   }
 
   expect next_claim(ClaimFile(outline)).outline.paid_earlier(policy_id) == 270_000_000_000
+}
+
+test "the next claim keeps the order of stages, the arrangement and the claimant" {
+  next = next_claim(unusual_file())
+  expect next.order == unusual_file().order
+  expect next.arrangement == [valuables, brooch, watches]
+  expect next.heading == Heading { claimant: "Ann Lee" }
 }

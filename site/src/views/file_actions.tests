@@ -1,5 +1,6 @@
 import test_tabs { BrowserTab, css, wait }
-import ../helpers { names, open_small_claim, to_be_paid }
+import ../helpers { names, open_claim, open_small_claim, saved_claim, to_be_paid }
+import ../rules/fixtures { unusual_file }
 
 with test_tabs
 
@@ -39,6 +40,15 @@ test "a saved file opens as it was" {
   choose_file(tab, tab.downloads()[0].text())
   tab.click("Replace")
   expect to_be_paid(tab) == "$3,120.00"
+}
+
+test "a saved file keeps its heading, its order of stages and its arrangement" {
+  tab = open_claim(unusual_file())
+  tab.click("Save to a file")
+  start_new(tab, "Blank policy")
+  choose_file(tab, tab.downloads()[0].text())
+  tab.click("Replace")
+  expect saved_claim(tab) == unusual_file()
 }
 
 test "a file that would take the deductible twice is refused" {

@@ -1,6 +1,6 @@
-// A plain model of a settlement, which recurses down the outline and doesn't round. It finds what's
-// above an entry by going from holder to holder, which the real code never does.
-import ./entries { Entry, Id, policy_id }
+// A plain model of a settlement, written from the README, which recurses down the outline. It finds
+// what's above an entry by going from holder to holder, which the real code never does.
+import ./entries { Entry, Id, Loss, policy_id }
 import ./order { Order, Stage }
 import ./outline { Outline }
 
@@ -21,43 +21,87 @@ pub fn earlier_under(outline: Outline, scope: Id) -> Int {
   earlier
 }
 
-// Each filed item's payment in cents. Only the policy's own rate of depreciation is modeled.
-pub fn modeled_payments(outline: Outline, order: Order) -> Map<Id, F64> {
-  filed = outline.items().filter(item => is_under(outline, item, policy_id))
-  var amounts = Map.of(filed, item => (item.id, F64(item.claimed())))
-  for stage in order.stages() { visit(outline, outline.entries[0], stage, edit amounts) }
-  amounts
+// Why an item lost something, and under which level's terms.
+pub type Cause = unfiled | depreciation | deductible(Id) | cap(Id) | limit(Id)
+
+// An item's payment, and all that it lost on the way there, in cents.
+pub data Outcome { payment: Int, losses: List<(Cause, Int)> = [] }
+
+pub fn modeled_outcomes(outline: Outline, order: Order) -> Map<Id, Outcome> {
+  var outcomes = Map<Id, Outcome>()
+  for entry in outline.entries {
+    :item(loss) = entry.kind else continue
+    var outcome = Outcome { payment: loss.claimed.units }
+    if not is_under(outline, entry, policy_id) { outcome.lose(:unfiled, loss.claimed.units) }
+    outcomes[entry.id] = outcome
+  }
+
+  for stage in [order.first, order.second, order.third] {
+    visit_level(outline, outline.entries[0], stage, edit outcomes)
+  }
+
+  outcomes
 }
 
-fn visit(outline: Outline, entry: Entry, stage: Stage, edit amounts: Map<Id, F64>) {
-  items = outline.items().filter(item => is_under(outline, item, entry.id)).map(item => item.id)
-  if stage == :limits and entry.terms().item_cap is some(cap) {
-    for id in items {
-      shrink_to(F64(cap.units - earlier_under(outline, id)), [id], edit amounts)
+fn visit_level(outline: Outline, level: Entry, stage: Stage, edit outcomes: Map<Id, Outcome>) {
+  :level(terms) = level.kind else return
+  for child in outline.entries.filter(entry => entry.holder() == level.id) {
+    if child.kind is :item(loss) {
+      visit_item(outline, child, loss, stage, edit outcomes[child.id])
+    } else {
+      visit_level(outline, child, stage, edit outcomes)
     }
   }
 
-  for child in outline.entries {
-    if child.holder() == entry.id { visit(outline, child, stage, edit amounts) }
+  items = outline.entries
+    .filter(entry => entry.kind is :item(_) and is_under(outline, entry, level.id))
+    .map(item => item.id)
+  total = items.sum(id => outcomes[id].payment)
+  if stage == :deductibles {
+    spread(min(terms.deductible.units, total), :deductible(level.id), items, edit outcomes)
   }
 
-  total = total_of(items, amounts)
-  yearly = outline.entries[0].terms().yearly_depreciation else 0
-  most = match (stage, entry.kind) {
-    (:depreciation, :item(loss)) => total * F64(100 - yearly * loss.age) / 100.0
-    (:deductibles, :level(terms)) => total - F64(terms.deductible.units)
-    (:limits, :level(terms)) =>
-      F64((terms.limit else return).units - earlier_under(outline, entry.id))
-    else => return
+  if stage == :limits and terms.limit is some(limit) {
+    excess = total + earlier_under(outline, level.id) - limit.units
+    spread(excess.clamp(0, total), :limit(level.id), items, edit outcomes)
+  }
+}
+
+fn visit_item(outline: Outline, item: Entry, loss: Loss, stage: Stage, edit outcome: Outcome) {
+  levels = holders_nearest_first(outline, item)
+  if stage == :depreciation {
+    yearly = levels.filter_map(level => level.terms().yearly_depreciation).first() else 0
+    most = levels.filter_map(level => level.terms().max_depreciation).first() else 100
+    percent = loss.depreciation else min(loss.age * yearly, most)
+    outcome.lose(:depreciation, outcome.payment * percent / 100)
   }
 
-  shrink_to(most, items, edit amounts)
+  if stage == :limits {
+    for level in levels {
+      cap = level.terms().item_cap else continue
+      excess = outcome.payment + earlier_under(outline, item.id) - cap.units
+      outcome.lose(:cap(level.id), excess.clamp(0, outcome.payment))
+    }
+  }
 }
 
-fn shrink_to(most: F64, items: [Id], edit amounts: Map<Id, F64>) {
-  total = total_of(items, amounts)
-  if total <= max(most, 0.0) { return }
-  for id in items { amounts[id] = amounts[id] * max(most, 0.0) / total }
+fn holders_nearest_first(outline: Outline, entry: Entry) -> List<Entry> {
+  holder = outline.get(entry.holder() else return []) else panic("a holder has gone")
+  [holder] + holders_nearest_first(outline, holder)
 }
 
-fn total_of(items: [Id], amounts: Map<Id, F64>) -> F64 { items.sum(id => amounts[id]) }
+// Odd cents go to the largest remainders, and in a tie to the item that was entered first.
+fn spread(amount: Int, cause: Cause, items: [Id], edit outcomes: Map<Id, Outcome>) {
+  if amount == 0 { return }
+  total = i128(items.sum(id => outcomes[id].payment))
+  exact = Map.of(items, id => (id, i128(amount) * i128(outcomes[id].payment)))
+  odd_cents = amount - items.sum(id => Int(exact[id] / total))
+  for rank, id in items.sorted_by(id => (-(exact[id] % total), id)) {
+    outcomes[id].lose(cause, Int(exact[id] / total) + (if rank < odd_cents { 1 } else { 0 }))
+  }
+}
+
+fn Outcome.lose(edit self, cause: Cause, amount: Int) {
+  if amount > 0 { @losses.push((cause, amount)) }
+  @payment -= amount
+}

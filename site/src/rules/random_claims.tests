@@ -1,59 +1,82 @@
 // Builds claims at random, and checks the brief's rules on them.
 import ./claim_file { ClaimFile }
 import ./entries { Id, Kind, Loss, Terms, policy_id }
-import ./model { earlier_under, is_under, modeled_payments }
-import ./money { Amount, Dollars }
+import ./model { Cause, Outcome, earlier_under, is_under, modeled_outcomes }
+import ./money { Amount, Dollars, Percent }
 import ./next_claim { next_claim }
 import ./order { Order }
 import ./outline { Outline }
 import ./statement
+import ./steps { Step }
 import ./worksheet { Line }
+import ../sample
 
 type Pick = Int where 0 <= it <= 11
 type Sum = Int where 0 <= it <= 5000
 
+// The amounts are of a size, so that deductibles, caps and limits all have something to take.
+type Drawn =
+  | level(limit: Sum?, cap: Sum?, deductible: Sum, yearly: Percent?, most: Percent?)
+  | item(claimed: Sum, age: Pick, own: Percent?)
+  | payment(amount: Sum)
+
 type Edit =
-  | add_level(holder: Pick, limit: Sum?, cap: Sum?, deductible: Sum)
-  | add_item(holder: Pick, claimed: Sum, age: Pick)
-  | add_payment(holder: Pick, amount: Sum)
-  | move(entry: Pick, holder: Pick, before: Pick)
+  | add(holder: Pick, drawn: Drawn)
+  | add_nested(holder: Pick, outer: Drawn, middle: Drawn, inner: Drawn)
+  | add_of_any_size(holder: Pick, kind: Kind)
+  | add_unfiled(claimed: Sum, age: Pick, own: Percent?)
+  | revise(entry: Pick, drawn: Drawn)
+  | move(entry: Pick, holder: Pick?, before: Pick)
   | remove(entry: Pick)
 
 fn cents(sum: Sum) -> Amount { Dollars.units(sum) }
+
+fn kind_of(drawn: Drawn) -> Kind {
+  match drawn {
+    :level(limit, cap, deductible, yearly, most) => :level(Terms {
+      limit: limit.map(cents),
+      item_cap: cap.map(cents),
+      deductible: cents(deductible / 10),
+      yearly_depreciation: yearly,
+      max_depreciation: most,
+    })
+    :item(claimed, age, own) => :item(Loss { claimed: cents(claimed), age, depreciation: own })
+    :payment(amount) => :earlier_payment(cents(amount / 4))
+  }
+}
 
 fn pick(file: ClaimFile, choice: Pick) -> Id {
   file.outline.entries[choice % file.outline.entries.size].id
 }
 
-fn add_to(edit file: ClaimFile, choice: Pick, kind: Kind) -> Bool {
-  holders = file.outline.entries.filter(entry => entry.can_hold(kind))
-  file.outline.add(holders[choice % holders.size].id, "", kind) is not none
+// A choice of 0 is the newest entry that can hold it.
+fn add_to(edit file: ClaimFile, choice: Pick, kind: Kind) {
+  holders = file.outline.entries.filter(entry => entry.can_hold(kind)).reversed()
+  expect file.outline.add(holders[choice % holders.size].id, "", kind) is not none
 }
 
-fn make(edit file: ClaimFile, change: Edit) -> Bool {
+fn make(edit file: ClaimFile, change: Edit) {
   match change {
-    :add_level(holder, limit, cap, deductible) => {
-      terms = Terms {
-        limit: limit.map(cents),
-        item_cap: cap.map(cents),
-        deductible: cents(deductible / 10),
-      }
-
-      add_to(edit file, holder, :level(terms))
+    :add(holder, drawn) => add_to(edit file, holder, kind_of(drawn))
+    :add_nested(holder, outer, middle, inner) => {
+      add_to(edit file, holder, kind_of(outer))
+      add_to(edit file, 0, kind_of(middle))
+      add_to(edit file, 0, kind_of(inner))
     }
-    :add_item(holder, claimed, age) =>
-      add_to(edit file, holder, :item(Loss { claimed: cents(claimed), age }))
-    :add_payment(holder, amount) => add_to(edit file, holder, :earlier_payment(cents(amount / 4)))
+    :add_of_any_size(holder, kind) => add_to(edit file, holder, kind)
+    :add_unfiled(claimed, age, own) =>
+      _ = file.outline.add(none, "", kind_of(:item(claimed, age, own)))
+    :revise(entry, drawn) => _ = file.outline.revise(pick(file, entry), "", kind_of(drawn))
     :move(entry, holder, before) =>
-      file.move(pick(file, entry), pick(file, holder), pick(file, before))
-    :remove(entry) => file.remove(pick(file, entry))
+      _ = file.move(pick(file, entry), holder.map(it => pick(file, it)), pick(file, before))
+    :remove(entry) => _ = file.remove(pick(file, entry))
   }
 }
 
 fn built(edits: [Edit], order: Order) -> ClaimFile {
   terms = Terms { limit: 90, deductible: 1.01, yearly_depreciation: 7 }
   var file = ClaimFile { ..ClaimFile(Outline("Policy", terms)), order }
-  for change in edits { _ = make(edit file, change) }
+  for change in edits { make(edit file, change) }
   file
 }
 
@@ -81,21 +104,39 @@ test "a claim that's built at random keeps every rule" (edits: List<Edit>, order
   shares =
     lines.flat_map(line => line.reductions).filter(it => it.pass.step.is_deductible_of(policy_id))
   taken = shares.sum(it => it.amount)
-  expect taken == 101 or (taken < 101 and lines.all(line => line.payment == 0))
+  deductible = file.outline.entries[0].terms().deductible.units
+  expect taken == deductible or (taken < deductible and lines.all(line => line.payment == 0))
   expect lines.all(line => line.item.is_filed() or line.payment == 0)
 }
 
-test "payments match the model's, but for a cent of rounding at each reduction" (
+fn cause_of(step: Step) -> Cause {
+  match step.rule {
+    :unfiled => :unfiled
+    :depreciation(_, _) => :depreciation
+    :deductible(_) => :deductible(step.scope)
+    :item_cap(_, level) => :cap(level)
+    :limit(_) => :limit(step.scope)
+  }
+}
+
+fn outcomes(file: ClaimFile) -> Map<Id, Outcome> {
+  Map.of(file.settled().lines, line => {
+    losses: List<(Cause, Int)> = line.reductions.map(it => (cause_of(it.pass.step), it.amount))
+    (line.item.id, Outcome { payment: line.payment, losses })
+  })
+}
+
+test "every payment and reduction matches the model's, to the cent" (
   edits: List<Edit>,
   order: Order,
 ) {
   file = built(edits, order)
-  modeled = modeled_payments(file.outline, order)
-  lines = file.settled().lines
-  roundings = F64(lines.sum(line => line.reductions.size) + lines.size)
-  for line in lines {
-    expect (F64(line.payment) - (modeled.get(line.item.id) else 0.0)).abs() <= roundings
-  }
+  expect outcomes(file) == modeled_outcomes(file.outline, order)
+}
+
+test "the sample matches the model in every order" (order: Order) {
+  file = ClaimFile { ..sample.burglary(), order }
+  expect outcomes(file) == modeled_outcomes(file.outline, order)
 }
 
 test "the statement has every item, and its account of the whole claim adds up" (

@@ -7,8 +7,18 @@ import ./money { Cents }
 // and the outline doesn't know in which order the page shows them.
 pub type Outline { pub readonly entries: List<Entry> }
   claim is_sound(@entries)
+  // An earlier payment only goes or changes when that's what was asked for.
+  claim every pub method except [revise, remove] { keeps_earlier_payments(old @entries, @entries) }
 
 pub Outline is Json
+
+spec fn keeps_earlier_payments(before: [Entry], after: [Entry]) -> Bool {
+  every payment in before {
+    if payment.kind is :earlier_payment(_) {
+      any entry in after { entry.id == payment.id and entry.kind == payment.kind }
+    }
+  }
+}
 
 fn is_sound(entries: [Entry]) -> Bool {
   starts_with_policy(entries)
@@ -50,13 +60,33 @@ pub fn Outline.nearest_level(self, id: Id) -> Id? {
 }
 
 // What earlier claims were paid under a level or for an item, at any depth.
+pub spec fn earlier_within(outline: Outline, scope: Id) -> Int {
+  outline.entries.sum(entry => entry.paid_earlier_within(scope))
+}
+
 pub fn Outline.paid_earlier(self, scope: Id) -> Cents {
+  claim result == earlier_within(self, scope)
+
   @entries.sum(entry => entry.paid_earlier_within(scope))
+}
+
+pub spec fn Outline.has_place_for(self, holder: Id?, kind: Kind) -> Bool {
+  id = holder else return kind is :item(_)
+  any entry in @entries { entry.id == id and entry.can_hold(kind) }
 }
 
 // Returns the new entry's id, or none if it can't go there.
 pub fn Outline.add(edit self, holder: Id?, name: Str, kind: Kind) -> Id? {
   claim if result is none { identical(self, old self) }
+  claim (result is not none) == (old self).has_place_for(holder, kind)
+
+  // The new entry is as it was asked for, and the others are as they were.
+  claim if result is some(id) {
+    @entries.last() is some(added)
+      and @entries == old @entries + [added]
+      and (added.id, added.holder(), added.kind) == (id, holder, kind)
+      and added.name == name
+  }
 
   id = next_id(@entries)
   var proposed = copy @entries
@@ -65,6 +95,14 @@ pub fn Outline.add(edit self, holder: Id?, name: Str, kind: Kind) -> Id? {
 }
 
 pub fn Outline.add_unfiled(edit self, items: [ListedItem]) {
+  spec count = old @entries.size
+  claim @entries.size == count + items.size and @entries[..count] == old @entries
+  claim every i, item in items {
+    @entries.get(count + i) is some(added)
+      and not added.is_filed()
+      and (added.name, added.kind) == (item.name, Kind.item(item.loss))
+  }
+
   var proposed = copy @entries
   for item in items {
     proposed.push(Entry {
@@ -78,8 +116,29 @@ pub fn Outline.add_unfiled(edit self, items: [ListedItem]) {
   if not @accept(proposed) { panic("an item needs no holder") }
 }
 
+spec fn is_same_sort(a: Kind, b: Kind) -> Bool {
+  match a {
+    :level(_) => b is :level(_)
+    :item(_) => b is :item(_)
+    :earlier_payment(_) => b is :earlier_payment(_)
+  }
+}
+
 pub fn Outline.revise(edit self, id: Id, name: Str, kind: Kind) -> Bool {
   claim result or identical(self, old self)
+
+  // New terms or a new amount are never refused.
+  claim every entry in old @entries {
+    if entry.id == id and is_same_sort(entry.kind, kind) { result }
+  }
+
+  // Only that entry's name and kind change.
+  claim @entries.size == old @entries.size
+  claim if result {
+    every i, entry in old @entries {
+      @entries[i] == (if entry.id == id { Entry { ..entry, name, kind } } else { entry })
+    }
+  }
 
   position = @entries.find_where(entry => entry.id == id) else return false
   var proposed = copy @entries

@@ -2,14 +2,14 @@
 import ./entries { Entry, Id, Loss }
 import ./money { Amount, Percent }
 import ./order { Order, Stage }
-import ./outline { Outline }
+import ./outline { Outline, earlier_within }
 import ./steps { Ceiling, Rule, Step }
 
 part lemmas/plan
 
 // What's left of a limit or a cap after earlier payments.
 pub spec fn room_left(outline: Outline, scope: Id, limit: Amount) -> Int {
-  max(limit.units - outline.entries.sum(entry => entry.paid_earlier_within(scope)), 0)
+  max(limit.units - earlier_within(outline, scope), 0)
 }
 
 pub spec fn holds_to(steps: [Step], scope: Id, room: Int) -> Bool {

@@ -3,6 +3,8 @@ import ./entries { Entry, Id, Kind, Terms, policy_id }
 import ./item_list { ListedItem }
 import ./money { Cents }
 
+part lemmas/outline
+
 // A policy's levels and all that's in them. The entries stay in the order that they were entered,
 // and the outline doesn't know in which order the page shows them.
 pub type Outline { pub readonly entries: List<Entry> }
@@ -147,9 +149,33 @@ pub fn Outline.revise(edit self, id: Id, name: Str, kind: Kind) -> Bool {
   @accept(proposed)
 }
 
+// One entry has a new holder, and every other has the one that it had. None is lost, renamed or
+// given another amount, and one that isn't inside the moved entry doesn't change at all.
+pub spec fn is_moved(before: Outline, after: Outline, id: Id, holder: Id?) -> Bool {
+  after.entries.size == before.entries.size and every i, was in before.entries {
+    now = after.entries[i]
+    now == Entry { ..was, above: now.above }
+      and now.holder() == (if was.id == id { holder } else { was.holder() })
+      and (was.is_within(id) or now == was)
+  }
+}
+
 // Moves an entry with all that it holds. Without a holder, it's no longer filed.
 pub fn Outline.move(edit self, id: Id, holder: Id?) -> Bool {
   claim result or identical(self, old self)
+  claim if result { is_moved(old self, self, id, holder) }
+
+  // Anything can go into a level that isn't inside it.
+  claim every level in old @entries {
+    if level.kind is :level(_) and holder == level.id and (old self).get(id) is not none {
+      result == not level.is_within(id)
+    }
+  }
+
+  // No move frees any of the policy's own limit.
+  claim earlier_within(self, policy_id) == earlier_within(old self, policy_id) by {
+    policy_counts_every_payment(self, old self)
+  }
 
   depth = @get(id)?.above.size else return false
   path = @path_into(holder) else return false
@@ -160,16 +186,44 @@ pub fn Outline.move(edit self, id: Id, holder: Id?) -> Bool {
     if entry.is_within(id) { entry.above = path + entry.above[depth..] }
   }
 
+  proof if @get(id) is some(moved) {
+    moving_keeps_holders(self, proposed, moved, path)
+    if holder is some(target) and @get(target) is some(level) and level.kind is :level(_) {
+      moving_into_level_is_sound(self, proposed, moved, level)
+    }
+  }
+
   @accept(proposed)
+}
+
+pub spec fn lifted_out_of(entry: Entry, id: Id) -> Entry {
+  Entry { ..entry, above: entry.above.filter(other => other != id) }
+}
+
+pub spec fn entries_without(outline: Outline, id: Id) -> [Entry] {
+  outline.entries.filter(entry => entry.id != id).map(entry => lifted_out_of(entry, id))
 }
 
 // Removes one entry. What it held moves up, so that no item or earlier payment goes with it.
 pub fn Outline.remove(edit self, id: Id) -> Bool {
   claim result or identical(self, old self)
+  claim result == (id != policy_id and (old self).get(id) is not none)
+
+  // Every other entry stays, inside all that it was in but the one that has gone.
+  claim if result { @entries == entries_without(old self, id) }
+
+  // Removing a level or an item frees no other limit or cap.
+  claim if (old self).get(id)?.kind is not some(:earlier_payment(_)) {
+    every scope: Id {
+      scope == id or earlier_within(self, scope) == earlier_within(old self, scope)
+    }
+  }
 
   if @get(id) is none { return false }
   var proposed = @entries.filter(entry => entry.id != id)
   for edit entry in proposed { entry.above.retain(other => other != id) }
+  proof if id != policy_id { removing_is_sound(self, proposed, id) }
+  proof removing_keeps_payments(self, proposed, id)
   @accept(proposed)
 }
 

@@ -35,6 +35,8 @@ pub live current_level = @outline.nearest_level(@selected.id) else policy_id
 pub fn select(id: Id) { @selected_id = id }
 
 pub fn add(level: Id?, name: Str, kind: Kind) {
+  claim before save(changed) { changed == ClaimFile { ..@file, outline: changed.outline } }
+
   var changed = copy @file
   id = changed.outline.add(level, name, kind)
     else panic("a level can hold anything, and an item needs no level")
@@ -43,6 +45,8 @@ pub fn add(level: Id?, name: Str, kind: Kind) {
 }
 
 pub fn add_listed(items: [ListedItem]) {
+  claim before save(changed) { changed == ClaimFile { ..@file, outline: changed.outline } }
+
   var changed = copy @file
   changed.outline.add_unfiled(items)
   save(changed)
@@ -50,6 +54,8 @@ pub fn add_listed(items: [ListedItem]) {
 
 // A blank name is ignored, so its field goes back to the old one.
 pub fn rename(id: Id, typed: Str) {
+  claim before save(changed) { changed == ClaimFile { ..@file, outline: changed.outline } }
+
   entry = @outline.get(id) else return
   name = unicode.trim(typed)
   var changed = copy @file
@@ -57,6 +63,8 @@ pub fn rename(id: Id, typed: Str) {
 }
 
 pub fn revise(id: Id, kind: Kind) {
+  claim before save(changed) { changed == ClaimFile { ..@file, outline: changed.outline } }
+
   var changed = copy @file
   if changed.outline.revise(id, @outline.name_of(id), kind) { save(changed) }
 }
@@ -86,12 +94,20 @@ pub fn file_all(items: [Id], level: Id) {
   save(changed)
 }
 
-pub fn set_order(order: Order) { save(ClaimFile { ..@file, order }) }
+pub fn set_order(order: Order) {
+  claim before replace_file(changed) { changed == ClaimFile { ..@file, order } }
 
-pub fn set_heading(heading: Heading) { save(ClaimFile { ..@file, heading }) }
+  replace_file(ClaimFile { ..@file, order })
+}
+
+pub fn set_heading(heading: Heading) {
+  claim before save(changed) { changed == ClaimFile { ..@file, heading } }
+
+  save(ClaimFile { ..@file, heading })
+}
 
 pub fn open(other: ClaimFile) {
-  save(other)
+  replace_file(other)
   select(policy_id)
 }
 
@@ -106,6 +122,13 @@ pub fn redo_change() {
 }
 
 fn save(changed: ClaimFile) {
+  // No edit loses the policy's order of stages, even one that's added later.
+  proved require changed.order == @file.order
+
+  replace_file(changed)
+}
+
+fn replace_file(changed: ClaimFile) {
   if changed == @file { return }
   @history.record(@file)
   @saved.set(changed)

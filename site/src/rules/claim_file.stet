@@ -1,9 +1,9 @@
 // All that's saved about one claim.
 import json { Json }
-import ./entries { Entry, Id, Kind, Terms }
+import ./entries { Entry, Id, Kind, Terms, policy_id }
 import ./money { Cents }
 import ./order { Order, usual_order }
-import ./outline { Outline }
+import ./outline { Outline, is_moved, is_removed }
 import ./settlement { settle }
 import ./worksheet { Worksheet }
 
@@ -25,9 +25,22 @@ pub fn ClaimFile.new(take outline: Outline) -> ClaimFile {
 
 pub fn ClaimFile.blank() -> ClaimFile { ClaimFile(Outline("Policy", Terms {})) }
 
-pub fn ClaimFile.settled(self) -> Worksheet { settle(@outline, @order) }
+pub fn ClaimFile.settled(self) -> Worksheet {
+  claim identical(result, settle(@outline, @order))
+
+  settle(@outline, @order)
+}
 
 pub fn ClaimFile.payment_if_filed(self, item: Id, level: Id) -> Cents? {
+  // It's the item's payment once that's been moved, with the stages in the policy's order.
+  claim if result is some(payment) {
+    any settle(moved, order) returned sheet {
+      is_moved(@outline, moved, item, level)
+        and order == @order
+        and sheet.lines.any(line => line.item.id == item and line.payment == payment)
+    }
+  }
+
   var trial = copy @outline
   if not trial.move(item, level) { return none }
   settle(trial, @order).lines.first_where(line => line.item.id == item)?.payment
@@ -37,6 +50,8 @@ pub fn ClaimFile.payment_if_filed(self, item: Id, level: Id) -> Cents? {
 // there.
 pub fn ClaimFile.move(edit self, id: Id, holder: Id?, before: Id? = none) -> Bool {
   claim result or identical(self, old self)
+  claim @heading == old @heading and @order == old @order
+  claim if result { is_moved(old @outline, @outline, id, holder) }
 
   // Reordering siblings changes no amount, since it changes nothing that `settle` is given.
   claim if (old @outline).get(id) is some(entry) and entry.holder() == holder {
@@ -53,6 +68,14 @@ pub fn ClaimFile.move(edit self, id: Id, holder: Id?, before: Id? = none) -> Boo
 }
 
 pub fn ClaimFile.remove(edit self, id: Id) -> Bool {
+  claim result or identical(self, old self)
+  claim result == (id != policy_id and (old @outline).get(id) is not none)
+  claim @heading == old @heading and @order == old @order
+  claim if result { is_removed(old @outline, @outline, id) }
+  claim if result {
+    @arrangement == (old @arrangement).filter(other => other != id)
+  }
+
   if not @outline.remove(id) { return false }
   @arrangement.retain(other => other != id)
   true
@@ -60,6 +83,8 @@ pub fn ClaimFile.remove(edit self, id: Id) -> Bool {
 
 // Every entry, as the outline reads from top to bottom. Items that aren't filed come last.
 pub fn ClaimFile.arranged(self) -> List<Entry> {
+  claim is_permutation(result, @outline.entries)
+
   var places = Map<Id, Int>()
   for place, id in @arrangement { places[id] = place }
 

@@ -204,20 +204,22 @@ pub spec fn entries_without(outline: Outline, id: Id) -> [Entry] {
   outline.entries.filter(entry => entry.id != id).map(entry => lifted_out_of(entry, id))
 }
 
+// Every other entry stays, inside all that it was in but the one that has gone. So removing a level
+// or an item frees no other limit or cap.
+pub spec fn is_removed(before: Outline, after: Outline, id: Id) -> Bool {
+  after.entries == entries_without(before, id)
+    and if before.get(id)?.kind is not some(:earlier_payment(_)) {
+      every scope: Id {
+        scope == id or earlier_within(after, scope) == earlier_within(before, scope)
+      }
+    }
+}
+
 // Removes one entry. What it held moves up, so that no item or earlier payment goes with it.
 pub fn Outline.remove(edit self, id: Id) -> Bool {
   claim result or identical(self, old self)
   claim result == (id != policy_id and (old self).get(id) is not none)
-
-  // Every other entry stays, inside all that it was in but the one that has gone.
-  claim if result { @entries == entries_without(old self, id) }
-
-  // Removing a level or an item frees no other limit or cap.
-  claim if (old self).get(id)?.kind is not some(:earlier_payment(_)) {
-    every scope: Id {
-      scope == id or earlier_within(self, scope) == earlier_within(old self, scope)
-    }
-  }
+  claim if result { is_removed(old self, self, id) }
 
   if @get(id) is none { return false }
   var proposed = @entries.filter(entry => entry.id != id)

@@ -77,15 +77,28 @@ proof fn moving_keeps_holders(outline: Outline, after: [Entry], moved: Entry, pa
   }
 }
 
-spec fn is_held_by(entry: Entry, holder: Entry) -> Bool {
+pub spec fn is_held_by(entry: Entry, holder: Entry) -> Bool {
   holder.can_hold(entry.kind) and entry.above == holder.above + [holder.id]
 }
 
-proof fn has_holder(outline: Outline, entry: Entry) {
+pub proof fn has_holder(outline: Outline, entry: Entry) {
   require outline.entries.has(entry) and not entry.above.is_empty()
   claim any holder in outline.entries { is_held_by(entry, holder) }
 
   prove has_a_place(entry, outline.entries)
+}
+
+pub proof fn only_payments_are_in_items(outline: Outline, item: Entry, entry: Entry) {
+  require outline.entries.has(item) and item.kind is :item(_)
+  require outline.entries.has(entry) and entry.kind is not :earlier_payment(_)
+  decreases entry.above.size
+  claim not entry.above.has(item.id)
+
+  if entry.above.is_empty() { return }
+  has_holder(outline, entry)
+  if outline.entries.first_where(it => is_held_by(entry, it)) is some(holder) {
+    only_payments_are_in_items(outline, item, holder)
+  }
 }
 
 proof fn holder_gives_place(entries: [Entry], entry: Entry, holder: Entry) {

@@ -2,7 +2,11 @@
 import ./entries { Entry, Id, Loss }
 import ./money { Amount, Percent }
 import ./order { Order, Stage }
-import ./outline { Outline, earlier_within }
+import ./outline { Outline, earlier_within, extends_path }
+import ./policy {
+  calls_for, follows_policy, is_depreciation_of, is_inside, may_precede, nearest_maximum,
+  nearest_rate, passes_upward, turn,
+}
 import ./steps { Ceiling, Rule, Step }
 
 part lemmas/plan
@@ -48,6 +52,7 @@ pub spec fn deducts_each_once(steps: [Step], outline: Outline) -> Bool {
 }
 
 pub fn plan(outline: Outline, order: Order) -> List<Step> {
+  claim follows_policy(result, outline, order)
   claim applies_ceilings(result, outline)
   claim deducts_each_once(result, outline)
 
@@ -55,16 +60,13 @@ pub fn plan(outline: Outline, order: Order) -> List<Step> {
   first = stage_steps(outline, order.first)
   second = stage_steps(outline, order.second)
   third = stage_steps(outline, order.third)
-  proof joining_keeps_rules(unfiled, first, outline)
-  proof joining_keeps_rules(unfiled + first, second, outline)
-  proof joining_keeps_rules(unfiled + first + second, third, outline)
+  proof joining_stages(unfiled, first, second, third, outline, order)
   unfiled + first + second + third
 }
 
 fn stage_steps(outline: Outline, stage: Stage) -> List<Step> {
+  claim is_whole_stage(result, outline, stage)
   claim if stage == :limits { applies_ceilings(result, outline) }
-  claim if stage == :deductibles { deducts_each_once(result, outline) }
-  claim stage == :deductibles or deducts_nothing(result)
 
   match stage {
     :depreciation => depreciation_steps(outline)
@@ -75,17 +77,19 @@ fn stage_steps(outline: Outline, stage: Stage) -> List<Step> {
 }
 
 fn unfiled_steps(outline: Outline) -> List<Step> {
-  claim every step in result { step.rule is :unfiled }
+  claim is_whole_stage(result, outline, none)
 
   unfiled = outline.entries.filter(entry => not entry.is_filed())
   unfiled.map(item => Step { scope: item.id, rule: :unfiled })
 }
 
 fn depreciation_steps(outline: Outline) -> List<Step> {
-  claim every step in result { step.rule is :depreciation(_, _) }
+  claim is_whole_stage(result, outline, Stage.depreciation)
 
   var steps = List<Step>()
-  for entry in outline.entries {
+  for at, entry in outline.entries {
+    invariant has_scopes_from(steps, outline.entries, at)
+
     :item(loss) = entry.kind else continue
     steps.push(Step { scope: entry.id, rule: depreciation_rule(outline, entry.above, loss) })
   }
@@ -94,10 +98,15 @@ fn depreciation_steps(outline: Outline) -> List<Step> {
 }
 
 fn depreciation_rule(outline: Outline, above: [Id], loss: Loss) -> Rule {
+  claim is_depreciation_of(outline, above, loss, result)
+
   if loss.depreciation is some(percent) { return :depreciation(percent, :assessed) }
 
   var yearly: Percent = 0, most: Percent = 100
-  for id in above {
+  for at, id in above {
+    invariant yearly == nearest_rate(outline, above[..at])
+    invariant most == nearest_maximum(outline, above[..at])
+
     terms = outline.get(id)?.terms() else panic("an outline has every level that's above an entry")
     yearly = terms.yearly_depreciation else yearly
     most = terms.max_depreciation else most
@@ -107,38 +116,53 @@ fn depreciation_rule(outline: Outline, above: [Id], loss: Loss) -> Rule {
 }
 
 fn deductible_steps(outline: Outline) -> List<Step> {
-  claim deducts_each_once(result, outline)
+  claim is_whole_stage(result, outline, Stage.deductibles)
 
   levels_upward(outline)
     .map(level => Step { scope: level.id, rule: :deductible(level.terms().deductible.units) })
 }
 
 fn cap_steps(outline: Outline) -> List<Step> {
-  claim every step in result { step.rule is :item_cap(_, _) }
   claim every level in outline.entries {
     every item in outline.entries { applies_cap(result, outline, level, item) }
   }
 
+  claim every step: Step {
+    result.has(step) == (step.rule is :item_cap(_, _) and calls_for(outline, step))
+  }
+
+  claim runs_upward(result, outline)
+
   var steps = List<Step>()
   levels = levels_upward(outline)
   for at, level in levels {
+    invariant has_caps_of(steps, outline, levels, at) and runs_upward(steps, outline)
     invariant every i in 0..at {
       every item in outline.entries { applies_cap(steps, outline, levels[i], item) }
     }
 
-    steps.append(cap_each_item(outline, level))
+    caps = cap_each_item(outline, level)
+    proof joining_caps(steps, caps, outline, levels, at)
+    steps.append(caps)
   }
 
   steps
 }
 
 fn cap_each_item(outline: Outline, level: Entry) -> List<Step> {
-  claim every step in result { step.rule is :item_cap(_, _) }
+  proved require outline.entries.has(level)
   claim every item in outline.entries { applies_cap(result, outline, level, item) }
+  claim every step: Step {
+    result.has(step) == (is_cap_of(step, level.id) and calls_for(outline, step))
+  }
+
+  claim result.all_distinct(step => step.scope)
 
   cap = level.terms().item_cap else return []
   var steps = List<Step>()
-  for item in outline.entries {
+  for at, item in outline.entries {
+    invariant has_scopes_from(steps, outline.entries, at)
+
     if item.kind is :item(_) and item.is_within(level.id) {
       steps.push(Step { scope: item.id, rule: :item_cap(ceiling(outline, item.id, cap), level.id) })
     }
@@ -148,14 +172,23 @@ fn cap_each_item(outline: Outline, level: Entry) -> List<Step> {
 }
 
 fn limit_steps(outline: Outline) -> List<Step> {
-  claim every step in result { step.rule is :limit(_) }
   claim every level in outline.entries { applies_limit(result, outline, level) }
+  claim every step: Step {
+    result.has(step) == (step.rule is :limit(_) and calls_for(outline, step))
+  }
+
+  claim runs_upward(result, outline)
 
   var steps = List<Step>()
   levels = levels_upward(outline)
-  for level in levels {
+  for at, level in levels {
+    invariant has_limits_of(steps, outline, levels, at) and runs_upward(steps, outline)
+    invariant every i in 0..at { applies_limit(steps, outline, levels[i]) }
+
     limit = level.terms().limit else continue
-    steps.push(Step { scope: level.id, rule: :limit(ceiling(outline, level.id, limit)) })
+    step = Step { scope: level.id, rule: :limit(ceiling(outline, level.id, limit)) }
+    proof adding_limit(steps, step, outline, levels, at)
+    steps.push(step)
   }
 
   steps
@@ -163,6 +196,7 @@ fn limit_steps(outline: Outline) -> List<Step> {
 
 fn ceiling(outline: Outline, scope: Id, amount: Amount) -> Ceiling {
   claim result.room() == room_left(outline, scope, amount)
+  claim result.amount == amount.units and result.paid_earlier == earlier_within(outline, scope)
 
   Ceiling { amount: amount.units, paid_earlier: outline.paid_earlier(scope) }
 }
@@ -173,7 +207,8 @@ fn levels_upward(outline: Outline) -> List<Entry> {
     if entry.kind is :level(_) { result.has(entry) }
   }
 
-  claim result.all_distinct(level => level.id)
+  claim every level in result { level.kind is :level(_) and outline.entries.has(level) }
+  claim are_innermost_first(result, outline) by { inside_is_deeper(outline) }
 
   outline.entries.filter(entry => entry.kind is :level(_)).sorted_by(level => -level.above.size)
 }

@@ -3,6 +3,7 @@ import ./steps { Step }
 import ./order { Order }
 import ./outline { Outline }
 import ./plan { applies_cap, applies_limit, deducts_once, holds_to, plan, room_left }
+import ./policy { follows_policy }
 import ./worksheet { Line, Pass, Worksheet, deducted, paid_within }
 
 part lemmas/settlement
@@ -35,6 +36,9 @@ pub fn settle(outline: Outline, order: Order) -> Worksheet {
   // Every item has one line.
   claim result.lines.map(line => line.item)
     == outline.entries.filter(entry => entry.kind is :item(_))
+
+  // Its passes are just those that the policy calls for, in the policy's order.
+  claim follows_policy(result.passes.map(pass => pass.step), outline, order)
 
   // The rules above hold at every level.
   claim every level in outline.entries { keeps_limit(result, outline, level) }

@@ -3,7 +3,7 @@ import ./steps { Step }
 import ./order { Order }
 import ./outline { Outline }
 import ./plan { applies_cap, applies_limit, deducts_once, holds_to, plan, room_left }
-import ./policy { follows_policy }
+import ./policy { calls_for, follows_policy }
 import ./worksheet { Line, Pass, Worksheet, deducted, paid_within }
 
 part lemmas/settlement
@@ -37,13 +37,21 @@ pub fn settle(outline: Outline, order: Order) -> Worksheet {
   claim result.lines.map(line => line.item)
     == outline.entries.filter(entry => entry.kind is :item(_))
 
-  // Its passes are just those that the policy calls for, in the policy's order.
+  // Its passes are just those that the policy calls for, in the policy's order. Worksheet's own
+  // claims say what each pass takes, and from which items.
   claim follows_policy(result.passes.map(pass => pass.step), outline, order)
 
   // The rules above hold at every level.
   claim every level in outline.entries { keeps_limit(result, outline, level) }
   claim every level in outline.entries { keeps_cap(result, outline, level) }
   claim every level in outline.entries { takes_deductible_once(result, level) }
+
+  // No item loses a cent to a level that it isn't in, and one that isn't filed is paid nothing.
+  claim every line in result.lines {
+    line.reductions.all(it => line.item.is_within(it.pass.step.scope))
+  }
+
+  claim every line in result.lines { line.item.is_filed() or line.payment == 0 }
 
   steps = plan(outline, order)
   var sheet = Worksheet(outline.items())
@@ -64,6 +72,11 @@ pub fn settle(outline: Outline, order: Order) -> Worksheet {
 
   prove every level in outline.entries { takes_deductible_once(sheet, level) } by {
     deductible_is_taken_once(sheet, steps, level)
+  }
+
+  prove every line in sheet.lines { line.item.is_filed() or line.payment == 0 } by {
+    prove calls_for(outline, Step { scope: line.item.id, rule: :unfiled })
+    unfiled_is_unpaid(sheet, steps, line)
   }
 
   sheet

@@ -5,8 +5,11 @@ import ./money { Cents }
 import ./sharing { share }
 import ./steps { Step }
 
+part lemmas/worksheet
+
 // A step that has been applied, with the total that reached it and the total that it held back.
-pub data Pass { step: Step, reaching: Cents, taken: Cents }
+// `number` counts the passes before it.
+pub data Pass { number: Size, step: Step, reaching: Cents, taken: Cents }
 
 // One item's share of what a pass took, and what the item stood at just before.
 pub data Reduction { pass: Pass, before: Cents, amount: Cents }
@@ -40,9 +43,47 @@ pub spec fn Pass.taken_as_deductible(self, level: Id) -> Int {
   if @step.is_deductible_of(level) { @taken } else { 0 }
 }
 
+pub spec fn Line.share_of(self, pass: Pass) -> Int {
+  @reductions.sum(it => if it.pass.number == pass.number { it.amount } else { 0 })
+}
+
+// What an item brings to a pass: all that the earlier ones left it, if it's within this one's
+// scope.
+pub spec fn Line.brought_to(self, pass: Pass) -> Int {
+  if not @item.is_within(pass.step.scope) { return 0 }
+  @item.claimed() - @reductions.sum(it => if it.pass.number < pass.number { it.amount } else { 0 })
+}
+
+// An item's share of a pass is less than a cent from its exact proportion.
+pub spec fn Line.bears_its_part(self, pass: Pass) -> Bool {
+  error = pass.taken * @brought_to(pass) - @share_of(pass) * pass.reaching
+  0 <= @share_of(pass) <= @brought_to(pass)
+    and (error == 0 or -pass.reaching < error < pass.reaching)
+}
+
+pub spec fn is_shared_fairly(pass: Pass, lines: [Line]) -> Bool {
+  pass.reaching == lines.sum(line => line.brought_to(pass))
+    and pass.taken == lines.sum(line => line.share_of(pass))
+    and every line in lines { line.bears_its_part(pass) }
+}
+
+// Each of an item's reductions is its whole share of one of these passes.
+pub spec fn Line.loses_only_to(self, passes: [Pass]) -> Bool {
+  every it in @reductions {
+    passes.get(it.pass.number) == it.pass
+      and 0 < it.amount <= it.pass.taken
+      and it.amount == @share_of(it.pass)
+      and it.before == @brought_to(it.pass)
+  }
+}
+
 pub type Worksheet { pub readonly lines: List<Line>, pub readonly passes: List<Pass> }
   // Each pass took just what its rule asks for.
   claim every pass in @passes { pass.taken == pass.step.rule.due(pass.reaching) }
+  // It was reached by all that the earlier passes left of its items, and shared in proportion.
+  claim every number, pass in @passes { pass.number == number and is_shared_fairly(pass, @lines) }
+  // Nothing else is held back.
+  claim every line in @lines { line.loses_only_to(@passes) }
   // Once a cap or a limit has been applied, the payments under it stay within it.
   claim every pass in @passes {
     if pass.step.rule.room() is some(room) { paid_within(@lines, pass.step.scope) <= room }
@@ -80,8 +121,15 @@ pub fn Worksheet.apply(edit self, step: Step) {
 
   weights = @lines.map(line => line.payment_within(step.scope))
   reaching: Cents = weights.sum()
-  pass = Pass { step, reaching, taken: step.rule.due(reaching) }
-  if pass.taken > 0 { reduce_each(edit @lines, pass, share(pass.taken, weights)) }
+  pass = Pass { number: @passes.size, step, reaching, taken: step.rule.due(reaching) }
+  if pass.taken > 0 {
+    shares = share(pass.taken, weights)
+    reduce_each(edit @lines, pass, shares)
+    proof reducing_is_fair(old @lines, @lines, @passes, pass, shares)
+  } else {
+    proof taking_nothing_is_fair(@lines, @passes, pass)
+  }
+
   @passes.push(pass)
 }
 
@@ -90,6 +138,7 @@ fn reduce_each(edit lines: List<Line>, pass: Pass, amounts: [Int]) {
   proved require every i, line in lines { 0 <= amounts[i] <= line.payment_within(pass.step.scope) }
   claim lines.size == old lines.size
   claim every i, line in old lines { lines[i].item == line.item }
+  claim every i, line in old lines { is_reduced(line, lines[i], pass, amounts[i]) }
   claim every i, line in old lines { lines[i].payment == line.payment - amounts[i] }
   claim paid_within(lines, pass.step.scope) == paid_within(old lines, pass.step.scope) - pass.taken
   claim every scope: Id { paid_within(lines, scope) <= paid_within(old lines, scope) }
@@ -102,6 +151,10 @@ fn reduce_each(edit lines: List<Line>, pass: Pass, amounts: [Int]) {
 
     invariant lines.size == old lines.size
     invariant every i, line in old lines { lines[i].item == line.item }
+    invariant every i, line in old lines {
+      if i < at { is_reduced(line, lines[i], pass, amounts[i]) } else { lines[i] == line }
+    }
+
     invariant every i, line in old lines {
       lines[i].payment == line.payment - (if i < at { amounts[i] } else { 0 })
     }

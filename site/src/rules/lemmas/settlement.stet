@@ -33,3 +33,18 @@ proof fn only_pass_takes_all(passes: [Pass], at: Int, level: Id) {
   require passes.count(pass => pass.step.is_deductible_of(level)) == 1
   claim passes.sum(pass => pass.taken_as_deductible(level)) == passes[at].taken
 }
+
+proof fn unfiled_is_unpaid(sheet: Worksheet, steps: [Step], line: Line) {
+  require sheet.passes.map(pass => pass.step) == steps and sheet.lines.has(line)
+  require steps.has(Step { scope: line.item.id, rule: :unfiled })
+  claim line.payment == 0
+
+  if steps.find(Step { scope: line.item.id, rule: :unfiled }) is some(at) {
+    pass = sheet.passes[at]
+    prove pass.taken == pass.reaching
+    prove every other in sheet.lines { other.brought_to(pass) - other.share_of(pass) >= 0 }
+    prove sheet.lines.sum(other => other.brought_to(pass) - other.share_of(pass)) == 0
+    prove line.brought_to(pass) - line.share_of(pass) == 0
+    prove line.payment <= line.brought_to(pass) - line.share_of(pass)
+  }
+}

@@ -1,0 +1,115 @@
+part of worksheet
+
+spec fn is_reduced(was: Line, now: Line, pass: Pass, amount: Int) -> Bool {
+  if amount == 0 { return now == was }
+  now.item == was.item
+    and now.reductions.last() is some(last)
+    and now.reductions == was.reductions + [last]
+    and last.pass == pass
+    and last.before == was.payment
+    and last.amount == amount
+}
+
+proof fn reducing_one(was: Line, now: Line, passes: [Pass], pass: Pass, amount: Int) {
+  require was.loses_only_to(passes) and pass.number == passes.size
+  require is_reduced(was, now, pass, amount)
+  require 0 <= amount <= pass.taken and amount <= was.payment_within(pass.step.scope)
+  claim now.share_of(pass) == amount
+      and now.brought_to(pass) == was.payment_within(pass.step.scope) by {
+    prove every it in was.reductions { it.pass.number < pass.number }
+    prove was.share_of(pass) == 0
+    prove was.brought_to(pass) == was.payment_within(pass.step.scope)
+  }
+
+  claim every earlier: Pass {
+    if earlier.number < pass.number {
+      now.share_of(earlier) == was.share_of(earlier)
+        and now.brought_to(earlier) == was.brought_to(earlier)
+    }
+  }
+
+  claim now.loses_only_to(passes + [pass])
+}
+
+proof fn reducing_is_fair(
+  before: [Line],
+  after: [Line],
+  passes: [Pass],
+  pass: Pass,
+  shares: [Int],
+) {
+  require every number, earlier in passes {
+    earlier.number == number and is_shared_fairly(earlier, before)
+  }
+
+  require every line in before { line.loses_only_to(passes) }
+  require pass.number == passes.size and pass.reaching == paid_within(before, pass.step.scope)
+  require after.size == before.size and shares.size == before.size and shares.sum() == pass.taken
+  require every i, line in before { is_reduced(line, after[i], pass, shares[i]) }
+  require every i, line in before { 0 <= shares[i] <= line.payment_within(pass.step.scope) }
+  require every i, line in before {
+    error = pass.taken * line.payment_within(pass.step.scope) - shares[i] * pass.reaching
+    error == 0 or -pass.reaching < error < pass.reaching
+  }
+
+  claim every earlier in passes { is_shared_fairly(earlier, after) }
+  claim is_shared_fairly(pass, after)
+  claim every line in after { line.loses_only_to(passes + [pass]) }
+
+  prove every part in shares { part >= 0 }
+  prove every part in shares { part <= pass.taken }
+  prove every i, line in before {
+    after[i].share_of(pass) == shares[i]
+      and after[i].brought_to(pass) == line.payment_within(pass.step.scope)
+      and after[i].loses_only_to(passes + [pass])
+      and after[i].bears_its_part(pass)
+  } by {
+    reducing_one(line, after[i], passes, pass, shares[i])
+  }
+
+  prove after.map(line => line.share_of(pass)) == shares
+  prove after.map(line => line.brought_to(pass))
+    == before.map(line => Int(line.payment_within(pass.step.scope)))
+  prove is_shared_fairly(pass, after)
+
+  prove every earlier in passes { is_shared_fairly(earlier, after) } by {
+    prove every i, line in before {
+      after[i].share_of(earlier) == line.share_of(earlier)
+        and after[i].brought_to(earlier) == line.brought_to(earlier)
+    } by {
+      reducing_one(line, after[i], passes, pass, shares[i])
+    }
+
+    stays_fair(before, after, earlier)
+  }
+}
+
+proof fn stays_fair(before: [Line], after: [Line], pass: Pass) {
+  require is_shared_fairly(pass, before) and after.size == before.size
+  require every i, line in before {
+    after[i].share_of(pass) == line.share_of(pass)
+      and after[i].brought_to(pass) == line.brought_to(pass)
+  }
+
+  claim is_shared_fairly(pass, after)
+
+  prove after.map(line => line.share_of(pass)) == before.map(line => line.share_of(pass))
+  prove after.map(line => line.brought_to(pass)) == before.map(line => line.brought_to(pass))
+}
+
+proof fn taking_nothing_is_fair(lines: [Line], passes: [Pass], pass: Pass) {
+  require every line in lines { line.loses_only_to(passes) }
+  require pass.number == passes.size
+    and pass.reaching == paid_within(lines, pass.step.scope)
+    and pass.taken == 0
+  claim is_shared_fairly(pass, lines)
+  claim every line in lines { line.loses_only_to(passes + [pass]) }
+
+  prove every line in lines {
+    line.share_of(pass) == 0
+      and line.brought_to(pass) == line.payment_within(pass.step.scope)
+      and line.loses_only_to(passes + [pass])
+  } by {
+    reducing_one(line, line, passes, pass, 0)
+  }
+}

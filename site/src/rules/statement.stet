@@ -7,7 +7,9 @@ import ./order { Order, Stage }
 import ./outline { Outline }
 import ./reasons { place_name, reduction_reason, step_title }
 import ./totals { Totals }
-import ./worksheet { Line, Worksheet }
+import ./worksheet { Line, Worksheet, names_each_once }
+
+part lemmas/statement
 
 pub data Difference { stage: Stage?, title: Text, amount: Cents, reason: Text }
 
@@ -22,7 +24,41 @@ pub const title = "Statement of settlement"
 
 const sharing_note = "A deductible or a limit that covers several items is shared among them in proportion to what each stood at by then. Odd cents go to the largest remainders."
 
+// What an item's account says, apart from the words of its reasons.
+spec data Figures { name: Text, claimed: Int, differences: List<(Stage?, Int)>, paid: Int }
+
+spec fn Account.figures(self) -> Figures {
+  Figures {
+    name: @name,
+    claimed: @claimed,
+    differences: @differences.map(it => (it.stage, it.amount)),
+    paid: @paid,
+  }
+}
+
+spec fn figures_of(line: Line) -> Figures {
+  Figures {
+    name: line.item.name,
+    claimed: line.item.claimed(),
+    differences: line.reductions.map(it => (it.pass.step.rule.stage(), it.amount)),
+    paid: line.payment,
+  }
+}
+
+spec fn listed(parts: [Section]) -> [Figures] {
+  parts.flat_map(section => section.items).map(item => item.figures())
+}
+
 pub fn draft(file: ClaimFile, sheet: Worksheet) -> Statement {
+  proved require sheet.lines.map(line => line.item)
+    == file.outline.entries.filter(entry => entry.kind is :item(_))
+
+  // Each item is listed once, with its own payment and reductions.
+  claim is_permutation(listed(result.sections), sheet.lines.map(figures_of))
+
+  arranged = file.arranged()
+  prove file.outline.entries.all_distinct(entry => entry.id)
+  prove names_each_once(arranged, sheet.lines)
   overall = overall_account(file.outline, sheet)
   Statement {
     subject: subject(file),
@@ -31,7 +67,7 @@ pub fn draft(file: ClaimFile, sheet: Worksheet) -> Statement {
       "{order_sentence(file.order)} {sharing_note}",
     ],
     overall,
-    sections: sections(file.outline, sheet.lines_for(file.arranged())),
+    sections: sections(file.outline, sheet.lines_for(arranged)),
   }
 }
 
@@ -39,6 +75,7 @@ pub fn item_account(outline: Outline, line: Line) -> Account {
   // The payment and the reductions that are explained add up to the claimed amount.
   claim result.claimed == line.item.claimed() and result.paid == line.payment
   claim result.paid + result.differences.sum(it => it.amount) == result.claimed
+  claim result.figures() == figures_of(line)
 
   var differences = List<Difference>()
   for reduction in line.reductions {
@@ -77,12 +114,27 @@ fn overall_account(outline: Outline, sheet: Worksheet) -> Account {
 }
 
 fn sections(outline: Outline, lines: [Line]) -> List<Section> {
+  claim is_permutation(listed(result), lines.map(figures_of))
+
   var groups = Map<List<Id>, List<Account>>()
-  for line in lines {
+  for at, line in lines {
+    invariant every figures: Figures {
+      groups.values().sum(items => times_listed(items, figures))
+        == lines[..at].count(done => figures_of(done) == figures)
+    }
+
     groups.get_or_insert(line.item.above, []).push(item_account(outline, line))
   }
 
-  groups.map((above, items) => Section { place: place_name(outline, above), items })
+  parts = groups.map((above, items) => Section { place: place_name(outline, above), items })
+  prove parts.map(section => section.items) == groups.values()
+  prove every figures: Figures {
+    listed(parts).count_of(figures) == lines.map(figures_of).count_of(figures)
+  } by {
+    counts_by_section(parts, figures)
+  }
+
+  parts
 }
 
 fn subject(file: ClaimFile) -> Text {

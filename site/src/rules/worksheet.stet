@@ -101,10 +101,28 @@ pub fn Worksheet.new(items: [Entry]) -> Worksheet {
   Worksheet { lines, passes: [] }
 }
 
+pub spec fn names_each_once(entries: [Entry], lines: [Line]) -> Bool {
+  entries.all_distinct(entry => entry.id)
+    and lines.all_distinct(line => line.item.id)
+    and every line in lines { entries.has(line.item) }
+}
+
 // The lines of those entries that are items, in the entries' order.
 pub fn Worksheet.lines_for(self, entries: [Entry]) -> List<Line> {
+  claim if names_each_once(entries, @lines) { is_permutation(result, @lines) }
+
   positions = Map.of(List.filled_by(@lines.size, at => at), at => (@lines[at].item.id, at))
-  entries.filter_map(entry => positions.get(entry.id)).map(at => @lines[at])
+  prove every id, at in positions { 0 <= at < @lines.size and @lines[at].item.id == id }
+  prove every line in @lines { positions.has(line.item.id) }
+  found = entries.filter_map(entry => positions.get(entry.id)).map(at => @lines[at])
+  proof if names_each_once(entries, @lines) {
+    prove every line in found { @lines.has(line) }
+    prove every line in @lines { found.has(line) }
+    prove found.all_distinct(line => line.item.id)
+    same_lines_are_permutation(found, @lines)
+  }
+
+  found
 }
 
 pub fn Worksheet.apply(edit self, step: Step) {

@@ -113,3 +113,21 @@ proof fn taking_nothing_is_fair(lines: [Line], passes: [Pass], pass: Pass) {
     reducing_one(line, line, passes, pass, 0)
   }
 }
+
+proof fn same_lines_are_permutation(a: [Line], b: [Line]) {
+  require a.all_distinct(line => line.item.id) and b.all_distinct(line => line.item.id)
+  require (every line in a { b.has(line) }) and (every line in b { a.has(line) })
+  claim is_permutation(a, b)
+
+  prove every line in a + b { a.count_of(line) == 1 and b.count_of(line) == 1 } by {
+    is_there_once(a, line)
+    is_there_once(b, line)
+  }
+}
+
+proof fn is_there_once(lines: [Line], line: Line) {
+  require lines.all_distinct(it => it.item.id)
+  claim lines.count_of(line) == (if lines.has(line) { 1 } else { 0 })
+
+  if lines.size > 0 { is_there_once(lines[..lines.size - 1], line) }
+}

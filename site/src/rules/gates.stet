@@ -8,26 +8,53 @@ import ./reasons { pass_reason, step_title }
 import ./steps { Step }
 import ./worksheet { Line, Pass }
 
+part lemmas/gates
+
 // `before` and `after` have an amount for each line.
 pub data Gate { stage: Stage, title: Text, reason: Text, before: List<Cents>, after: List<Cents> }
 
-pub fn Gate.taken(self) -> Cents { @before.sum() - @after.sum() }
+pub fn Gate.taken(self) -> Cents {
+  claim result == @narrowing()
+
+  @before.sum() - @after.sum()
+}
+
+pub spec fn Gate.narrowing(self) -> Int { @before.sum() - @after.sum() }
+
+pub spec fn narrowing_in(gates: [Gate], stage: Stage) -> Int {
+  gates.sum(gate => if gate.stage == stage { gate.narrowing() } else { 0 })
+}
 
 type Clause = unfiled | depreciation | deductible(Id) | item_cap(Id) | limit(Id)
 
 // The gates in the order that they were passed.
 pub fn gates_of(outline: Outline, passes: [Pass], lines: [Line]) -> List<Gate> {
-  var groups = Map<Clause, List<Pass>>()
-  for pass in passes {
-    if pass.taken > 0 { groups.get_or_insert(clause_of(pass.step), []).push(pass) }
+  proved require every line in lines { line.loses_only_to(passes) }
+
+  // The gates of each stage hold back just what the items lost in it.
+  claim every stage: Stage {
+    narrowing_in(result, stage) == lines.sum(line => line.lost_in(stage))
   }
 
+  groups = by_clause(passes)
   var gates = List<Gate>()
   var before = lines.map(line => line.item.claimed())
+  spec var passed: List<Clause> = []
   for clause, group in groups {
+    invariant before.size == lines.size
+    invariant every other: Clause {
+      passed.has(other) == (other != :unfiled and groups.has(other) and not _rest.has(other))
+    }
+
+    invariant every stage: Stage {
+      narrowing_in(gates, stage) == lost_to_any(lines, passed, stage)
+    }
+
     step = group[0].step
     stage = step.rule.stage() else continue
-    after: List<Cents> = List.filled_by(lines.size, at => before[at] - lost_to(lines[at], clause))
+    after = amounts_after(before, lines, clause)
+    proof passing_one_more(lines, passed, step)
+    spec passed = passed + [clause]
     gates.push(Gate {
       stage,
       title: step_title(outline, step),
@@ -39,7 +66,37 @@ pub fn gates_of(outline: Outline, passes: [Pass], lines: [Line]) -> List<Gate> {
     before = after
   }
 
+  proof passing_all(lines, passed)
   gates
+}
+
+// The passes that took anything, in a group for each clause of the policy.
+fn by_clause(passes: [Pass]) -> Map<Clause, List<Pass>> {
+  claim every pass in passes { pass.taken == 0 or result.has(clause_of(pass.step)) }
+  claim every clause, group in result { group.all(pass => clause_of(pass.step) == clause) }
+
+  var groups = Map<Clause, List<Pass>>()
+  for pass in passes {
+    if pass.taken > 0 { groups.get_or_insert(clause_of(pass.step), []).push(pass) }
+  }
+
+  groups
+}
+
+fn amounts_after(before: [Cents], lines: [Line], clause: Clause) -> List<Cents> {
+  proved require before.size == lines.size
+  claim result.size == lines.size
+  claim before.sum() - result.sum() == lines.sum(line => share_under(line, clause))
+
+  var after = List<Cents>()
+  for at, line in lines {
+    invariant after.size == at
+    invariant before[..at].sum() - after.sum() == lines[..at].sum(done => share_under(done, clause))
+
+    after.push(before[at] - lost_to(line, clause))
+  }
+
+  after
 }
 
 fn clause_of(step: Step) -> Clause {

@@ -1,7 +1,7 @@
 // Drafts the statement that explains every difference between what was claimed and what's paid.
 import ./claim_file { ClaimFile, Heading }
 import ./entries { Id }
-import ./gates { gates_of }
+import ./gates { Gate, gates_of, narrowing_in }
 import ./money { Cents, dollars, minus_dollars }
 import ./order { Order, Stage }
 import ./outline { Outline }
@@ -49,12 +49,27 @@ spec fn listed(parts: [Section]) -> [Figures] {
   parts.flat_map(section => section.items).map(item => item.figures())
 }
 
+spec fn explained_in(differences: [Difference], stage: Stage?) -> Int {
+  differences.sum(it => if it.stage == stage { it.amount } else { 0 })
+}
+
+// An account adds up, and agrees with the items on what's claimed, paid and lost in each stage.
+spec fn Account.sums_up(self, lines: [Line]) -> Bool {
+  @paid + @differences.sum(it => it.amount) == @claimed
+    and @claimed == lines.sum(line => line.item.claimed())
+    and @paid == lines.sum(line => line.payment)
+    and every stage: Stage? {
+      explained_in(@differences, stage) == lines.sum(line => line.lost_in(stage))
+    }
+}
+
 pub fn draft(file: ClaimFile, sheet: Worksheet) -> Statement {
   proved require sheet.lines.map(line => line.item)
     == file.outline.entries.filter(entry => entry.kind is :item(_))
 
   // Each item is listed once, with its own payment and reductions.
   claim is_permutation(listed(result.sections), sheet.lines.map(figures_of))
+  claim result.overall.sums_up(sheet.lines)
 
   arranged = file.arranged()
   prove file.outline.entries.all_distinct(entry => entry.id)
@@ -92,14 +107,22 @@ pub fn item_account(outline: Outline, line: Line) -> Account {
 }
 
 fn overall_account(outline: Outline, sheet: Worksheet) -> Account {
+  claim result.sums_up(sheet.lines)
+
   totals = Totals.of(sheet.lines)
-  var differences = gates_of(outline, sheet.passes, sheet.lines).map(gate => Difference {
+  passed = gates_of(outline, sheet.passes, sheet.lines)
+  var differences = passed.map(gate => Difference {
     stage: gate.stage,
     title: gate.title,
     amount: gate.taken(),
     reason: gate.reason,
   })
 
+  prove every i, gate in passed {
+    differences[i].stage == gate.stage and differences[i].amount == gate.narrowing()
+  }
+
+  proof gates_are_explained(passed, differences)
   if totals.unfiled > 0 {
     reason = "Nothing is paid for an item until it has been placed under a category of the policy."
     differences.insert(0, Difference {
@@ -110,6 +133,8 @@ fn overall_account(outline: Outline, sheet: Worksheet) -> Account {
     })
   }
 
+  prove every stage: Stage? { explained_in(differences, stage) == totals.lost_in(stage) }
+  proof stages_explain_all(differences)
   Account { name: "The whole claim", claimed: totals.claimed, differences, paid: totals.paid }
 }
 

@@ -17,20 +17,41 @@ pub fn Totals.of(lines: [Line]) -> Totals {
   claim result.claimed == lines.sum(line => line.item.claimed())
   claim result.paid == lines.sum(line => line.payment)
   claim result.claimed == result.paid + result.held_back()
+  claim every stage: Stage? {
+    result.lost_in(stage) == lines.sum(line => line.lost_in(stage))
+  }
 
   var totals = Totals {}
-  for line in lines { totals.add(line) }
+  for at, line in lines {
+    invariant every stage: Stage? {
+      totals.lost_in(stage) == lines[..at].sum(done => done.lost_in(stage))
+    }
+
+    totals.add(line)
+  }
+
   totals
 }
 
 spec fn Totals.held_back(self) -> Int { @unfiled + @depreciation + @deductibles + @limits }
 
+pub spec fn Totals.lost_in(self, stage: Stage?) -> Int {
+  if stage is some(its) { @taken_by(its) } else { @unfiled }
+}
+
 fn Totals.add(edit self, line: Line) {
   claim @claimed == old @claimed + line.item.claimed() and @paid == old @paid + line.payment
   claim @held_back() == old @held_back() + line.item.claimed() - line.payment
+  claim every stage: Stage? {
+    @lost_in(stage) == (old self).lost_in(stage) + line.lost_in(stage)
+  }
 
   for at, reduction in line.reductions {
     invariant @held_back() == old @held_back() + line.reductions[..at].sum(done => done.amount)
+    invariant every stage: Stage? {
+      @lost_in(stage)
+        == (old self).lost_in(stage) + line.reductions[..at].sum(done => done.amount_in(stage))
+    }
 
     match reduction.pass.step.rule.stage() {
       some(:depreciation) => @depreciation += reduction.amount

@@ -5,6 +5,7 @@ import ./gates { Gate, gates_of, narrowing_in }
 import ./money { Cents, dollars, minus_dollars }
 import ./order { Order, Stage }
 import ./outline { Outline }
+import ./policy { follows_policy }
 import ./reasons { place_name, reduction_reason, step_title }
 import ./totals { Totals }
 import ./worksheet { Line, Worksheet, names_each_once }
@@ -64,6 +65,8 @@ spec fn Account.sums_up(self, lines: [Line]) -> Bool {
 }
 
 pub fn draft(file: ClaimFile, sheet: Worksheet) -> Statement {
+  // The page has to prove that the sheet is this file's, settled in this file's order.
+  proved require follows_policy(sheet.passes.map(pass => pass.step), file.outline, file.order)
   proved require sheet.lines.map(line => line.item)
     == file.outline.entries.filter(entry => entry.kind is :item(_))
 

@@ -7,6 +7,12 @@ pub data Ceiling { amount: Cents, paid_earlier: Cents }
 
 pub fn Ceiling.room(self) -> Cents { max(@amount - @paid_earlier, 0) }
 
+// A payment never goes over the ceiling, and is only cut if the ceiling is then used up.
+pub spec fn Ceiling.lets_through(self, paid: Int, reaching: Int) -> Bool {
+  (paid == 0 or @paid_earlier + paid <= @amount)
+    and (paid == reaching or @paid_earlier + paid >= @amount)
+}
+
 // Where a percentage of depreciation came from.
 pub type Basis = assessed | by_age(age: Years, yearly: Percent)
 
@@ -23,6 +29,12 @@ pub data Step { scope: Id, rule: Rule }
 // claimant's favor.
 pub fn Rule.due(self, reaching: Cents) -> Cents {
   claim result <= reaching
+  claim match self {
+    :unfiled => result == reaching
+    :depreciation(percent, _) => result * 100 <= reaching * percent < (result + 1) * 100
+    :deductible(amount) => result == amount or (result < amount and result == reaching)
+    :item_cap(ceiling, _) | :limit(ceiling) => ceiling.lets_through(reaching - result, reaching)
+  }
 
   match self {
     :unfiled => reaching

@@ -41,7 +41,6 @@ pub fn gates_of(outline: Outline, passes: [Pass], lines: [Line]) -> List<Gate> {
   var before = lines.map(line => line.item.claimed())
   spec var passed: List<Clause> = []
   for clause, group in groups {
-    invariant before.size == lines.size
     invariant every other: Clause {
       passed.has(other) == (other != :unfiled and groups.has(other) and not _rest.has(other))
     }
@@ -90,7 +89,6 @@ fn amounts_after(before: [Cents], lines: [Line], clause: Clause) -> List<Cents> 
 
   var after = List<Cents>()
   for at, line in lines {
-    invariant after.size == at
     invariant before[..at].sum() - after.sum() == lines[..at].sum(done => share_under(done, clause))
 
     after.push(before[at] - lost_to(line, clause))

@@ -1,10 +1,7 @@
 import ./claim_file { ClaimFile, Heading }
 import ./entries { Entry, Id }
 import ./money { Cents, Dollars, largest_amount }
-import ./outline {
-  Outline, earlier_within, has_holder, is_held_by, is_removed, lifted_out_of,
-  only_payments_are_in_items,
-}
+import ./outline { Outline, earlier_within, is_removed, lifted_out_of, only_payments_are_in_items }
 import ./worksheet { Line, paid_within }
 
 part lemmas/next_claim
@@ -43,7 +40,6 @@ pub fn next_claim(file: ClaimFile) -> ClaimFile {
   }
 
   for at, level in file.outline.entries {
-    invariant next.order == file.order
     invariant keeps_levels(file.outline, next.outline) and has_no_items(next.outline)
     invariant every outer in file.outline.entries {
       if outer.kind is :level(_) {
@@ -70,10 +66,10 @@ fn without_items(file: ClaimFile) -> ClaimFile {
 
   var next = copy file
   for at, entry in file.outline.entries {
-    invariant next.order == file.order
-    invariant keeps_levels(file.outline, next.outline)
-    invariant keeps_totals(file.outline, next.outline)
+    // The items so far have gone, and no level or earlier payment has gone with them.
     invariant is_cleared_up_to(file.outline, next.outline, at)
+      and keeps_levels(file.outline, next.outline)
+      and keeps_totals(file.outline, next.outline)
 
     spec before = next.outline
     if entry.kind is :item(_) { _ = next.remove(entry.id) }

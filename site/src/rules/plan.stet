@@ -136,6 +136,7 @@ fn cap_steps(outline: Outline) -> List<Step> {
   var steps = List<Step>()
   levels = levels_upward(outline)
   for at, level in levels {
+    // Each level's caps follow those of all the levels inside it.
     invariant has_caps_of(steps, outline, levels, at) and runs_upward(steps, outline)
     invariant every i in 0..at {
       every item in outline.entries { applies_cap(steps, outline, levels[i], item) }
@@ -182,6 +183,7 @@ fn limit_steps(outline: Outline) -> List<Step> {
   var steps = List<Step>()
   levels = levels_upward(outline)
   for at, level in levels {
+    // Each level's limit follows those of all the levels inside it.
     invariant has_limits_of(steps, outline, levels, at) and runs_upward(steps, outline)
     invariant every i in 0..at { applies_limit(steps, outline, levels[i]) }
 

@@ -1,4 +1,4 @@
-// What a policy calls for. It's only for claims, and shares no code with the plan that it judges.
+// What a policy calls for. It's only for claims, so keep it apart from the plan that it judges.
 import ./entries { Entry, Id, Loss, Terms }
 import ./money { Amount, Percent }
 import ./order { Order, Stage }

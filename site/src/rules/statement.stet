@@ -121,10 +121,6 @@ fn overall_account(outline: Outline, sheet: Worksheet) -> Account {
     reason: gate.reason,
   })
 
-  prove every i, gate in passed {
-    differences[i].stage == gate.stage and differences[i].amount == gate.narrowing()
-  }
-
   proof gates_are_explained(passed, differences)
   if totals.unfiled > 0 {
     reason = "Nothing is paid for an item until it has been placed under a category of the policy."

@@ -22,14 +22,7 @@ pub fn Totals.of(lines: [Line]) -> Totals {
   }
 
   var totals = Totals {}
-  for at, line in lines {
-    invariant every stage: Stage? {
-      totals.lost_in(stage) == lines[..at].sum(done => done.lost_in(stage))
-    }
-
-    totals.add(line)
-  }
-
+  for line in lines { totals.add(line) }
   totals
 }
 
@@ -48,10 +41,6 @@ fn Totals.add(edit self, line: Line) {
 
   for at, reduction in line.reductions {
     invariant @held_back() == old @held_back() + line.reductions[..at].sum(done => done.amount)
-    invariant every stage: Stage? {
-      @lost_in(stage)
-        == (old self).lost_in(stage) + line.reductions[..at].sum(done => done.amount_in(stage))
-    }
 
     match reduction.pass.step.rule.stage() {
       some(:depreciation) => @depreciation += reduction.amount

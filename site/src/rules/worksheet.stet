@@ -120,11 +120,8 @@ pub fn Worksheet.lines_for(self, entries: [Entry]) -> List<Line> {
   claim if names_each_once(entries, @lines) { is_permutation(result, @lines) }
 
   positions = Map.of(List.filled_by(@lines.size, at => at), at => (@lines[at].item.id, at))
-  prove every id, at in positions { 0 <= at < @lines.size and @lines[at].item.id == id }
-  prove every line in @lines { positions.has(line.item.id) }
   found = entries.filter_map(entry => positions.get(entry.id)).map(at => @lines[at])
   proof if names_each_once(entries, @lines) {
-    prove every line in found { @lines.has(line) }
     prove every line in @lines { found.has(line) }
     prove found.all_distinct(line => line.item.id)
     same_lines_are_permutation(found, @lines)

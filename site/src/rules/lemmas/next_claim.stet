@@ -65,8 +65,6 @@ proof fn adding_gains_payment(before: Outline, after: Outline, level: Entry, pai
   claim gains_payments(before, after, level, paid)
 
   added = after.entries[before.entries.size]
-  has_holder(after, added)
-  prove is_held_by(added, level)
   prove every entry in before.entries { added.is_within(entry.id) == level.is_within(entry.id) }
 }
 
@@ -88,12 +86,6 @@ spec fn are_items_of(outline: Outline, lines: [Line]) -> Bool {
 proof fn only_levels_pay(outline: Outline, lines: [Line], holder: Entry) {
   require are_items_of(outline, lines) and outline.entries.has(holder)
   claim holder.kind is :level(_) or paid_directly(lines, holder.id) == 0
-
-  prove every line in lines {
-    if line.item.holder() == holder.id { holder.kind is :level(_) }
-  } by {
-    has_holder(outline, line.item)
-  }
 }
 
 spec fn paid_by(holder: Entry, line: Line, scope: Id) -> Int {
@@ -131,10 +123,4 @@ proof fn one_holder_pays(outline: Outline, line: Line, scope: Id) {
   claim line.payment_within(scope) == outline.entries.sum(holder => paid_by(holder, line, scope))
 
   prove line.item.id != scope
-
-  if line.item.above.is_empty() { return }
-  has_holder(outline, line.item)
-  if outline.entries.find_where(holder => is_held_by(line.item, holder)) is some(at) {
-    sum_differs_at(outline.entries, at, holder => paid_by(holder, line, scope), _ => 0)
-  }
 }

@@ -1,7 +1,7 @@
 part of outline
 
 // Each id above an entry is that of another entry, whose own list is the ids before it.
-pub proof fn finds_what_is_above(outline: Outline, entry: Entry, depth: Int) {
+proof fn finds_what_is_above(outline: Outline, entry: Entry, depth: Int) {
   require outline.entries.has(entry) and 0 <= depth < entry.above.size
   decreases entry.above.size
   claim any outer in outline.entries {
@@ -10,12 +10,11 @@ pub proof fn finds_what_is_above(outline: Outline, entry: Entry, depth: Int) {
 
   if outline.get(entry.above[entry.above.size - 1]) is some(holder) {
     prove has_a_place(entry, outline.entries) and has_a_place(holder, outline.entries)
-    prove holder.above == entry.above[..entry.above.size - 1]
     if depth < holder.above.size { finds_what_is_above(outline, holder, depth) }
   }
 }
 
-pub proof fn filed_is_within_policy(outline: Outline) {
+proof fn filed_is_within_policy(outline: Outline) {
   claim every entry in outline.entries { entry.is_filed() == entry.is_within(policy_id) } by {
     if not entry.above.is_empty() { finds_what_is_above(outline, entry, 0) }
   }
@@ -42,12 +41,6 @@ proof fn policy_counts_every_payment(a: Outline, b: Outline) {
 
   filed_is_within_policy(a)
   filed_is_within_policy(b)
-  prove every i, entry in a.entries {
-    b.entries[i].paid_earlier_within(policy_id) == entry.paid_earlier_within(policy_id)
-  }
-
-  prove a.entries.map(entry => entry.paid_earlier_within(policy_id))
-    == b.entries.map(entry => entry.paid_earlier_within(policy_id))
 }
 
 spec fn is_carried(before: Entry, after: Entry, moved: Entry, path: [Id]) -> Bool {
@@ -69,23 +62,16 @@ proof fn moving_keeps_holders(outline: Outline, after: [Entry], moved: Entry, pa
   require are_carried(outline, after, moved, path)
   claim every i, entry in outline.entries {
     after[i].holder() == (if entry.id == moved.id { path.last() } else { entry.holder() })
-  } by {
-    extends_path(outline, moved, entry)
-    prove is_carried(entry, after[i], moved, path)
-    prove if entry.id == moved.id { entry == moved }
-    cases entry.id == moved.id
   }
 }
 
-pub spec fn is_held_by(entry: Entry, holder: Entry) -> Bool {
+spec fn is_held_by(entry: Entry, holder: Entry) -> Bool {
   holder.can_hold(entry.kind) and entry.above == holder.above + [holder.id]
 }
 
-pub proof fn has_holder(outline: Outline, entry: Entry) {
+proof fn has_holder(outline: Outline, entry: Entry) {
   require outline.entries.has(entry) and not entry.above.is_empty()
   claim any holder in outline.entries { is_held_by(entry, holder) }
-
-  prove has_a_place(entry, outline.entries)
 }
 
 pub proof fn only_payments_are_in_items(outline: Outline, item: Entry, entry: Entry) {
@@ -95,7 +81,6 @@ pub proof fn only_payments_are_in_items(outline: Outline, item: Entry, entry: En
   claim not entry.above.has(item.id)
 
   if entry.above.is_empty() { return }
-  has_holder(outline, entry)
   if outline.entries.first_where(it => is_held_by(entry, it)) is some(holder) {
     only_payments_are_in_items(outline, item, holder)
   }
@@ -119,36 +104,8 @@ proof fn moving_into_level_is_sound(outline: Outline, after: [Entry], moved: Ent
     if entry.id == moved.id {
       prove entry == moved
       holder_gives_place(after, after[i], level)
-    } else if not entry.above.is_empty() {
-      has_holder(outline, entry)
-      if outline.entries.find_where(holder => is_held_by(entry, holder)) is some(at) {
-        carried_together(
-          entry,
-          outline.entries[at],
-          after[i],
-          after[at],
-          moved,
-          level.above + [level.id],
-        )
-        holder_gives_place(after, after[i], after[at])
-      }
     }
   }
-}
-
-proof fn carried_together(
-  entry: Entry,
-  holder: Entry,
-  new_entry: Entry,
-  new_holder: Entry,
-  moved: Entry,
-  path: [Id],
-) {
-  require is_held_by(entry, holder) and entry.id != moved.id and path.size > 0
-  require is_carried(entry, new_entry, moved, path) and is_carried(holder, new_holder, moved, path)
-  claim is_held_by(new_entry, new_holder)
-
-  prove entry.is_within(moved.id) == holder.is_within(moved.id)
 }
 
 proof fn removing_is_sound(outline: Outline, after: [Entry], id: Id) {

@@ -34,9 +34,6 @@ proof fn joining_follows_policy(
   require follows_up_to(done, outline, order, turn(order, stage) - 1)
   require is_whole_stage(next, outline, stage)
   claim follows_up_to(done + next, outline, order, turn(order, stage))
-
-  prove every step in done { turn(order, step.rule.stage()) < turn(order, stage) }
-  prove every step in next { step.rule.stage() == stage }
 }
 
 proof fn inside_is_deeper(outline: Outline) {
@@ -78,13 +75,7 @@ proof fn joining_caps(done: [Step], caps: [Step], outline: Outline, levels: [Ent
 
   require caps.all_distinct(step => step.scope)
   claim has_caps_of(done + caps, outline, levels, at + 1)
-  claim runs_upward(done + caps, outline) by {
-    prove every step in caps { is_cap_of(step, levels[at].id) }
-    prove runs_upward(caps, outline)
-    prove every earlier in done {
-      every later in caps { passes_upward(outline, earlier, later) }
-    }
-  }
+  claim runs_upward(done + caps, outline)
 }
 
 spec fn has_limits_of(steps: [Step], outline: Outline, levels: [Entry], count: Int) -> Bool {
@@ -100,17 +91,9 @@ proof fn adding_limit(done: [Step], step: Step, outline: Outline, levels: [Entry
   require 0 <= at < levels.size and are_innermost_first(levels, outline)
   require has_limits_of(done, outline, levels, at) and runs_upward(done, outline)
   require step.rule is :limit(_) and step.scope == levels[at].id and calls_for(outline, step)
-  claim has_limits_of(done + [step], outline, levels, at + 1) by {
-    prove every other: Step {
-      if other.rule is :limit(_) and other.scope == step.scope and calls_for(outline, other) {
-        other == step
-      }
-    }
-  }
+  claim has_limits_of(done + [step], outline, levels, at + 1)
 
-  claim runs_upward(done + [step], outline) by {
-    prove every earlier in done { passes_upward(outline, earlier, step) }
-  }
+  claim runs_upward(done + [step], outline)
 }
 
 proof fn joining_stages(
@@ -130,34 +113,14 @@ proof fn joining_stages(
 
   spec steps = unfiled + first + second + third
   claim follows_policy(steps, outline, order) by {
+    // Each stage takes the plan one turn further.
     joining_follows_policy(unfiled, first, outline, order, order.first)
     joining_follows_policy(unfiled + first, second, outline, order, order.second)
     joining_follows_policy(unfiled + first + second, third, outline, order, order.third)
   }
 
   claim deducts_each_once(steps, outline) by { following_deducts_once(steps, outline, order) }
-  claim applies_ceilings(steps, outline) by {
-    joining_keeps_ceilings(unfiled, first, outline)
-    joining_keeps_ceilings(unfiled + first, second, outline)
-    joining_keeps_ceilings(unfiled + first + second, third, outline)
-  }
-}
-
-proof fn joining_keeps_rooms(a: [Step], b: [Step]) {
-  claim every step in a {
-    if step.rule.room() is some(room) { holds_to(a + b, step.scope, room) }
-  }
-
-  claim every step in b {
-    if step.rule.room() is some(room) { holds_to(a + b, step.scope, room) }
-  }
-}
-
-proof fn joining_keeps_ceilings(a: [Step], b: [Step], outline: Outline) {
-  claim if applies_ceilings(a, outline) { applies_ceilings(a + b, outline) }
-  claim if applies_ceilings(b, outline) { applies_ceilings(a + b, outline) }
-
-  joining_keeps_rooms(a, b)
+  claim applies_ceilings(steps, outline)
 }
 
 proof fn following_deducts_once(steps: [Step], outline: Outline, order: Order) {

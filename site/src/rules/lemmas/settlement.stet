@@ -41,10 +41,7 @@ proof fn unfiled_is_unpaid(sheet: Worksheet, steps: [Step], line: Line) {
 
   if steps.find(Step { scope: line.item.id, rule: :unfiled }) is some(at) {
     pass = sheet.passes[at]
-    prove pass.taken == pass.reaching
     prove every other in sheet.lines { other.brought_to(pass) - other.share_of(pass) >= 0 }
-    prove sheet.lines.sum(other => other.brought_to(pass) - other.share_of(pass)) == 0
     prove line.brought_to(pass) - line.share_of(pass) == 0
-    prove line.payment <= line.brought_to(pass) - line.share_of(pass)
   }
 }

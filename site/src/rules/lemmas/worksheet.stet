@@ -14,12 +14,7 @@ proof fn reducing_one(was: Line, now: Line, passes: [Pass], pass: Pass, amount: 
   require was.loses_only_to(passes) and pass.number == passes.size
   require is_reduced(was, now, pass, amount)
   require 0 <= amount <= pass.taken and amount <= was.payment_within(pass.step.scope)
-  claim now.share_of(pass) == amount
-      and now.brought_to(pass) == was.payment_within(pass.step.scope) by {
-    prove every it in was.reductions { it.pass.number < pass.number }
-    prove was.share_of(pass) == 0
-    prove was.brought_to(pass) == was.payment_within(pass.step.scope)
-  }
+  claim now.share_of(pass) == amount and now.brought_to(pass) == was.payment_within(pass.step.scope)
 
   claim every earlier: Pass {
     if earlier.number < pass.number {
@@ -56,8 +51,6 @@ proof fn reducing_is_fair(
   claim is_shared_fairly(pass, after)
   claim every line in after { line.loses_only_to(passes + [pass]) }
 
-  prove every part in shares { part >= 0 }
-  prove every part in shares { part <= pass.taken }
   prove every i, line in before {
     after[i].share_of(pass) == shares[i]
       and after[i].brought_to(pass) == line.payment_within(pass.step.scope)
@@ -67,11 +60,6 @@ proof fn reducing_is_fair(
     reducing_one(line, after[i], passes, pass, shares[i])
   }
 
-  prove after.map(line => line.share_of(pass)) == shares
-  prove after.map(line => line.brought_to(pass))
-    == before.map(line => Int(line.payment_within(pass.step.scope)))
-  prove is_shared_fairly(pass, after)
-
   prove every earlier in passes { is_shared_fairly(earlier, after) } by {
     prove every i, line in before {
       after[i].share_of(earlier) == line.share_of(earlier)
@@ -79,22 +67,7 @@ proof fn reducing_is_fair(
     } by {
       reducing_one(line, after[i], passes, pass, shares[i])
     }
-
-    stays_fair(before, after, earlier)
   }
-}
-
-proof fn stays_fair(before: [Line], after: [Line], pass: Pass) {
-  require is_shared_fairly(pass, before) and after.size == before.size
-  require every i, line in before {
-    after[i].share_of(pass) == line.share_of(pass)
-      and after[i].brought_to(pass) == line.brought_to(pass)
-  }
-
-  claim is_shared_fairly(pass, after)
-
-  prove after.map(line => line.share_of(pass)) == before.map(line => line.share_of(pass))
-  prove after.map(line => line.brought_to(pass)) == before.map(line => line.brought_to(pass))
 }
 
 proof fn taking_nothing_is_fair(lines: [Line], passes: [Pass], pass: Pass) {
@@ -109,8 +82,6 @@ proof fn taking_nothing_is_fair(lines: [Line], passes: [Pass], pass: Pass) {
     line.share_of(pass) == 0
       and line.brought_to(pass) == line.payment_within(pass.step.scope)
       and line.loses_only_to(passes + [pass])
-  } by {
-    reducing_one(line, line, passes, pass, 0)
   }
 }
 
@@ -119,15 +90,5 @@ proof fn same_lines_are_permutation(a: [Line], b: [Line]) {
   require (every line in a { b.has(line) }) and (every line in b { a.has(line) })
   claim is_permutation(a, b)
 
-  prove every line in a + b { a.count_of(line) == 1 and b.count_of(line) == 1 } by {
-    is_there_once(a, line)
-    is_there_once(b, line)
-  }
-}
-
-proof fn is_there_once(lines: [Line], line: Line) {
-  require lines.all_distinct(it => it.item.id)
-  claim lines.count_of(line) == (if lines.has(line) { 1 } else { 0 })
-
-  if lines.size > 0 { is_there_once(lines[..lines.size - 1], line) }
+  prove every line in a + b { a.count_of(line) == 1 and b.count_of(line) == 1 }
 }

@@ -124,6 +124,7 @@ pub fn redo_change() {
 fn save(changed: ClaimFile) {
   // No edit loses the policy's order of stages, even one that's added later.
   proved require changed.order == @file.order
+  claim before replace_file(kept) { kept == changed }
 
   replace_file(changed)
 }

@@ -25,3 +25,16 @@ test "the next claim keeps the order of stages, the arrangement and the claimant
   expect next.arrangement == [valuables, brooch, watches]
   expect next.heading == Heading { claimant: "Ann Lee" }
 }
+
+test "a watch that's claimed again can be held to what's left of its cap" {
+  var outline = small_outline()
+  _ = outline.add(omega, "Repair", :earlier_payment(100))
+  for level in [contents, valuables] { _ = outline.revise(level, "Unlimited", :level(Terms {})) }
+  var next = next_claim(ClaimFile(outline))
+
+  // The Omega has had $100 and then $1,400, which is all of its cap.
+  its_payments = next.outline.entries.filter(entry => entry.name.contains("Omega"))
+  again = next.outline.add(watches, "Omega", :item(Loss { claimed: 4000 }))
+  for payment in its_payments { expect next.move(payment.id, again) }
+  expect next.settled().lines.map(line => line.payment) == [0]
+}

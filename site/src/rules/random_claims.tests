@@ -160,3 +160,23 @@ test "the next claim counts all that this one paid" (edits: List<Edit>, order: O
       == earlier_under(file.outline, level.id) + paid_under(file.outline, lines, level.id)
   }
 }
+
+test "the next claim names all that has been paid for each item with a cap" (
+  edits: List<Edit>,
+  order: Order,
+) {
+  var file = built(edits, order)
+  for entry in copy file.outline.entries {
+    expect file.outline.revise(entry.id, "<{entry.id}>", entry.kind)
+  }
+
+  next = next_claim(file).outline
+  capped = file.outline.entries.filter(level => level.terms().item_cap is not none)
+  for line in file.settled().lines {
+    if not capped.any(level => is_under(file.outline, line.item, level.id)) { continue }
+    named = next.entries.filter(entry => entry.name.contains(line.item.name))
+    expect named.all(payment => payment.holder() == line.item.holder())
+    expect named.sum(payment => earlier_under(next, payment.id))
+      == earlier_under(file.outline, line.item.id) + line.payment
+  }
+}

@@ -17,7 +17,8 @@ spec fn has_no_items(outline: Outline) -> Bool {
 }
 
 // Starts another claim on the same policy. The items go, and what they're paid stays behind in
-// their levels as earlier payments.
+// their levels as earlier payments. Those that count against an item's cap are named after it, so
+// that they can be filed under it if it's claimed again.
 pub fn next_claim(file: ClaimFile) -> ClaimFile {
   claim result.order == file.order
   claim keeps_levels(file.outline, result.outline) and has_no_items(result.outline)
@@ -49,10 +50,13 @@ pub fn next_claim(file: ClaimFile) -> ClaimFile {
       }
     }
 
-    paid = lines.sum(line => if line.item.holder() == level.id { line.payment } else { 0 })
-    prove paid == paid_directly(lines, level.id)
     proof only_levels_pay(file.outline, lines, level)
-    record_payment(edit next.outline, level, name, paid)
+    if is_capped(file.outline, level) {
+      record_each_payment(edit next.outline, level, name, lines)
+    } else {
+      paid = lines.sum(line => payment_directly_in(line, level.id))
+      record_payment(edit next.outline, level, name, paid)
+    }
   }
 
   proof holders_pay_all(file.outline, lines)
@@ -64,7 +68,7 @@ fn without_items(file: ClaimFile) -> ClaimFile {
   claim keeps_levels(file.outline, result.outline) and has_no_items(result.outline)
   claim keeps_totals(file.outline, result.outline)
 
-  var next = copy file
+  var next = ClaimFile { ..file, outline: with_payments_named(file.outline) }
   for at, entry in file.outline.entries {
     // The items so far have gone, and no level or earlier payment has gone with them.
     invariant is_cleared_up_to(file.outline, next.outline, at)
@@ -77,6 +81,48 @@ fn without_items(file: ClaimFile) -> ClaimFile {
   }
 
   next
+}
+
+// A payment that's filed under an item takes that item's name, since it's about to lose its place.
+fn with_payments_named(outline: Outline) -> Outline {
+  claim is_renaming(outline, result)
+
+  var named = copy outline
+  for entry in outline.entries {
+    invariant is_renaming(outline, named)
+
+    holder = outline.get(entry.holder() else continue) else panic("every holder is in the outline")
+    if holder.kind is :item(_) {
+      _ = named.revise(entry.id, named_after(holder, entry.name), entry.kind)
+    }
+  }
+
+  named
+}
+
+fn named_after(item: Entry, name: Str) -> Text {
+  prefix = "{item.name}: "
+  if name.starts_with(prefix) { name } else { "{prefix}{name}" }
+}
+
+fn is_capped(outline: Outline, level: Entry) -> Bool {
+  outline.entries.any(outer => level.is_within(outer.id) and outer.terms().item_cap is not none)
+}
+
+fn payment_directly_in(line: Line, holder: Id) -> Cents {
+  if line.item.holder() == holder { line.payment } else { 0 }
+}
+
+fn record_each_payment(edit outline: Outline, level: Entry, name: Str, lines: [Line]) {
+  proved require paid_directly(lines, level.id) == 0 or outline.entries.has(level)
+  claim gains_payments(old outline, outline, level, paid_directly(lines, level.id))
+
+  for at, line in lines {
+    invariant gains_payments(old outline, outline, level, paid_directly(lines[..at], level.id))
+
+    paid = payment_directly_in(line, level.id)
+    record_payment(edit outline, level, named_after(line.item, name), paid)
+  }
 }
 
 // A sum that's too large for one entry takes several.

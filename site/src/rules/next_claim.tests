@@ -5,7 +5,7 @@ test "this claim's payments count against every limit in the next" {
   var outline = small_outline()
   _ = outline.add(omega, "Repair", :earlier_payment(0))
   next = next_claim(ClaimFile(outline)).outline
-  expect next.items().is_empty() and next.entries.any(entry => entry.name == "Repair")
+  expect next.items().is_empty() and next.entries.any(entry => entry.name == "Omega: Repair")
   expect [contents, valuables, watches].map(id => next.paid_earlier(id))
     == [412_000, 340_000, 96_000]
 }
@@ -37,4 +37,12 @@ test "a watch that's claimed again can be held to what's left of its cap" {
   again = next.outline.add(watches, "Omega", :item(Loss { claimed: 4000 }))
   for payment in its_payments { expect next.move(payment.id, again) }
   expect next.settled().lines.map(line => line.payment) == [0]
+}
+
+test "only payments under a cap are listed item by item, and none is named twice" {
+  var file = unusual_file()
+  _ = file.outline.add(omega, "Omega: Claim 6", :earlier_payment(100))
+  payments = next_claim(file).outline.entries.filter(entry => entry.kind is :earlier_payment(_))
+  expect payments.map(payment => payment.name).join(", ")
+    == "Lost brooch, Omega: Claim 6, Claim 7, Claim 7, Omega: Claim 7, Seiko: Claim 7"
 }

@@ -12,7 +12,7 @@ import ../sample
 
 table Start | label: Str                  | effect: Str {
   blank     | "Blank policy"              | "You'll have a policy with no levels or items."
-  next      | "Next claim on this policy" | "The items are cleared, and what they're paid becomes earlier payments against the limits."
+  next      | "Next claim on this policy" | "The items are cleared, and what they're paid becomes earlier payments against the limits. If an item with a cap is claimed again, file its payments under it."
   burglary  | "Sample burglary"           | "You'll have the forty items that the page first opened with."
 }
 

@@ -8,6 +8,14 @@ spec fn keeps_totals(before: Outline, after: Outline) -> Bool {
   }
 }
 
+// The same entries in the same places, with new names for none but earlier payments.
+spec fn is_renaming(before: Outline, after: Outline) -> Bool {
+  after.entries.size == before.entries.size and every i, was in before.entries {
+    now = after.entries[i]
+    now == Entry { ..was, name: now.name } and (now == was or was.kind is :earlier_payment(_))
+  }
+}
+
 // All that's left was in the first outline, and any item that's left was at this place or later.
 spec fn is_cleared_up_to(first: Outline, now: Outline, place: Int) -> Bool {
   every entry in now.entries {

@@ -1,6 +1,8 @@
-import test_tabs { css, open_tab, role }
-import ./helpers { enter, names, open_small_claim, row, summary }
-import ./rules/fixtures { omega, seiko }
+import json
+import test_tabs { BrowserTab, css, open_blank_tab, open_tab, role }
+import ./helpers { enter, names, open_small_claim, row, saved_claim, summary }
+import ./rules/entries { policy_id }
+import ./rules/fixtures { omega, seiko, unusual_file }
 import ./sample
 
 with test_tabs
@@ -34,9 +36,32 @@ test "two tabs keep each other's changes, and Undo in one doesn't erase the othe
 test "the page says so if what was saved can't be read" {
   tab = open_small_claim()
   expect not tab.is_visible(css("main > .alert"))
-  tab.store(:local, "claim", "damaged")
+  tab.store(:unsent, "claim", "damaged")
   tab.reload()
   expect tab.is_visible(css("main > .alert"))
+}
+
+fn open_after_upgrade(saved: Str) -> BrowserTab {
+  tab = open_blank_tab()
+  tab.store(:local, "claim", saved)
+  tab.visit("/")
+  tab
+}
+
+test "a claim that an earlier version of the page saved is opened, and then keeps its changes" {
+  var expected = unusual_file()
+  tab = open_after_upgrade(json.encode(expected))
+  enter(tab, "Name", "Renewed")
+  tab.reload()
+  expect expected.outline.revise(policy_id, "Renewed", expected.outline.entries[0].kind)
+  expect saved_claim(tab) == expected and names(tab).starts_with("Renewed, Contents, Laptop")
+}
+
+test "the page says so if what an earlier version saved can't be read, until there's a new claim" {
+  tab = open_after_upgrade("damaged")
+  expect tab.is_visible(css("main > .alert"))
+  enter(tab, "Name", "Renewed")
+  expect not tab.is_visible(css("main > .alert"))
 }
 
 test "clicking and typing at random breaks nothing" {

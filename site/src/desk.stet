@@ -14,11 +14,18 @@ var history = undo.History<ClaimFile>.new(max_steps: 200)
 
 var selected_id = policy_id
 
-// Undo mustn't erase what another tab has done.
-live saved = storage.slot("claim", sample.burglary(), on.outside_change: @history.clear())
+// Earlier versions of the page kept the claim here. It's only read, and only until the next save.
+live saved_before = storage.slot("claim", sample.burglary())
+
+// This area outlasts a browser that's killed. Undo mustn't erase what another tab has done.
+live saved =
+  storage.slot("claim", @saved_before.value, area: :unsent, on.outside_change: @history.clear())
 
 pub live file = @saved.value
-pub live is_unreadable = @saved.is_unreadable
+
+pub live is_unreadable =
+  @saved.is_unreadable or (@saved.found is none and @saved_before.is_unreadable)
+
 pub live outline = @file.outline
 pub live arranged = @file.arranged()
 pub live sheet = @file.settled()

@@ -8,8 +8,11 @@ pub fn open_claim(file: ClaimFile, has_touch_screen: Bool = false) -> BrowserTab
   tab = open_blank_tab()
   tab.resize(1440, 900)
   if has_touch_screen { tab.add_touch_screen() }
-  tab.store(:local, "claim", json.encode(file))
+
+  // A test can only store in this area once the page has been loaded.
   tab.visit("/")
+  tab.store(:unsent, "claim", json.encode(file), is_heard: false)
+  tab.reload()
   tab
 }
 
@@ -17,7 +20,7 @@ pub fn open_claim(file: ClaimFile, has_touch_screen: Bool = false) -> BrowserTab
 pub fn open_small_claim() -> BrowserTab { open_claim(ClaimFile(small_outline())) }
 
 pub fn saved_claim(tab: BrowserTab) -> ClaimFile {
-  json.try_decode<ClaimFile>(tab.stored(:local, "claim") else "") else panic("no claim is saved")
+  json.try_decode<ClaimFile>(tab.stored(:unsent, "claim") else "") else panic("no claim is saved")
 }
 
 pub fn summary(tab: BrowserTab) -> Text { tab.texts(css(".summary strong")).join(" ") }

@@ -1,7 +1,9 @@
-import test_tabs { css }
+import test_tabs { BrowserTab, css, wait }
 import ../helpers { enter, names, open_claim, open_small_claim, row, to_be_paid }
 import ../rules/claim_file { ClaimFile }
-import ../rules/fixtures { brooch, contents, laptop, omega, seiko, valuables, watches }
+import ../rules/fixtures {
+  bicycle, brooch, contents, laptop, omega, seiko, small_outline, valuables, watches,
+}
 
 with test_tabs
 
@@ -99,4 +101,21 @@ test "removing a level keeps what it held, and a double click removes only one" 
   tab.click(row(watches))
   tab.double_click("Remove")
   expect names(tab) == "Home policy, Contents, Valuables, Omega, Seiko, Ring, Lost brooch, Laptop"
+}
+
+fn drag_by_finger(tab: BrowserTab, from: Str, to: Str) {
+  tab.finger_down(from, 60.0, 8.0)
+  wait(1s)
+  tab.finger_move(to, 60.0, 8.0)
+  tab.finger_up()
+}
+
+test "a cap that has just been typed applies to an item that a finger drags under it" {
+  tab = open_claim(ClaimFile(small_outline()), has_touch_screen: true)
+  tab.tap(row(watches))
+  tab.type("Cap per item ($)", "100")
+  drag_by_finger(tab, css(".slip"), row(watches))
+
+  // It's held to $100, and then bears its share of two limits.
+  expect tab.texts(css("[data-entry='{bicycle}'] .paid")) == ["$61.17"]
 }

@@ -1,5 +1,5 @@
 import test_tabs { BrowserTab, css, wait }
-import ../helpers { enter, names, open_claim, open_small_claim, row, to_be_paid }
+import ../helpers { enter, names, open_claim, open_small_claim, row, saved_claim, to_be_paid }
 import ../rules/claim_file { ClaimFile }
 import ../rules/fixtures {
   bicycle, brooch, contents, laptop, omega, seiko, small_outline, valuables, watches,
@@ -118,4 +118,25 @@ test "a cap that has just been typed applies to an item that a finger drags unde
 
   // It's held to $100, and then bears its share of two limits.
   expect tab.texts(css("[data-entry='{bicycle}'] .paid")) == ["$61.17"]
+}
+
+type Gesture = tap_row | tap_item | tap_view | tap_add | drag_item | drag_row
+
+test "what's typed is saved, whichever gesture takes the details panel elsewhere" {
+  set_time_limit(120s)
+  gesture = each(Gesture.all)
+  tab = open_claim(ClaimFile(small_outline()), has_touch_screen: true)
+  tab.tap(row(watches))
+  tab.type("Limit ($)", "100")
+  match gesture {
+    :tap_row => tab.tap(row(laptop))
+    :tap_item => tab.tap(css(".slip"))
+    :tap_view => tab.tap("Statement")
+    :tap_add => tab.tap("Add level")
+    :drag_item => drag_by_finger(tab, css(".slip"), row(contents))
+    :drag_row => drag_by_finger(tab, row(laptop), row(valuables))
+  }
+
+  expect not tab.is_visible("Name") or tab.value("Name") != "Watches"
+  expect saved_claim(tab).outline.get(watches)?.terms().limit == 100
 }

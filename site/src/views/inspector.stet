@@ -12,6 +12,14 @@ import ./entry_fields { ItemFields, LevelFields, PaymentFields }
 pub view Inspector(entry: Entry) {
   fn revise(kind: Kind) { desk.revise(entry.id, kind) }
 
+  // A finger that drags doesn't take the focus, so its drop would remove a field that's unsaved.
+  task leave_field_at_press_elsewhere {
+    loop {
+      await Window.wait_for_press_outside(".inspector")
+      if document.query_selector(".inspector input:focus") is some(field) { field.blur() }
+    }
+  }
+
   <aside class="panel inspector" aria-label="Details">
     <header>
       <h2>{kind_name(entry)}</h2>

@@ -103,3 +103,14 @@ test "a pasted list is added whole or not at all, and is undone in one step" {
   tab.click("Undo")
   expect tab.count(css(".slip")) == 0
 }
+
+test "a list that's half typed outlasts a look at the statement" {
+  tab = open_small_claim()
+  tab.click("Paste a list")
+  tab.type("List of items", "Lamp, 45.50, 2\nRug,")
+  tab.press("escape")
+  tab.click("Statement")
+  tab.click("Outline")
+  tab.click("Paste a list")
+  expect tab.value("List of items") == "Lamp, 45.50, 2\nRug,"
+}

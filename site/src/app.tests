@@ -21,6 +21,15 @@ test "every screen fits a phone" {
   }
 }
 
+test "every field of an item that isn't added yet outlasts a visit to every screen" {
+  typed = [("New item", "Sofa"), ("Amount ($)", "300.25"), ("Years old", "4")]
+  tab = open_small_claim()
+  for (field, text) in typed { tab.type(field, text) }
+  for screen in Screen.all.reversed() { tab.click(role(:tab, screen.title)) }
+  expect tab.count(css(".tray input")) == typed.size
+  for (field, text) in typed { expect tab.value(field) == text }
+}
+
 test "two tabs keep each other's changes, and Undo in one doesn't erase the other's" {
   first = open_small_claim()
   second = open_tab("/")

@@ -4,12 +4,14 @@ import ../rules/entries { Loss, Years }
 import ../rules/money { Amount }
 import ./paste_dialog { PasteDialog }
 
+// These are outside the view, so that what's typed outlasts a look at another screen.
+var name = ""
+var claimed: Amount? = none
+var age: Years? = none
+var pasted = ""
+
 pub view NewItemForm() {
-  var name = ""
-  var claimed: Amount? = none
-  var age: Years? = none
   var is_pasting = false
-  var pasted = ""
   live is_complete = not unicode.trim(@name).is_empty() and @claimed is not none
 
   fn add() {

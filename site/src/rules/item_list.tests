@@ -32,3 +32,14 @@ test "a line with the wrong cells is reported" {
 test "any text gives at most one item or problem for each line" (text: Text) {
   expect items_in(text).size <= text.lines().size
 }
+
+test "a line that only looks like headings is reported, and not dropped" {
+  expect items_in("Lamp, 40\nWatch, value, 5000")
+    == ["Lamp|40.00|0", "Line 2 needs an amount such as 1250.50."]
+  expect items_in("Ring, cost, 1200") == ["Line 1 needs an amount such as 1250.50."]
+}
+
+test "a column that's headed as something else isn't taken for ages" {
+  expect items_in("Item\tValue\tQuantity\nChair\t400\t6")
+    .has("Line 1 heads its third column with something other than Age.")
+}

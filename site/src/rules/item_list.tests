@@ -43,3 +43,28 @@ test "a column that's headed as something else isn't taken for ages" {
   expect items_in("Item\tValue\tQuantity\nChair\t400\t6")
     .has("Line 1 heads its third column with something other than Age.")
 }
+
+table Cell | text: Str {
+  blank    | ""
+  name     | "Watch"
+  value    | "Value"
+  age      | "Age"
+  quantity | "Quantity"
+  number   | "12"
+}
+
+test "nothing is passed over but blank lines, and headings that say what's read" (
+  rows: List<(Cell, Cell, Cell?)>,
+) {
+  lines = rows.map(((first, second, third)) => {
+    "{first.text}\t{second.text}{third.map(cell => "\t{cell.text}") else ""}"
+  })
+
+  filled = rows.filter(((first, second, third)) => {
+    (first, second, third else Cell.blank) != (Cell.blank, Cell.blank, Cell.blank)
+  })
+
+  has_headings =
+    filled.first() is some((first, :value, none | some(:blank | :age))) and first != :number
+  expect items_in(lines.join("\n")).size == filled.size - (if has_headings { 1 } else { 0 })
+}

@@ -12,14 +12,18 @@ table Problem | message: Str {
   amount      | "needs an amount such as 1250.50"
   age         | "needs its age in whole years"
   thousands   | "seems to have a comma in its amount, so take that out"
+  heading     | "heads its third column with something other than Age"
 }
 
 const amount_headings: List<Text> = ["amount", "claimed", "cost", "price", "value"]
+const age_headings: List<Text> = ["", "age", "age (years)", "age in years", "years", "years old"]
 
 pub fn read_item_list(text: Str) -> ItemList {
   var list = ItemList {}
-  for index, line in text.lines() {
-    item = read_line(line) catch problem {
+  lines = text.lines()
+  first = lines.find_where(line => not line.is_blank())
+  for index, line in lines {
+    item = read_line(line, may_be_headings: first == index) catch problem {
       list.problems.push("Line {index + 1} {problem.message}.")
       continue
     }
@@ -31,16 +35,21 @@ pub fn read_item_list(text: Str) -> ItemList {
 }
 
 // Returns none for a blank line or a row of headings.
-fn read_line(line: Str) -> ListedItem? {
+fn read_line(line: Str, may_be_headings: Bool) -> ListedItem? {
   if line.is_blank() { return none }
   cells = cells_of(line)
   [name, amount, ..] = cells else fail Problem.shape
-  if amount_headings.has(amount.trim().lower_ascii()) { return none }
-
   age = cells.get(2) else ""
   if not line.has('\t') and read_amount("{amount},{age}") is not none { fail Problem.thousands }
-  if cells.size > 3 or unicode.trim(name).is_empty() { fail Problem.shape }
+  if cells.size > 3 { fail Problem.shape }
 
+  has_number = line.bytes.any(byte => byte.is_digit())
+  if may_be_headings and amount_headings.has(amount.trim().lower_ascii()) and not has_number {
+    if not age_headings.has(age.trim().lower_ascii()) { fail Problem.heading }
+    return none
+  }
+
+  if unicode.trim(name).is_empty() { fail Problem.shape }
   claimed = read_amount(amount) else fail Problem.amount
   years = read_age(age) else fail Problem.age
   ListedItem { name: unicode.trim(name), loss: Loss { claimed, age: years } }

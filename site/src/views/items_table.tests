@@ -1,4 +1,4 @@
-import test_tabs { BrowserTab, css, in_row, role }
+import test_tabs { BrowserTab, css, in_row, role, wait }
 import ../helpers { names, open_small_claim }
 import ../rules/fixtures { valuables }
 
@@ -50,4 +50,14 @@ test "the spreadsheet has every item" {
     "Laptop,Contents,2000.00,0.00,1000.00,100.00,180.00,720.00",
     "Bicycle,Not yet filed,500.00,500.00,0.00,0.00,0.00,0.00",
   ]
+}
+
+test "an item that was ticked in one claim ticks nothing in the next" {
+  tab = open_items()
+  tab.click(in_row("Laptop", role(:checkbox)))
+  tab.click("New")
+  tab.click("Sample burglary")
+  wait(1s)
+  tab.click("Replace")
+  expect tab.is_visible("Omega Seamaster") and tab.count(css(".schedule input:checked")) == 0
 }

@@ -1,6 +1,8 @@
+import json
 import test_tabs { BrowserTab, css, in_row, role, wait }
 import ../helpers { names, open_small_claim }
 import ../rules/fixtures { valuables }
+import ../sample
 
 with test_tabs
 
@@ -52,12 +54,43 @@ test "the spreadsheet has every item" {
   ]
 }
 
-test "an item that was ticked in one claim ticks nothing in the next" {
-  tab = open_items()
-  tab.click(in_row("Laptop", role(:checkbox)))
+fn open_sample(tab: BrowserTab) {
   tab.click("New")
   tab.click("Sample burglary")
   wait(1s)
   tab.click("Replace")
+}
+
+test "an item that was ticked in one claim ticks nothing in the next" {
+  tab = open_items()
+  tab.click(in_row("Laptop", role(:checkbox)))
+  open_sample(tab)
   expect tab.is_visible("Omega Seamaster") and tab.count(css(".schedule input:checked")) == 0
+}
+
+type Replacement = file | undo | redo | other_tab
+
+test "no tick outlasts its claim, however that's replaced" {
+  set_time_limit(120s)
+  way = each(Replacement.all)
+  tab = open_items()
+  if way is :undo | :redo { open_sample(tab) }
+  if way == :redo { tab.click("Undo") }
+  tab.click(css(".schedule thead input"))
+  expect tab.is_enabled("File ticked items under…")
+
+  other = json.encode(sample.burglary())
+  match way {
+    :file => {
+      tab.add_file("claim.json", "application/json", other.bytes)
+      tab.type(css("input[type=file]"), "claim.json")
+      tab.click("Replace")
+    }
+    :undo => tab.click("Undo")
+    :redo => tab.click("Redo")
+    :other_tab => tab.store(:unsent, "claim", other)
+  }
+
+  expect tab.count(css(".schedule input:checked")) == 0
+  expect tab.is_disabled("File ticked items under…")
 }

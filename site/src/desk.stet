@@ -14,12 +14,15 @@ var history = undo.History<ClaimFile>.new(max_steps: 200)
 
 var selected_id = policy_id
 
+// Counts the times that the claim may have become another, in which the ids stand for other entries.
+pub var replacements = 0
+
 // Earlier versions of the page kept the claim here. It's only read, and only until the next save.
 live saved_before = storage.slot("claim", sample.burglary())
 
-// This area outlasts a browser that's killed. Undo mustn't erase what another tab has done.
+// This area outlasts a browser that's killed.
 live saved =
-  storage.slot("claim", @saved_before.value, area: :unsent, on.outside_change: @history.clear())
+  storage.slot("claim", @saved_before.value, area: :unsent, on.outside_change: follow_other_tab())
 
 pub live file = @saved.value
 
@@ -115,17 +118,29 @@ pub fn set_heading(heading: Heading) {
 
 pub fn open(other: ClaimFile) {
   replace_file(other)
+  @replacements += 1
   select(policy_id)
 }
 
 pub fn undo_change() {
   var earlier = copy @file
-  if @history.undo(edit earlier) { @saved.set(earlier) }
+  if @history.undo(edit earlier) { restore(earlier) }
 }
 
 pub fn redo_change() {
   var later = copy @file
-  if @history.redo(edit later) { @saved.set(later) }
+  if @history.redo(edit later) { restore(later) }
+}
+
+fn restore(version: ClaimFile) {
+  @saved.set(version)
+  @replacements += 1
+}
+
+// Undo mustn't erase what another tab has done.
+fn follow_other_tab() {
+  @history.clear()
+  @replacements += 1
 }
 
 fn save(changed: ClaimFile) {

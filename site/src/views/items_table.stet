@@ -22,6 +22,12 @@ pub view ItemsTable() {
   live table =
     data_table.table(@rows, row => "{row.id}", @columns, is_paged: false, selectable: true)
 
+  task untick_for_another_claim {
+    restart on desk.replacements
+
+    @table.clear_selection()
+  }
+
   fn file_ticked(level: Id) {
     desk.file_all(@table.selected_rows().map(row => row.id), level)
     @table.clear_selection()

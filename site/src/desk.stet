@@ -14,7 +14,7 @@ var history = undo.History<ClaimFile>.new(max_steps: 200)
 
 var selected_id = policy_id
 
-// Counts the times that the claim may have become another, in which the ids stand for other entries.
+// Counts the times that the claim may have become another, whose ids stand for other entries.
 pub var replacements = 0
 
 // Earlier versions of the page kept the claim here. It's only read, and only until the next save.

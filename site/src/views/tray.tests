@@ -114,3 +114,34 @@ test "a list that's half typed outlasts a look at the statement" {
   tab.click("Paste a list")
   expect tab.value("List of items") == "Lamp, 45.50, 2\nRug,"
 }
+
+fn paste(lines: [Str]) -> BrowserTab {
+  tab = open_claim(ClaimFile.blank())
+  tab.click("Paste a list")
+  tab.type("List of items", lines.join("\n"))
+  tab
+}
+
+test "a spreadsheet's total is reported, and nothing is added until it's taken out" {
+  rows = "Item\tValue\tAge\nSofa\t1200\t3\nLamp\t300\t1"
+  tab = paste([rows])
+  for name in ["Total", "Subtotal", "GRAND TOTAL:", "Kitchen totals"] {
+    tab.type("List of items", "{rows}\n{name}\t1500\t")
+    expect tab.is_visible("Line 4 looks like a total, so take it out or rename it.")
+    expect tab.is_disabled("Add these items")
+  }
+
+  tab.type("List of items", rows)
+  expect tab.is_visible("2 items, for $1,500.00")
+  tab.type("List of items", "Total Gym rower, 450, 2")
+  expect tab.is_visible("1 item, for $450.00")
+}
+
+test "an item that's typed in or renamed may be called a total" {
+  tab = open_claim(ClaimFile.blank())
+  tab.type("New item", "Total")
+  enter(tab, "Amount ($)", "30")
+  expect tab.texts(css(".slip span")) == ["Total"]
+  enter(tab, "Name", "Grand total:")
+  expect tab.texts(css(".slip span")) == ["Grand total:"]
+}

@@ -19,6 +19,8 @@ const amount_headings: List<Text> = ["amount", "claimed", "cost", "price", "valu
 const age_headings: List<Text> = ["", "age", "age (years)", "age in years", "years", "years old"]
 
 pub fn read_item_list(text: Str) -> ItemList {
+  claim every item in result.items { not is_total(item.name) }
+
   var list = ItemList {}
   lines = text.lines()
   first = lines.find_where(line => not line.is_blank())
@@ -53,6 +55,13 @@ fn read_line(line: Str, may_be_headings: Bool) -> ListedItem? {
   claimed = read_amount(amount) else fail Problem.amount
   years = read_age(age) else fail Problem.age
   ListedItem { name: unicode.trim(name), loss: Loss { claimed, age: years } }
+}
+
+// No rule can know every total, so this one is simple enough to tell to whoever pastes a list.
+fn is_total(name: Str) -> Bool {
+  trimmed = unicode.trim(name)
+  words = unicode.trim(trimmed.strip_suffix(":") else trimmed).lower_ascii()
+  words.ends_with("total") or words.ends_with("totals")
 }
 
 fn cells_of(line: Str) -> List<Text> {

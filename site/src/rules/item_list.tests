@@ -68,3 +68,47 @@ test "nothing is passed over but blank lines, and headings that say what's read"
     filled.first() is some((first, :value, none | some(:blank | :age))) and first != :number
   expect items_in(lines.join("\n")).size == filled.size - (if has_headings { 1 } else { 0 })
 }
+
+table Name | text: Str        | is_total: Bool {
+  watch    | "Watch"          | false
+  rower    | "Total Gym"      | false
+  wreck    | "Car totaled"    | false
+  colons   | "Total::"        | false
+  total    | "total"          | true
+  subtotal | "Subtotal"       | true
+  grand    | "GRAND TOTAL:"   | true
+  kitchen  | "Kitchen ToTaLs" | true
+  spaced   | "Totals :"       | true
+}
+
+table Gap  | text: Str {
+  nothing  | ""
+  spaces   | "  "
+  no_break | "\u{a0}"
+}
+
+// A row is drawn by what it means, and then written out.
+data Row { name: Name, gap: Gap, claimed: Amount?, age: Years, has_tabs: Bool }
+
+fn Row.line(self) -> Text {
+  amount = @claimed.map(it => "{it}") else "lots"
+  cells: List<Text> = ["{@gap.text}{@name.text}{@gap.text}", amount, " {@age}"]
+  cells.join(if @has_tabs { "\t" } else { "," })
+}
+
+test "each row is added as it's meant or else reported, and every total is reported" (
+  rows: List<Row>,
+) {
+  var expected = ItemList {}
+  for index, row in rows {
+    if row.name.is_total {
+      expected.problems.push("Line {index + 1} looks like a total, so take it out or rename it.")
+    } else if row.claimed is some(claimed) {
+      expected.items.push(ListedItem { name: row.name.text, loss: Loss { claimed, age: row.age } })
+    } else {
+      expected.problems.push("Line {index + 1} needs an amount such as 1250.50.")
+    }
+  }
+
+  expect read_item_list(rows.map(row => row.line()).join("\n")) == expected
+}

@@ -13,6 +13,7 @@ table Problem | message: Str {
   age         | "needs its age in whole years"
   thousands   | "seems to have a comma in its amount, so take that out"
   heading     | "heads its third column with something other than Age"
+  total       | "looks like a total, so take it out or rename it"
 }
 
 const amount_headings: List<Text> = ["amount", "claimed", "cost", "price", "value"]
@@ -40,7 +41,10 @@ pub fn read_item_list(text: Str) -> ItemList {
 fn read_line(line: Str, may_be_headings: Bool) -> ListedItem? {
   if line.is_blank() { return none }
   cells = cells_of(line)
-  [name, amount, ..] = cells else fail Problem.shape
+  name = unicode.trim(cells.first() else fail Problem.shape)
+  if is_total(name) { fail Problem.total }
+
+  amount = cells.get(1) else fail Problem.shape
   age = cells.get(2) else ""
   if not line.has('\t') and read_amount("{amount},{age}") is not none { fail Problem.thousands }
   if cells.size > 3 { fail Problem.shape }
@@ -51,10 +55,10 @@ fn read_line(line: Str, may_be_headings: Bool) -> ListedItem? {
     return none
   }
 
-  if unicode.trim(name).is_empty() { fail Problem.shape }
+  if name.is_empty() { fail Problem.shape }
   claimed = read_amount(amount) else fail Problem.amount
   years = read_age(age) else fail Problem.age
-  ListedItem { name: unicode.trim(name), loss: Loss { claimed, age: years } }
+  ListedItem { name, loss: Loss { claimed, age: years } }
 }
 
 // No rule can know every total, so this one is simple enough to tell to whoever pastes a list.

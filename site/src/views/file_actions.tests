@@ -1,5 +1,6 @@
 import test_tabs { BrowserTab, css, wait }
 import ../helpers { names, open_claim, open_small_claim, saved_claim, to_be_paid }
+import ../rules/claim_file { ClaimFile }
 import ../rules/fixtures { unusual_file }
 
 with test_tabs
@@ -56,4 +57,25 @@ test "a file that would take the deductible twice is refused" {
   tab.click("Save to a file")
   choose_file(tab, tab.downloads()[0].text().replace(`"third":"limits"`, `"third":"deductibles"`))
   expect tab.is_visible("That isn't a claim that this page saved.") and tab.is_disabled("Undo")
+}
+
+// The sample burglary and its statement, from the page as it was when percentages had to be whole.
+const earlier_claim: Str = embed "../earlier_version/claim.json"
+const earlier_statement: Str = embed "../earlier_version/statement.txt"
+
+test "a claim that was saved with whole percentages has the same statement, word for word" {
+  tab = open_claim(ClaimFile.blank())
+  if each(true, false) {
+    choose_file(tab, earlier_claim)
+    tab.click("Replace")
+  } else {
+    tab.store(:unsent, "claim", earlier_claim, is_heard: false)
+    tab.reload()
+  }
+
+  // A claim that couldn't be read would give way to the sample, which has this statement too.
+  expect not tab.is_visible(css("main > .alert"))
+  tab.click("Statement")
+  tab.click("Copy as text")
+  expect tab.copied() == earlier_statement
 }

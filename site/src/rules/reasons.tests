@@ -1,5 +1,7 @@
-import ./entries { Loss }
+import json
+import ./entries { Loss, Years }
 import ./fixtures { small_outline }
+import ./money { Amount }
 import ./order { usual_order }
 import ./settlement { settle }
 
@@ -25,4 +27,40 @@ test "a maximum, and a deductible that isn't met, are both mentioned" {
     "Depreciation: 70% of $100.00, for 4 years at 20% a year, held to the maximum.",
     "Claim deductible: $500.00 is due, which takes all of the $30.00 that reached it.",
   ]
+}
+
+type Hundredths = Int where 0 <= it <= 10_000
+
+fn written(percent: Hundredths) -> Text {
+  (whole, fraction) = (percent / 100, percent % 100)
+  if fraction == 0 { return "{whole}" }
+  if fraction % 10 == 0 { "{whole}.{fraction / 10}" } else { "{whole}.{fraction.zero_pad(2)}" }
+}
+
+// The percentages come from text, as a saved claim's do, so that no type of the code's limits them.
+test "any percentage with two decimals takes its exact figure, rounded down, and is shown as it is" (
+  claimed: Amount,
+  age: Years,
+  yearly: Hundredths,
+  most: Hundredths,
+  own: Hundredths?,
+) {
+  terms = json.decode<Terms>(
+    `{"yearly_depreciation":` + written(yearly) + `,"max_depreciation":` + written(most) + "}"
+  )
+  assessed =
+    json.decode<Loss>(`{"claimed":0,"depreciation":` + (own.map(written) else "null") + "}")
+  var outline = Outline("Policy", terms)
+  _ = outline.add(policy_id, "Sofa", :item(Loss { ..assessed, claimed, age }))
+
+  percent = own else min(age * yearly, most)
+  lost = claimed.units * percent / 10_000
+  expect settle(outline, usual_order).lines[0].payment == claimed.units - lost
+  expect yearly == 0 or terms_in_brief(terms) == ["{written(yearly)}% a year"]
+  if lost == 0 { return }
+
+  reason = first_item_explained(outline)[0]
+  expect reason.starts_with("Depreciation: {written(percent)}% of {dollars(claimed.units)}, ")
+  expect reason.contains(" at {written(yearly)}% a year") == (own is none)
+  expect reason.ends_with("held to the maximum.") == (own is none and age * yearly > most)
 }

@@ -12,12 +12,9 @@ pub data Heading is Json { claimant: Text = "", reference: Text = "", loss: Text
 
 // `arrangement` is the order in which siblings are shown, and an entry that isn't in it comes last.
 // It's kept apart from the outline so that no amount can depend on it.
-pub data ClaimFile is Json {
-  heading: Heading,
-  order: Order,
-  outline: Outline,
-  arrangement: List<Id> = [],
-}
+pub data ClaimFile { heading: Heading, order: Order, outline: Outline, arrangement: List<Id> = [] }
+
+pub ClaimFile is Json { is_saved = true }
 
 pub fn ClaimFile.new(take outline: Outline) -> ClaimFile {
   ClaimFile { heading: Heading {}, order: usual_order, outline }

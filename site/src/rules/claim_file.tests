@@ -1,3 +1,4 @@
+import json
 import ./entries { Loss, policy_id }
 import ./fixtures {
   bicycle, contents, laptop, omega, seiko, small_outline, unusual_file, valuables, watches,
@@ -35,4 +36,28 @@ test "what an item would be paid under a level follows the policy's order" {
   // 1,000 is held to 600, loses 100, and then a fifth. The usual order would pay 600.
   expect file.payment_if_filed(1, policy_id) == 40_000
   expect file.payment_if_filed(1, 99) is none
+}
+
+test "every term and figure is kept from a claim that was saved with whole percentages" {
+  saved = `{"heading":{},"order":{"first":"depreciation","second":"deductibles","third":"limits"},`
+    + `"outline":{"entries":[{"id":0,"above":[],"name":"Policy","kind":{"level":{"limit":900.00,`
+    + `"item_cap":800.00,"deductible":7.00,"yearly_depreciation":25,"max_depreciation":100}}},`
+    + `{"id":1,"above":[0],"name":"Sofa","kind":{"item":{"claimed":6.50,"age":3,"depreciation":1}}}]}}`
+
+  var outline = Outline("Policy", Terms {
+    limit: 900,
+    item_cap: 800,
+    deductible: 7,
+    yearly_depreciation: 25,
+    max_depreciation: 100,
+  })
+
+  _ = outline.add(policy_id, "Sofa", :item(Loss { claimed: 6.50, age: 3, depreciation: 1 }))
+  expect json.try_decode<ClaimFile>(saved) == ClaimFile(outline)
+}
+
+test "any terms and any loss are read back as they were saved" (terms: Terms, loss: Loss) {
+  var file = ClaimFile(Outline("Policy", terms))
+  _ = file.outline.add(policy_id, "Sofa", :item(loss))
+  expect json.try_decode<ClaimFile>(json.encode(file)) == file
 }

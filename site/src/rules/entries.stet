@@ -1,7 +1,7 @@
 // The three kinds of row in a policy's outline: levels of cover, claimed items and earlier
 // payments.
 import json { Json }
-import ./money { Amount, Cents, Percent }
+import ./money { Amount, Cents, Percent, Percentage }
 
 pub type Id = Size
 pub type Years = Int where 0 <= it <= 999, "Enter whole years, from 0 to 999."
@@ -11,7 +11,7 @@ pub const policy_id: Id = 0
 
 // What a level says about everything inside it. Depreciation that it leaves out is taken from the
 // nearest level above that has it.
-pub data Terms is Json {
+pub data Terms {
   limit: Amount? = none,
   item_cap: Amount? = none,
   deductible: Amount = 0,
@@ -19,8 +19,28 @@ pub data Terms is Json {
   max_depreciation: Percent? = none,
 }
 
+pub Terms is Json {
+  version = 2
+  fn upgrade(take old: TermsV1) -> Terms {
+    Terms {
+      limit: old.limit,
+      item_cap: old.item_cap,
+      deductible: old.deductible,
+      yearly_depreciation: old.yearly_depreciation.map(from_whole),
+      max_depreciation: old.max_depreciation.map(from_whole),
+    }
+  }
+}
+
 // An item's own `depreciation` replaces the figure that its age would give.
-pub data Loss is Json { claimed: Amount, age: Years = 0, depreciation: Percent? = none }
+pub data Loss { claimed: Amount, age: Years = 0, depreciation: Percent? = none }
+
+pub Loss is Json {
+  version = 2
+  fn upgrade(take old: LossV1) -> Loss {
+    Loss { claimed: old.claimed, age: old.age, depreciation: old.depreciation.map(from_whole) }
+  }
+}
 
 pub type Kind = level(Terms) | item(Loss) | earlier_payment(Amount)
 pub Kind is Json
@@ -56,3 +76,21 @@ pub fn Entry.claimed(self) -> Cents {
 pub fn Entry.paid_earlier_within(self, scope: Id) -> Cents {
   if @kind is :earlier_payment(amount) and @is_within(scope) { amount.units } else { 0 }
 }
+
+// Terms and a loss as earlier versions of the page saved them, in the browser and in files.
+type WholePercent = Int where 0 <= it <= 100
+
+data TermsV1 {
+  limit: Amount? = none,
+  item_cap: Amount? = none,
+  deductible: Amount = 0,
+  yearly_depreciation: WholePercent? = none,
+  max_depreciation: WholePercent? = none,
+}
+
+data LossV1 { claimed: Amount, age: Years = 0, depreciation: WholePercent? = none }
+
+pub TermsV1 is Json
+pub LossV1 is Json
+
+fn from_whole(percent: WholePercent) -> Percent { Percentage(percent) }

@@ -72,8 +72,8 @@ fn visit_item(outline: Outline, item: Entry, loss: Loss, stage: Stage, edit outc
   if stage == :depreciation {
     yearly = levels.filter_map(level => level.terms().yearly_depreciation).first() else 0
     most = levels.filter_map(level => level.terms().max_depreciation).first() else 100
-    percent = loss.depreciation else min(loss.age * yearly, most)
-    outcome.lose(:depreciation, outcome.payment * percent / 100)
+    percent = loss.depreciation else min(yearly * loss.age, most)
+    outcome.lose(:depreciation, outcome.payment * percent.units / 100 / 100)
   }
 
   if stage == :limits {

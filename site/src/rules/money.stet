@@ -8,7 +8,15 @@ pub type Amount = Dollars
   where 0 <= it <= largest_amount, "Enter an amount from 0 to 999,999,999.99."
 
 pub type Cents = Int where it >= 0
-pub type Percent = Int where 0 <= it <= 100, "Enter a whole percentage from 0 to 100."
+
+// Age times a rate can pass 100, so that's a Percentage until it has been held to the maximum.
+pub type Percentage = Decimal(2)
+pub type Percent = Percentage where 0 <= it <= 100
+
+// Wherever a percentage is shown, it's written as dollars are but with no trailing zeros.
+pub Percentage is Shown {
+  fn text(self) -> Text { Dollars.units(@units).text().without_trailing_zeros() }
+}
 
 // Writes a sum in full, as in "$1,250.00".
 pub fn dollars(cents: Cents) -> Text {

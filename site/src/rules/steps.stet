@@ -26,19 +26,19 @@ pub type Rule =
 pub data Step { scope: Id, rule: Rule }
 
 // How much a rule holds back of the amount that reaches it. Depreciation is rounded down, in the
-// claimant's favor.
+// claimant's favor. A percentage's units are hundredths of one percent.
 pub fn Rule.due(self, reaching: Cents) -> Cents {
   claim result <= reaching
   claim match self {
     :unfiled => result == reaching
-    :depreciation(percent, _) => result * 100 <= reaching * percent < (result + 1) * 100
+    :depreciation(percent, _) => result * 10_000 <= reaching * percent.units < (result + 1) * 10_000
     :deductible(amount) => result == amount or (result < amount and result == reaching)
     :item_cap(ceiling, _) | :limit(ceiling) => ceiling.lets_through(reaching - result, reaching)
   }
 
   match self {
     :unfiled => reaching
-    :depreciation(percent, _) => Int(i128(reaching) * i128(percent) / 100)
+    :depreciation(percent, _) => Int(i128(reaching) * i128(percent.units) / 10_000)
     :deductible(amount) => min(amount, reaching)
     :item_cap(ceiling, _) | :limit(ceiling) => max(reaching - ceiling.room(), 0)
   }

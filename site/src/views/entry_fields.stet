@@ -1,5 +1,7 @@
 import ../rules/entries { Loss, Terms }
 import ../rules/money { Amount }
+import ../rules/notation { percentage }
+import ./number_field { NumberField }
 
 pub view LevelFields(terms: Terms, is_policy: Bool, on.revise: Terms) {
   live deductible: Amount? = if terms.deductible > 0 { terms.deductible } else { none }
@@ -22,24 +24,20 @@ pub view LevelFields(terms: Terms, is_policy: Bool, on.revise: Terms) {
       on.change={on.revise(Terms { ..terms, item_cap: value })}
     />
   </label>
-  <label>
-    "Depreciation a year (%)"
-    <input
-      inputmode="numeric"
-      placeholder={if is_policy { "0" } else { "As above" }}
-      value={terms.yearly_depreciation}
-      on.change={on.revise(Terms { ..terms, yearly_depreciation: value })}
-    />
-  </label>
-  <label>
-    "Up to at most (%)"
-    <input
-      inputmode="numeric"
-      placeholder={if is_policy { "100" } else { "As above" }}
-      value={terms.max_depreciation}
-      on.change={on.revise(Terms { ..terms, max_depreciation: value })}
-    />
-  </label>
+  <NumberField
+    title="Depreciation a year (%)"
+    notation={percentage}
+    placeholder={if is_policy { "0" } else { "As above" }}
+    number={terms.yearly_depreciation}
+    on.enter={on.revise(Terms { ..terms, yearly_depreciation: value })}
+  />
+  <NumberField
+    title="Up to at most (%)"
+    notation={percentage}
+    placeholder={if is_policy { "100" } else { "As above" }}
+    number={terms.max_depreciation}
+    on.enter={on.revise(Terms { ..terms, max_depreciation: value })}
+  />
   <label class="whole-row">
     if is_policy { "Claim deductible ($)" } else { "Extra deductible for this level ($)" }
     <input
@@ -69,15 +67,13 @@ pub view ItemFields(loss: Loss, on.revise: Loss) {
         on.change={on.revise(Loss { ..loss, age: value })}
       />
     </label>
-    <label>
-      "Depreciation (%)"
-      <input
-        inputmode="numeric"
-        placeholder="By age"
-        value={loss.depreciation}
-        on.change={on.revise(Loss { ..loss, depreciation: value })}
-      />
-    </label>
+    <NumberField
+      title="Depreciation (%)"
+      notation={percentage}
+      placeholder="By age"
+      number={loss.depreciation}
+      on.enter={on.revise(Loss { ..loss, depreciation: value })}
+    />
   </div>
 }
 

@@ -1,5 +1,5 @@
 import test_tabs { BrowserTab, css }
-import ../helpers { enter, open_claim, row, to_be_paid }
+import ../helpers { enter, open_claim, row, saved_claim, to_be_paid }
 import ../rules/claim_file { ClaimFile }
 import ../rules/entries { Id, policy_id }
 
@@ -28,7 +28,7 @@ fn depreciation_in_statement(tab: BrowserTab) -> Text {
 
 test "a yearly rate and a maximum take decimals, and are shown without trailing zeros" {
   tab = open_with_item("4000", age: "3")
-  enter(tab, "Depreciation a year (%)", "12.5")
+  enter(tab, "Depreciation a year (%)", "12.5%")
   expect to_be_paid(tab) == "$2,500.00" and tab.is_visible("12.5% a year")
   expect depreciation_in_statement(tab)
     == "−$1,500.00 37.5% of $4,000.00, for 3 years at 12.5% a year."
@@ -52,7 +52,37 @@ test "only the depreciation is rounded, whether it goes by age or by the item's 
     == "−$133.39 13.34% of $999.99, for 2 years at 6.67% a year."
 
   tab.click(row(item))
-  enter(tab, "Depreciation (%)", "0.5")
+  enter(tab, "Depreciation (%)", "0.5 %")
   expect to_be_paid(tab) == "$995.00"
   expect depreciation_in_statement(tab) == "−$4.99 0.5% of $999.99, as assessed for this item."
+}
+
+const amount_advice = "Enter an amount such as 1,250.50, up to 999,999,999.99."
+const percent_advice = "Enter a percentage from 0 to 100 with up to two decimals, such as 12.5."
+const age_advice = "Enter whole years, from 0 to 999."
+
+// Reads what the page has just said, and dismisses it.
+fn take_message(tab: BrowserTab) -> Text {
+  message = tab.texts(css(".toast")).join("\n")
+  if not message.is_empty() { tab.click(css(".toast button")) }
+  message
+}
+
+test "an amount may have its dollar sign, and what's refused changes nothing and says why" {
+  set_time_limit(120s)
+  tab = open_with_item("$3,000", age: "1")
+  enter(tab, "Limit ($)", "$2,000")
+  expect to_be_paid(tab) == "$2,000.00"
+  before = saved_claim(tab)
+  for wrong in ["1.000", "12,50", "$-5", "$$5", "$", "5%"] {
+    enter(tab, "Limit ($)", wrong)
+    expect take_message(tab).contains("Limit ($): {amount_advice}")
+    expect to_be_paid(tab) == "$2,000.00" and saved_claim(tab) == before
+  }
+
+  for wrong in ["12.345", "100.01", "12,5", "%", "$10"] {
+    enter(tab, "Depreciation a year (%)", wrong)
+    expect take_message(tab).contains("Depreciation a year (%): {percent_advice}")
+    expect to_be_paid(tab) == "$2,000.00" and saved_claim(tab) == before
+  }
 }

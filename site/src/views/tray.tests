@@ -1,6 +1,9 @@
 import test_tabs { BrowserTab, css, wait }
-import ../helpers { enter, names, open_claim, open_small_claim, row, summary, to_be_paid }
+import ../helpers {
+  enter, names, open_claim, open_small_claim, row, saved_claim, summary, to_be_paid,
+}
 import ../rules/claim_file { ClaimFile }
+import ../rules/entries { Loss }
 import ../rules/fixtures { laptop, omega, small_outline, watches }
 import ../sample
 
@@ -144,4 +147,14 @@ test "an item that's typed in or renamed may be called a total" {
   expect tab.texts(css(".slip span")) == ["Total"]
   enter(tab, "Name", "Grand total:")
   expect tab.texts(css(".slip span")) == ["Grand total:"]
+}
+
+test "a list may have the accounting format, empty cells and empty rows" {
+  tab = paste(["Sofa\t1200\t3\toak"])
+  expect tab.is_visible("Line 1 needs a name, an amount and perhaps an age.")
+  tab.type("List of items", "Sofa\t $ 1,200.00 \t3\t\nLamp,300,1,,\n,,")
+  expect tab.is_visible("2 items, for $1,500.00")
+  tab.click("Add these items")
+  expect saved_claim(tab).outline.items().map(item => item.kind)
+    == [:item(Loss { claimed: 1200, age: 3 }), :item(Loss { claimed: 300, age: 1 })]
 }

@@ -14,12 +14,30 @@ test "lines with commas are read" {
 }
 
 test "1,200 is never read as one dollar for a 200-year-old item" {
-  line = each("Ring, 1,200", "Ring,$1,200.50,3")
+  line = each("Ring, 1,200", "Ring,$1,200.50,3", "Ring, $ 1,200 ", "Ring,1,200,,")
   expect items_in(line) == ["Line 1 seems to have a comma in its amount, so take that out."]
 }
 
 test "an amount that's malformed or out of range is reported" {
-  amount = each("", "-5", "12,50", "1.234", "1.2,5", "a lot", "1000000000")
+  amount = each(
+    "",
+    "-5",
+    "12,50",
+    "1.234",
+    "1.2,5",
+    "a lot",
+    "1000000000",
+    "$",
+    "$$5",
+    "$ $5",
+    "$-5",
+    "-$5",
+    "5$",
+    "5%",
+    "$ 1 200",
+    "$ - ",
+    "$ (5.00)",
+  )
   expect items_in("\nRing\t{amount}") == ["Line 2 needs an amount such as 1250.50."]
 }
 
@@ -87,28 +105,54 @@ table Gap  | text: Str {
   no_break | "\u{a0}"
 }
 
-// A row is drawn by what it means, and then written out.
-data Row { name: Name, gap: Gap, claimed: Amount?, age: Years, has_tabs: Bool }
+type Few = Int where 0 <= it <= 3
 
-fn Row.line(self) -> Text {
-  amount = @claimed.map(it => "{it}") else "lots"
-  cells: List<Text> = ["{@gap.text}{@name.text}{@gap.text}", amount, " {@age}"]
-  cells.join(if @has_tabs { "\t" } else { "," })
+// A row is drawn by what it means, and then written out. One with no name has only empty cells.
+data Row {
+  name: Name?,
+  claimed: Amount?,
+  age: Years,
+  gap: Gap,
+  has_sign: Bool,
+  has_tabs: Bool,
+  empty_cells: Few,
 }
 
-test "each row is added as it's meant or else reported, and every total is reported" (
+fn Row.line(self) -> Text {
+  gap = @gap.text
+  separator = if @has_tabs { "\t" } else { "," }
+  padding = "{separator}{gap}".repeat(@empty_cells)
+  name = @name else return "{gap}{padding}"
+
+  sign = if @has_sign { "{gap}$" } else { "" }
+  digits = @claimed.map(it => "{it}") else "lots"
+  number = if @has_tabs { digits.with_commas() } else { digits }
+  "{gap}{name.text}{gap}{separator}{sign}{gap}{number}{gap}{separator} {@age}{padding}"
+}
+
+test "each row is added as it's meant, reported or blank, and every total is reported" (
   rows: List<Row>,
 ) {
   var expected = ItemList {}
   for index, row in rows {
-    if row.name.is_total {
+    name = row.name else continue
+    if name.is_total {
       expected.problems.push("Line {index + 1} looks like a total, so take it out or rename it.")
     } else if row.claimed is some(claimed) {
-      expected.items.push(ListedItem { name: row.name.text, loss: Loss { claimed, age: row.age } })
+      expected.items.push(ListedItem { name: name.text, loss: Loss { claimed, age: row.age } })
     } else {
       expected.problems.push("Line {index + 1} needs an amount such as 1250.50.")
     }
   }
 
   expect read_item_list(rows.map(row => row.line()).join("\n")) == expected
+}
+
+test "headings may come after empty rows, and have empty cells" {
+  expect items_in(",,\n\"\",\"\"\n\"\"\nItem,Value,Age,,\nLamp,300") == ["Lamp|300.00|0"]
+}
+
+test "an empty cell hides nothing that comes after it" {
+  line = each("Sofa,1200,3,,oak", ",,,oak", "\t\t3\t")
+  expect items_in(line) == ["Line 1 needs a name, an amount and perhaps an age."]
 }

@@ -1,7 +1,8 @@
-import test_tabs { BrowserTab, css }
-import ../helpers { enter, open_claim, row, saved_claim, to_be_paid }
+import test_tabs { BrowserTab, css, open_blank_tab }
+import ../helpers { enter, open_claim, open_small_claim, row, saved_claim, to_be_paid }
 import ../rules/claim_file { ClaimFile }
 import ../rules/entries { Id, policy_id }
+import ../rules/fixtures { brooch, laptop, watches }
 
 with test_tabs
 
@@ -85,4 +86,96 @@ test "an amount may have its dollar sign, and what's refused changes nothing and
     expect take_message(tab).contains("Depreciation a year (%): {percent_advice}")
     expect to_be_paid(tab) == "$2,000.00" and saved_claim(tab) == before
   }
+}
+
+table Takes | written: Str   | shown: Str | advice: Str {
+  amount    | " $ 1,250.50 " | "1250.50"  | amount_advice
+  percent   | "12.50 %"      | "12.5"     | percent_advice
+  age       | " 7 "          | "7"        | age_advice
+}
+
+fn fields_of(entry: Id) -> List<(Text, Takes)> {
+  if entry == brooch { return [("Paid on an earlier claim ($)", :amount)] }
+  if entry == laptop {
+    return [("Claimed ($)", :amount), ("Age (years)", :age), ("Depreciation (%)", :percent)]
+  }
+
+  [
+    ("Limit ($)", :amount),
+    ("Cap per item ($)", :amount),
+    ("Depreciation a year (%)", :percent),
+    ("Up to at most (%)", :percent),
+    (
+      if entry == policy_id {
+        "Claim deductible ($)"
+      } else {
+        "Extra deductible for this level ($)"
+      },
+      :amount,
+    ),
+  ]
+}
+
+test "every number in the details panel is read as it's written, or says what it takes" {
+  set_time_limit(120s)
+  entry = each(policy_id, watches, laptop, brooch)
+  tab = open_small_claim()
+  tab.click(row(entry))
+  expect tab.count(css(".inspector input:not(#entry-name)")) == fields_of(entry).size
+  for (field, takes) in fields_of(entry) {
+    enter(tab, field, takes.written)
+    expect take_message(tab) == ""
+    before = saved_claim(tab)
+
+    // The text stays to be mended, until the field is left.
+    enter(tab, field, "1.234")
+    expect tab.value(field) == "1.234" and tab.attribute(field, "aria-invalid") == "true"
+    expect take_message(tab).contains("{field}: {takes.advice}")
+    expect tab.value(field) == takes.shown and saved_claim(tab) == before
+  }
+}
+
+test "a number that's needed can't be cleared" {
+  tab = open_small_claim()
+  for (entry, field, advice) in [
+    (laptop, "Claimed ($)", amount_advice),
+    (laptop, "Age (years)", age_advice),
+    (brooch, "Paid on an earlier claim ($)", amount_advice),
+  ] {
+    tab.click(row(entry))
+    enter(tab, field, " ")
+    expect take_message(tab).contains(advice) and tab.is_disabled("Undo")
+  }
+}
+
+test "a refusal is still told when a click takes the details panel elsewhere" {
+  tab = open_small_claim()
+  tab.type("Limit ($)", "5%")
+  tab.click(row(watches))
+  expect take_message(tab).contains(amount_advice)
+  expect tab.value("Limit ($)") == "" and tab.is_disabled("Undo")
+}
+
+test "a new item isn't added while its amount or age is refused, and the field says why" {
+  tab = open_claim(ClaimFile.blank())
+  tab.type("New item", "Sofa")
+  enter(tab, "Amount ($)", "1.000")
+  expect take_message(tab).contains("Amount ($): {amount_advice}")
+  tab.type("Amount ($)", Takes.amount.written)
+  enter(tab, "Years old", "2.5")
+  expect take_message(tab).contains("Years old: {age_advice}")
+  expect tab.is_disabled("Add item") and tab.is_disabled("Undo")
+  enter(tab, "Years old", Takes.age.written)
+  expect tab.value("Claimed ($)") == "1250.50" and tab.value("Age (years)") == "7"
+  expect take_message(tab) == ""
+}
+
+test "where a comma marks decimals, it's never taken for thousands" {
+  tab = open_blank_tab()
+  tab.set_language("de-DE")
+  tab.visit("/")
+  enter(tab, "Limit ($)", "12,50")
+  enter(tab, "Limit ($)", "1,000")
+  expect saved_claim(tab).outline.entries[0].terms().limit == 12.50
+  expect take_message(tab).contains("Enter an amount such as 1250,50, up to 999999999,99.")
 }

@@ -3,6 +3,7 @@ import csv
 import unicode
 import ./entries { Loss, Years }
 import ./money { Amount, Dollars }
+import ./notation { without_dollar_sign }
 
 pub data ListedItem { name: Text, loss: Loss }
 pub data ItemList { items: List<ListedItem> = [], problems: List<Text> = [] }
@@ -20,11 +21,14 @@ const amount_headings: List<Text> = ["amount", "claimed", "cost", "price", "valu
 const age_headings: List<Text> = ["", "age", "age (years)", "age in years", "years", "years old"]
 
 pub fn read_item_list(text: Str) -> ItemList {
+  // Each line that isn't blank is added or reported, but for at most one line of headings.
+  spec filled = text.lines().count(line => not is_blank(line))
+  claim filled - 1 <= result.items.size + result.problems.size <= filled
   claim every item in result.items { not is_total(item.name) }
 
   var list = ItemList {}
   lines = text.lines()
-  first = lines.find_where(line => not line.is_blank())
+  first = lines.find_where(line => not is_blank(line))
   for index, line in lines {
     item = read_line(line, may_be_headings: first == index) catch problem {
       list.problems.push("Line {index + 1} {problem.message}.")
@@ -39,15 +43,16 @@ pub fn read_item_list(text: Str) -> ItemList {
 
 // Returns none for a blank line or a row of headings.
 fn read_line(line: Str, may_be_headings: Bool) -> ListedItem? {
-  if line.is_blank() { return none }
   cells = cells_of(line)
-  name = unicode.trim(cells.first() else fail Problem.shape)
+  if cells.all(is_empty) { return none }
+
+  name = unicode.trim(cells[0])
   if is_total(name) { fail Problem.total }
 
   amount = cells.get(1) else fail Problem.shape
   age = cells.get(2) else ""
   if not line.has('\t') and read_amount("{amount},{age}") is not none { fail Problem.thousands }
-  if cells.size > 3 { fail Problem.shape }
+  if cells.size > 3 and not cells[3..].all(is_empty) { fail Problem.shape }
 
   has_number = line.bytes.any(byte => byte.is_digit())
   if may_be_headings and amount_headings.has(amount.trim().lower_ascii()) and not has_number {
@@ -68,7 +73,14 @@ fn is_total(name: Str) -> Bool {
   words.ends_with("total") or words.ends_with("totals")
 }
 
+fn is_blank(line: Str) -> Bool {
+  cells_of(line).all(is_empty) catch _ { false }
+}
+
+fn is_empty(cell: Str) -> Bool { unicode.trim(cell).is_empty() }
+
 fn cells_of(line: Str) -> List<Text> {
+  if line.is_blank() { return [] }
   separator: csv.Separator = if line.has('\t') { '\t' } else { ',' }
 
   // A bare quote is usually inches, as in 65" television.
@@ -80,7 +92,7 @@ fn cells_of(line: Str) -> List<Text> {
 
 // A comma has to mark thousands, so that 12,50 isn't taken for 1,250.
 fn read_amount(text: Str) -> Amount? {
-  number = text.trim().strip_prefix("$") else text.trim()
+  number = without_dollar_sign(text)
   (whole, fraction) = number.cut('.')
   groups = whole.split(',').list()
   if groups[1..].any(group => group.size != 3) or (fraction else "").has(',') { return none }

@@ -12,6 +12,11 @@ pub const percentage = Notation<Percent> {
   advice: "Enter a percentage from 0 to 100 with up to two decimals, such as 12.5.",
 }
 
+pub fn without_dollar_sign(text: Str) -> Str {
+  trimmed = unicode.trim(text)
+  unicode.trim(trimmed.strip_prefix("$") else trimmed)
+}
+
 fn read_percent(text: Str, mark: DecimalMark) -> Percent? {
   number = respelled(text, mark)
   if number.ends_with(".") or number.lower_ascii().has('e') or decimals_in(number) > 2 {

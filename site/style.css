@@ -61,7 +61,7 @@ html, body { background: var(--paper); font-variant-numeric: tabular-nums; }
   align-items: end;
 }
 
-.fields input:is(:invalid, [aria-invalid="true"]) { border-color: var(--limits); }
+.fields input[aria-invalid="true"] { border-color: var(--limits); }
 
 .screen, .with-details {
   display: grid;

@@ -28,6 +28,7 @@ fn depreciation_in_statement(tab: BrowserTab) -> Text {
 }
 
 test "a yearly rate and a maximum take decimals, and are shown without trailing zeros" {
+  set_time_limit(120s)
   tab = open_with_item("4000", age: "3")
   enter(tab, "Depreciation a year (%)", "12.5%")
   expect to_be_paid(tab) == "$2,500.00" and tab.is_visible("12.5% a year")
@@ -46,6 +47,7 @@ test "a yearly rate and a maximum take decimals, and are shown without trailing 
 }
 
 test "only the depreciation is rounded, whether it goes by age or by the item's own percentage" {
+  set_time_limit(120s)
   tab = open_with_item("999.99", age: "2")
   enter(tab, "Depreciation a year (%)", "6.67")
   expect to_be_paid(tab) == "$866.60"

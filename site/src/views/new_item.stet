@@ -1,23 +1,27 @@
 import unicode
 import ../desk
-import ../rules/entries { Loss, Years }
-import ../rules/money { Amount }
+import ../rules/entries { Loss }
+import ../rules/notation { ages, amounts }
+import ./number_field { DraftNumberField, is_refused, number_in }
 import ./paste_dialog { PasteDialog }
 
 // These are outside the view, so that what's typed outlasts a look at another screen.
 var name = ""
-var claimed: Amount? = none
-var age: Years? = none
+var claimed = ""
+var age = ""
 var pasted = ""
 
 pub view NewItemForm() {
   var is_pasting = false
-  live is_complete = not unicode.trim(@name).is_empty() and @claimed is not none
+  live is_complete = not unicode.trim(@name).is_empty()
+    and number_in(@claimed, amounts) is not none
+    and not is_refused(@age, ages)
 
   fn add() {
-    loss = Loss { claimed: @claimed else return, age: @age else 0 }
+    if not @is_complete { return }
+    loss = Loss { claimed: number_in(@claimed, amounts) else return, age: number_in(@age, ages) else 0 }
     desk.add(none, unicode.trim(@name), :item(loss))
-    (@name, @claimed, @age) = ("", none, none)
+    (@name, @claimed, @age) = ("", "", "")
     Window.focus("new-item-name")
   }
 
@@ -26,8 +30,8 @@ pub view NewItemForm() {
       "New item"
       <input id="new-item-name" placeholder="What was lost" autocomplete="off" value={edit @name}/>
     </label>
-    <label>"Amount ($)" <input inputmode="decimal" value={edit @claimed}/></label>
-    <label>"Years old" <input inputmode="numeric" placeholder="0" value={edit @age}/></label>
+    <DraftNumberField title="Amount ($)" notation={amounts} text={edit @claimed}/>
+    <DraftNumberField title="Years old" notation={ages} placeholder="0" text={edit @age}/>
     <button class="small" disabled={not @is_complete}>"Add item"</button>
     <button type="button" class="small ghost" on.click={@is_pasting = true}>"Paste a list"</button>
   </form>

@@ -1,3 +1,5 @@
+// Fields for amounts, percentages and ages. Stet's own take no "$" or "%", and don't say what they
+// do take, so these read their text themselves.
 import browser
 import unicode
 import widgets/toasts
@@ -9,19 +11,20 @@ var decimal_mark = mark_of_browser()
 // mended until the field is left.
 pub view NumberField<T: Shown + Copy + Equal + Owned>(
   title: Str,
-  number: T?,
   notation: Notation<T>,
-  placeholder: Str,
+  number: T?,
   on.enter: T?,
+  placeholder: Str? = none,
+  is_required: Bool = false,
   ...label,
 ) {
   var refused: Text? = none
 
   fn enter(text: Str) {
-    entered = notation.read(text, @decimal_mark)
-    if entered is none and not unicode.trim(text).is_empty() {
+    entered = number_in(text, notation)
+    if is_refused(text, notation) or (is_required and entered is none) {
       @refused = text
-      toasts.show("{title}: {notation.advice}", kind: :error, duration: 10s)
+      advise(title, notation)
     } else {
       @refused = none
       on.enter(entered)
@@ -31,7 +34,7 @@ pub view NumberField<T: Shown + Copy + Equal + Owned>(
   <label ...>
     {title}
     <input
-      inputmode="decimal"
+      inputmode={notation.keypad}
       placeholder={placeholder}
       aria-invalid={@refused is not none}
       value={@refused else (number.map(it => "{it}") else "")}
@@ -39,6 +42,38 @@ pub view NumberField<T: Shown + Copy + Equal + Owned>(
       on.blur={@refused = none}
     />
   </label>
+}
+
+// Keeps whatever is typed, for a form that reads it when it's sent.
+pub view DraftNumberField<T: Shown + Copy + Equal + Owned>(
+  title: Str,
+  notation: Notation<T>,
+  edit text: Text,
+  placeholder: Str? = none,
+) {
+  <label>
+    {title}
+    <input
+      inputmode={notation.keypad}
+      placeholder={placeholder}
+      aria-invalid={is_refused(@text, notation)}
+      value={edit @text}
+      on.change={if is_refused(@text, notation) { advise(title, notation) }}
+    />
+  </label>
+}
+
+pub fn number_in<T: Owned>(text: Str, notation: Notation<T>) -> T? { notation.read(text, @decimal_mark) }
+
+pub fn is_refused<T: Owned>(text: Str, notation: Notation<T>) -> Bool {
+  number_in(text, notation) is none and not unicode.trim(text).is_empty()
+}
+
+// A toast outlasts its field, which may be gone by the click that left it.
+fn advise<T>(title: Str, notation: Notation<T>) {
+  advice =
+    if @decimal_mark == :comma { notation.advice_for_comma else notation.advice } else { notation.advice }
+  toasts.show("{title}: {advice}", kind: :error, duration: 10s)
 }
 
 fn mark_of_browser() -> DecimalMark {

@@ -72,3 +72,10 @@ test "the nearest maximum applies, whether it's larger or smaller than the one a
 test "a claim with no items has no lines" {
   expect payments(Outline("Policy", Terms { limit: 0, deductible: 500 })).is_empty()
 }
+
+test "what's over a cap doesn't use up the deductible first" {
+  var outline = Outline("Policy", Terms { deductible: 500, item_cap: 1500 })
+  _ = outline.add(policy_id, "Watch", :item(Loss { claimed: 5000 }))
+  _ = outline.add(policy_id, "Coat", :item(Loss { claimed: 1000 }))
+  expect payments(outline) == [150_000, 91_667]
+}

@@ -181,3 +181,12 @@ test "where a comma marks decimals, it's never taken for thousands" {
   expect saved_claim(tab).outline.entries[0].terms().limit == 12.50
   expect take_message(tab).contains("Enter an amount such as 1250,50, up to 999999999,99.")
 }
+
+test "the largest amount is depreciated exactly at the greatest age" {
+  tab = open_with_item("$999,999,999.99", age: "999")
+  enter(tab, "Depreciation a year (%)", "0.1")
+  expect to_be_paid(tab) == "$1,000,000.00"
+  enter(tab, "Depreciation a year (%)", "100%")
+  enter(tab, "Up to at most (%)", "99.99%")
+  expect to_be_paid(tab) == "$100,000.00"
+}

@@ -90,7 +90,8 @@ fn cells_of(line: Str) -> List<Text> {
   cells
 }
 
-// A comma has to mark thousands, so that 12,50 isn't taken for 1,250.
+// A comma has to mark thousands, so that 12,50 isn't taken for 1,250. Unlike a field's, it does so
+// whatever the browser's language, since the list is someone else's.
 fn read_amount(text: Str) -> Amount? {
   number = without_dollar_sign(text)
   (whole, fraction) = number.cut('.')

@@ -13,6 +13,10 @@ pub data Notation<T> {
   advice_for_comma: Literal? = none,
 }
 
+pub fn Notation.advice_for<T>(self, mark: DecimalMark) -> Literal {
+  if mark == :comma and @advice_for_comma is some(advice) { advice } else { @advice }
+}
+
 pub const amounts = Notation<Amount> {
   read: read_amount,
   keypad: "decimal",

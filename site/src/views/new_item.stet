@@ -13,14 +13,11 @@ var pasted = ""
 
 pub view NewItemForm() {
   var is_pasting = false
-  live is_complete = not unicode.trim(@name).is_empty()
-    and number_in(@claimed, amounts) is not none
-    and not is_refused(@age, ages)
+  live loss = loss_in(@claimed, @age)
+  live is_complete = not unicode.trim(@name).is_empty() and @loss is not none
 
   fn add() {
-    if not @is_complete { return }
-    loss = Loss { claimed: number_in(@claimed, amounts) else return, age: number_in(@age, ages) else 0 }
-    desk.add(none, unicode.trim(@name), :item(loss))
+    desk.add(none, unicode.trim(@name), :item(@loss else return))
     (@name, @claimed, @age) = ("", "", "")
     Window.focus("new-item-name")
   }
@@ -38,4 +35,10 @@ pub view NewItemForm() {
   if @is_pasting {
     <PasteDialog text={edit @pasted} on.close={@is_pasting = false}/>
   }
+}
+
+// An age that's left blank is 0.
+fn loss_in(amount: Str, years: Str) -> Loss? {
+  if is_refused(years, ages) { return none }
+  Loss { claimed: try number_in(amount, amounts), age: number_in(years, ages) else 0 }
 }

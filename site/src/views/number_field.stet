@@ -63,7 +63,9 @@ pub view DraftNumberField<T: Shown + Copy + Equal + Owned>(
   </label>
 }
 
-pub fn number_in<T: Owned>(text: Str, notation: Notation<T>) -> T? { notation.read(text, @decimal_mark) }
+pub fn number_in<T: Owned>(text: Str, notation: Notation<T>) -> T? {
+  notation.read(text, @decimal_mark)
+}
 
 pub fn is_refused<T: Owned>(text: Str, notation: Notation<T>) -> Bool {
   number_in(text, notation) is none and not unicode.trim(text).is_empty()
@@ -71,9 +73,7 @@ pub fn is_refused<T: Owned>(text: Str, notation: Notation<T>) -> Bool {
 
 // A toast outlasts its field, which may be gone by the click that left it.
 fn advise<T>(title: Str, notation: Notation<T>) {
-  advice =
-    if @decimal_mark == :comma { notation.advice_for_comma else notation.advice } else { notation.advice }
-  toasts.show("{title}: {advice}", kind: :error, duration: 10s)
+  toasts.show("{title}: {notation.advice_for(@decimal_mark)}", kind: :error, duration: 10s)
 }
 
 fn mark_of_browser() -> DecimalMark {

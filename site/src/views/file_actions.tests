@@ -59,11 +59,15 @@ test "a file that would take the deductible twice is refused" {
   expect tab.is_visible("That isn't a claim that this page saved.") and tab.is_disabled("Undo")
 }
 
-// The sample burglary and its statement, from the page as it was when percentages had to be whole.
-const earlier_claim: Str = embed "../earlier_version/claim.json"
+// The sample burglary as the page saved it when percentages had to be whole, and then before it had
+// payments. Both pages gave this statement.
+const with_whole_percentages: Str = embed "../earlier_version/claim.json"
+const before_payments: Str = embed "../earlier_version/claim_before_payments.json"
 const earlier_statement: Str = embed "../earlier_version/statement.txt"
 
-test "a claim that was saved with whole percentages has the same statement, word for word" {
+test "a claim that an earlier version saved has the same statement, word for word" {
+  set_time_limit(120s)
+  earlier_claim = each(with_whole_percentages, before_payments)
   tab = open_claim(ClaimFile.blank())
   if each(true, false) {
     choose_file(tab, earlier_claim)

@@ -3,7 +3,7 @@ import csv
 import unicode
 import ./entries { Loss, Years }
 import ./money { Amount, Dollars }
-import ./notation { without_dollar_sign }
+import ./notation { decimals_in, without_dollar_sign }
 
 pub data ListedItem { name: Text, loss: Loss }
 pub data ItemList { items: List<ListedItem> = [], problems: List<Text> = [] }
@@ -97,6 +97,7 @@ fn read_amount(text: Str) -> Amount? {
   (whole, fraction) = number.cut('.')
   groups = whole.split(',').list()
   if groups[1..].any(group => group.size != 3) or (fraction else "").has(',') { return none }
+  if decimals_in(number) > 2 { return none }
   Amount.of(try Dollars.read(number.replace(",", "")))
 }
 

@@ -41,6 +41,12 @@ test "an amount that's malformed or out of range is reported" {
   expect items_in("\nRing\t{amount}") == ["Line 2 needs an amount such as 1250.50."]
 }
 
+test "a third decimal is reported even if it's a zero, since 1.000 may mean a thousand" {
+  line =
+    each("Ring\t1.000", "Ring, $ 1.000 , 3", "Ring\t1,200.500\t3", "Ring,2.5000", "Ring,1.000,50")
+  expect items_in(line) == ["Line 1 needs an amount such as 1250.50."]
+}
+
 test "a line with the wrong cells is reported" {
   line = each("Ring", ", 5", "Ring, 5, 2, gold", "\"Ring, 5")
   expect items_in(line) == ["Line 1 needs a name, an amount and perhaps an age."]

@@ -91,7 +91,7 @@ fn without_commas(number: Str) -> Text? {
 }
 
 // Zeros count, since whoever writes 1.000 may mean a thousand.
-fn decimals_in(number: Str) -> Int {
+pub fn decimals_in(number: Str) -> Int {
   (_, fraction) = number.cut('.')
   unicode.split_prefix_where(fraction else "", unicode.is_digit).0.size
 }

@@ -14,7 +14,23 @@ pub data Heading is Json { claimant: Text = "", reference: Text = "", loss: Text
 // It's kept apart from the outline so that no amount can depend on it.
 pub data ClaimFile { heading: Heading, order: Order, outline: Outline, arrangement: List<Id> = [] }
 
-pub ClaimFile is Json { is_saved = true }
+// The version stops an earlier page from opening a claim without the parts that it doesn't know.
+pub ClaimFile is Json {
+  is_saved = true
+  version = 2
+  fn upgrade(take old: ClaimFileV1) -> ClaimFile {
+    ClaimFile {
+      heading: old.heading,
+      order: old.order,
+      outline: old.outline,
+      arrangement: old.arrangement,
+    }
+  }
+}
+
+data ClaimFileV1 { heading: Heading, order: Order, outline: Outline, arrangement: List<Id> = [] }
+
+pub ClaimFileV1 is Json
 
 pub fn ClaimFile.new(take outline: Outline) -> ClaimFile {
   ClaimFile { heading: Heading {}, order: usual_order, outline }

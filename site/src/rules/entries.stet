@@ -9,6 +9,14 @@ pub type Years = Int where 0 <= it <= 999, "Enter whole years, from 0 to 999."
 // The outermost level is the policy itself, and its deductible is the claim's deductible.
 pub const policy_id: Id = 0
 
+// Whether depreciation is given back when an item is replaced.
+pub table Recovery | title: Str {
+  recoverable | "Recoverable"
+  final | "Final"
+}
+
+pub Recovery is Json
+
 // What a level says about everything inside it. Depreciation that it leaves out is taken from the
 // nearest level above that has it.
 pub data Terms {
@@ -17,6 +25,7 @@ pub data Terms {
   deductible: Amount = 0,
   yearly_depreciation: Percent? = none,
   max_depreciation: Percent? = none,
+  recovery: Recovery? = none,
 }
 
 pub Terms is Json {
@@ -33,7 +42,7 @@ pub Terms is Json {
 }
 
 // An item's own `depreciation` replaces the figure that its age would give.
-pub data Loss { claimed: Amount, age: Years = 0, depreciation: Percent? = none }
+pub data Loss { claimed: Amount, age: Years = 0, depreciation: Percent? = none, replaced_for: Amount? = none }
 
 pub Loss is Json {
   version = 2

@@ -1,6 +1,7 @@
 // A claim that's small enough to work out by hand, and meets every kind of reduction.
 import ./claim_file { ClaimFile, Heading }
-import ./entries { Id, Loss, Terms, policy_id }
+import ./entries { Id, Loss, Recovery, Terms, policy_id }
+import ./money { Amount }
 import ./order { Order }
 import ./outline { Outline }
 
@@ -45,4 +46,22 @@ pub fn unusual_file() -> ClaimFile {
     outline: small_outline(),
     arrangement: [laptop, valuables, brooch, watches, seiko, omega],
   }
+}
+
+pub const sofa: Id = 1
+pub const television: Id = 2
+
+// The sofa loses $1,200 to depreciation and the television $500. After the deductible they're paid
+// $2,508.33 and $1,791.67, which is $4,300.
+pub fn recoverable_claim() -> ClaimFile {
+  terms = Terms { deductible: 500, yearly_depreciation: 10, recovery: Recovery.recoverable }
+  var outline = Outline("Policy", terms)
+  _ = outline.add(policy_id, "Sofa", :item(Loss { claimed: 4000, age: 3 }))
+  _ = outline.add(policy_id, "Television", :item(Loss { claimed: 2500, age: 2 }))
+  ClaimFile(outline)
+}
+
+pub fn replace_item(edit file: ClaimFile, id: Id, replaced_for: Amount?) {
+  some(:item(loss)) = file.outline.get(id)?.kind else panic("only an item can be replaced")
+  expect file.outline.revise(id, file.outline.name_of(id), :item(Loss { ..loss, replaced_for }))
 }

@@ -100,7 +100,7 @@ fn amounts_after(before: [Cents], lines: [Line], clause: Clause) -> List<Cents> 
 fn clause_of(step: Step) -> Clause {
   match step.rule {
     :unfiled => :unfiled
-    :depreciation(_, _) => :depreciation
+    :depreciation(_, _, _) => :depreciation
     :deductible(_) => :deductible(step.scope)
     :item_cap(_, level) => :item_cap(level)
     :limit(_) => :limit(step.scope)
@@ -114,7 +114,7 @@ fn lost_to(line: Line, clause: Clause) -> Cents {
 fn group_reason(group: [Pass]) -> Text {
   items = group.size.with_noun("item", "items")
   match group[0].step.rule {
-    :depreciation(_, _) => "Taken from {items}, for age and wear."
+    :depreciation(_, _, _) => "Taken from {items}, for age and wear."
     :item_cap(ceiling, _) => {
       ending = if group.any(has_earlier_payment) { ", counting earlier payments" } else { "" }
       "{items} went over the {round_dollars(ceiling.amount)} cap{ending}."

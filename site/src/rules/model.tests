@@ -73,7 +73,12 @@ fn visit_item(outline: Outline, item: Entry, loss: Loss, stage: Stage, edit outc
     yearly = levels.filter_map(level => level.terms().yearly_depreciation).first() else 0
     most = levels.filter_map(level => level.terms().max_depreciation).first() else 100
     percent = loss.depreciation else min(yearly * loss.age, most)
-    outcome.lose(:depreciation, outcome.payment * percent.units / 100 / 100)
+    var lost = outcome.payment * percent.units / 100 / 100
+    if is_recoverable(outline, item) and loss.replaced_for is some(spent) {
+      lost = (loss.claimed.units - spent.units).clamp(0, lost)
+    }
+
+    outcome.lose(:depreciation, lost)
   }
 
   if stage == :limits {
@@ -83,6 +88,11 @@ fn visit_item(outline: Outline, item: Entry, loss: Loss, stage: Stage, edit outc
       outcome.lose(:cap(level.id), excess.clamp(0, outcome.payment))
     }
   }
+}
+
+pub fn is_recoverable(outline: Outline, item: Entry) -> Bool {
+  settings = holders_nearest_first(outline, item).filter_map(level => level.terms().recovery)
+  settings.first() is some(:recoverable)
 }
 
 fn holders_nearest_first(outline: Outline, entry: Entry) -> List<Entry> {

@@ -7,6 +7,7 @@ import ./policy {
   calls_for, follows_policy, is_depreciation_of, is_inside, may_precede, nearest_maximum,
   nearest_rate, passes_upward, turn,
 }
+import ./recovery { release_of }
 import ./steps { Ceiling, Rule, Step }
 
 part lemmas/plan
@@ -100,7 +101,8 @@ fn depreciation_steps(outline: Outline) -> List<Step> {
 fn depreciation_rule(outline: Outline, above: [Id], loss: Loss) -> Rule {
   claim is_depreciation_of(outline, above, loss, result)
 
-  if loss.depreciation is some(percent) { return :depreciation(percent, :assessed) }
+  release = release_of(outline, above, loss)
+  if loss.depreciation is some(percent) { return :depreciation(percent, :assessed, release) }
 
   var yearly: Percent = 0, most: Percent = 100
   for at, id in above {
@@ -112,7 +114,7 @@ fn depreciation_rule(outline: Outline, above: [Id], loss: Loss) -> Rule {
     most = terms.max_depreciation else most
   }
 
-  :depreciation(min(yearly * loss.age, most), :by_age(loss.age, yearly))
+  :depreciation(min(yearly * loss.age, most), :by_age(loss.age, yearly), release)
 }
 
 fn deductible_steps(outline: Outline) -> List<Step> {

@@ -1,9 +1,9 @@
 // What a policy calls for. It's only for claims, so keep it apart from the plan that it judges.
-import ./entries { Entry, Id, Loss, Terms }
+import ./entries { Entry, Id, Loss, Recovery, Terms }
 import ./money { Amount, Percent }
 import ./order { Order, Stage }
 import ./outline { Outline, earlier_within }
-import ./steps { Ceiling, Rule, Step }
+import ./steps { Ceiling, Release, Rule, Step }
 
 // The steps are all that the policy calls for and no others, each once, and in its order.
 pub spec fn follows_policy(steps: [Step], outline: Outline, order: Order) -> Bool {
@@ -22,7 +22,7 @@ pub spec fn calls_for(outline: Outline, step: Step) -> Bool {
 spec fn applies_to(outline: Outline, entry: Entry, rule: Rule) -> Bool {
   match rule {
     :unfiled => not entry.is_filed()
-    :depreciation(_, _) =>
+    :depreciation(_, _, _) =>
       entry.kind is :item(loss) and is_depreciation_of(outline, entry.above, loss, rule)
     :deductible(amount) => entry.kind is :level(terms) and amount == terms.deductible.units
     :item_cap(ceiling, id) => entry.kind is :item(_)
@@ -36,7 +36,8 @@ spec fn applies_to(outline: Outline, entry: Entry, rule: Rule) -> Bool {
 
 // An item's own percentage wins, even if it's 0. Otherwise the nearest rate and maximum apply.
 pub spec fn is_depreciation_of(outline: Outline, above: [Id], loss: Loss, rule: Rule) -> Bool {
-  :depreciation(percent, basis) = rule else return false
+  :depreciation(percent, basis, release) = rule else return false
+  if not is_release_of(outline, above, loss, release) { return false }
   if loss.depreciation is some(own) { return percent == own and basis == :assessed }
   yearly = nearest_rate(outline, above)
   percent == min(yearly * loss.age, nearest_maximum(outline, above))
@@ -53,6 +54,20 @@ pub spec fn nearest_maximum(outline: Outline, above: [Id]) -> Percent {
   holder = above.last() else return 100
   outline.get(holder)?.terms().max_depreciation
     else nearest_maximum(outline, above[..above.size - 1])
+}
+
+// A replacement only counts where depreciation is recoverable.
+pub spec fn is_release_of(outline: Outline, above: [Id], loss: Loss, release: Release) -> Bool {
+  if nearest_recovery(outline, above) == :final { return release == :final }
+  spent = loss.replaced_for else return release == :awaited
+  release is :replaced(cost, unspent)
+    and cost == spent.units
+    and unspent == loss.claimed.units - min(spent.units, loss.claimed.units)
+}
+
+pub spec fn nearest_recovery(outline: Outline, above: [Id]) -> Recovery {
+  holder = above.last() else return :final
+  outline.get(holder)?.terms().recovery else nearest_recovery(outline, above[..above.size - 1])
 }
 
 spec fn is_ceiling_of(outline: Outline, entry: Entry, stated: Amount?, ceiling: Ceiling) -> Bool {

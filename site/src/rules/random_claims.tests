@@ -1,6 +1,6 @@
 // Builds claims at random, and checks the brief's rules on them.
 import ./claim_file { ClaimFile }
-import ./entries { Id, Kind, Loss, Terms, policy_id }
+import ./entries { Id, Kind, Loss, Recovery, Terms, policy_id }
 import ./model { Cause, Outcome, earlier_under, is_under, modeled_outcomes }
 import ./money { Amount, Dollars, Percent }
 import ./next_claim { next_claim }
@@ -16,8 +16,15 @@ type Sum = Int where 0 <= it <= 5000
 
 // The amounts are of a size, so that deductibles, caps and limits all have something to take.
 type Drawn =
-  | level(limit: Sum?, cap: Sum?, deductible: Sum, yearly: Percent?, most: Percent?)
-  | item(claimed: Sum, age: Pick, own: Percent?)
+  | level(
+    limit: Sum?,
+    cap: Sum?,
+    deductible: Sum,
+    yearly: Percent?,
+    most: Percent?,
+    recovery: Recovery?,
+  )
+  | item(claimed: Sum, age: Pick, own: Percent?, spent: Sum?)
   | payment(amount: Sum)
 
 type Edit =
@@ -25,6 +32,8 @@ type Edit =
   | add_nested(holder: Pick, outer: Drawn, middle: Drawn, inner: Drawn)
   | add_of_any_size(holder: Pick, kind: Kind)
   | add_unfiled(claimed: Sum, age: Pick, own: Percent?)
+  | set_recovery(level: Pick, recovery: Recovery?)
+  | replace(item: u8, percent_spent: u8?)
   | revise(entry: Pick, drawn: Drawn)
   | move(entry: Pick, holder: Pick?, before: Pick)
   | remove(entry: Pick)
@@ -33,14 +42,20 @@ fn cents(sum: Sum) -> Amount { Dollars.units(sum) }
 
 fn kind_of(drawn: Drawn) -> Kind {
   match drawn {
-    :level(limit, cap, deductible, yearly, most) => :level(Terms {
+    :level(limit, cap, deductible, yearly, most, recovery) => :level(Terms {
       limit: limit.map(cents),
       item_cap: cap.map(cents),
       deductible: cents(deductible / 10),
       yearly_depreciation: yearly,
       max_depreciation: most,
+      recovery,
     })
-    :item(claimed, age, own) => :item(Loss { claimed: cents(claimed), age, depreciation: own })
+    :item(claimed, age, own, spent) => :item(Loss {
+      claimed: cents(claimed),
+      age,
+      depreciation: own,
+      replaced_for: spent.map(cents),
+    })
     :payment(amount) => :earlier_payment(cents(amount / 4))
   }
 }
@@ -65,7 +80,21 @@ fn make(edit file: ClaimFile, change: Edit) {
     }
     :add_of_any_size(holder, kind) => add_to(edit file, holder, kind)
     :add_unfiled(claimed, age, own) =>
-      _ = file.outline.add(none, "", kind_of(:item(claimed, age, own)))
+      _ = file.outline.add(none, "", kind_of(:item(claimed, age, own, none)))
+    :set_recovery(choice, recovery) => {
+      levels = file.outline.entries.filter(entry => entry.kind is :level(_))
+      level = levels[choice % levels.size]
+      expect file.outline.revise(level.id, "", :level(Terms { ..level.terms(), recovery }))
+    }
+    :replace(choice, percent_spent) => {
+      items = file.outline.items()
+      item = items.get(choice % max(items.size, 1)) else return
+      :item(loss) = item.kind else return
+      replaced_for = percent_spent.map(
+        it => Amount.of(Dollars.units(item.claimed() * it / 100)) else loss.claimed
+      )
+      expect file.outline.revise(item.id, "", :item(Loss { ..loss, replaced_for }))
+    }
     :revise(entry, drawn) => _ = file.outline.revise(pick(file, entry), "", kind_of(drawn))
     :move(entry, holder, before) =>
       _ = file.move(pick(file, entry), holder.map(it => pick(file, it)), pick(file, before))
@@ -112,7 +141,7 @@ test "a claim that's built at random keeps every rule" (edits: List<Edit>, order
 fn cause_of(step: Step) -> Cause {
   match step.rule {
     :unfiled => :unfiled
-    :depreciation(_, _) => :depreciation
+    :depreciation(_, _, _) => :depreciation
     :deductible(_) => :deductible(step.scope)
     :item_cap(_, level) => :cap(level)
     :limit(_) => :limit(step.scope)
@@ -136,6 +165,18 @@ test "every payment and reduction matches the model's, to the cent" (
 
 test "the sample matches the model in every order" (order: Order) {
   file = ClaimFile { ..sample.burglary(), order }
+  expect outcomes(file) == modeled_outcomes(file.outline, order)
+}
+
+test "the sample matches the model with some levels recoverable and its items replaced" (
+  order: Order,
+  settings: List<(Pick, Recovery?)>,
+  percents_spent: List<u8?>,
+) {
+  var file = ClaimFile { ..sample.burglary(), order }
+  make(edit file, :set_recovery(0, Recovery.recoverable))
+  for (level, recovery) in settings { make(edit file, :set_recovery(level, recovery)) }
+  for at, percent in percents_spent { make(edit file, :replace(u8(at % 40), percent)) }
   expect outcomes(file) == modeled_outcomes(file.outline, order)
 }
 

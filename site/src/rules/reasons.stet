@@ -8,7 +8,7 @@ import ./worksheet { Pass, Reduction }
 pub fn step_title(outline: Outline, step: Step) -> Text {
   match step.rule {
     :unfiled => "Not yet filed"
-    :depreciation(_, _) => "Depreciation"
+    :depreciation(_, _, _) => "Depreciation"
     :deductible(_) if step.scope == policy_id => "Claim deductible"
     :deductible(_) => "{outline.name_of(step.scope)} deductible"
     :item_cap(_, level) => "{outline.name_of(level)} cap per item"
@@ -21,8 +21,8 @@ pub fn pass_reason(pass: Pass) -> Text {
   reaching = dollars(pass.reaching)
   match pass.step.rule {
     :unfiled => "Nothing is paid until it has been placed under a category of the policy."
-    :depreciation(percent, :assessed) => "{percent}% of {reaching}, as assessed for this item."
-    :depreciation(percent, :by_age(age, yearly)) => {
+    :depreciation(percent, :assessed, _) => "{percent}% of {reaching}, as assessed for this item."
+    :depreciation(percent, :by_age(age, yearly), _) => {
       ending = if percent < age * yearly { ", held to the maximum" } else { "" }
       "{percent}% of {reaching}, for {age.with_noun("year", "years")} at {yearly}% a year{ending}."
     }
@@ -65,6 +65,8 @@ pub fn terms_in_brief(terms: Terms) -> List<Text> {
     some(yearly) => parts.push("{yearly}% a year")
     none => {}
   }
+
+  if terms.recovery is some(recovery) { parts.push(recovery.name) }
 
   parts
 }

@@ -16,29 +16,43 @@ pub spec fn Ceiling.lets_through(self, paid: Int, reaching: Int) -> Bool {
 // Where a percentage of depreciation came from.
 pub type Basis = assessed | by_age(age: Years, yearly: Percent)
 
+// What replacing an item does to its depreciation. `unspent` is the part of the claimed amount that
+// the replacement didn't cost.
+pub type Release = final | awaited | replaced(cost: Cents, unspent: Cents)
+
 pub type Rule =
   | unfiled
-  | depreciation(percent: Percent, basis: Basis)
+  | depreciation(percent: Percent, basis: Basis, release: Release)
   | deductible(amount: Cents)
   | item_cap(ceiling: Ceiling, level: Id)
   | limit(ceiling: Ceiling)
 
 pub data Step { scope: Id, rule: Rule }
 
-// How much a rule holds back of the amount that reaches it. Depreciation is rounded down, in the
-// claimant's favor. A percentage's units are hundredths of one percent.
+// It's rounded down, in the claimant's favor. A percentage's units are hundredths of one percent.
+pub fn usual_depreciation(percent: Percent, reaching: Cents) -> Cents {
+  claim result * 10_000 <= reaching * percent.units < (result + 1) * 10_000
+
+  Int(i128(reaching) * i128(percent.units) / 10_000)
+}
+
+// How much a rule holds back of the amount that reaches it.
 pub fn Rule.due(self, reaching: Cents) -> Cents {
   claim result <= reaching
   claim match self {
     :unfiled => result == reaching
-    :depreciation(percent, _) => result * 10_000 <= reaching * percent.units < (result + 1) * 10_000
+    :depreciation(percent, _, :replaced(_, unspent)) => result == min(usual_depreciation(percent, reaching), unspent)
+    :depreciation(percent, _, _) => result * 10_000 <= reaching * percent.units < (result + 1) * 10_000
     :deductible(amount) => result == amount or (result < amount and result == reaching)
     :item_cap(ceiling, _) | :limit(ceiling) => ceiling.lets_through(reaching - result, reaching)
   }
 
   match self {
     :unfiled => reaching
-    :depreciation(percent, _) => Int(i128(reaching) * i128(percent.units) / 10_000)
+    :depreciation(percent, _, release) => {
+      usual = usual_depreciation(percent, reaching)
+      if release is :replaced(_, unspent) { min(usual, unspent) } else { usual }
+    }
     :deductible(amount) => min(amount, reaching)
     :item_cap(ceiling, _) | :limit(ceiling) => max(reaching - ceiling.room(), 0)
   }
@@ -55,7 +69,7 @@ pub fn Rule.room(self) -> Cents? {
 pub fn Rule.stage(self) -> Stage? {
   match self {
     :unfiled => none
-    :depreciation(_, _) => Stage.depreciation
+    :depreciation(_, _, _) => Stage.depreciation
     :deductible(_) => Stage.deductibles
     :item_cap(_, _) | :limit(_) => Stage.limits
   }

@@ -27,6 +27,6 @@ test "a deductible takes no more than reaches it" {
 }
 
 test "depreciation is rounded in the claimant's favor" {
-  halve = Step { scope: 4, rule: :depreciation(50, :assessed) }
+  halve = Step { scope: 4, rule: :depreciation(50, :assessed, :final) }
   expect payments_after([halve]) == [30_000, 10_000, 5_000]
 }

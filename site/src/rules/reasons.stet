@@ -1,8 +1,8 @@
 // Puts each reduction into words that a claimant can check against the policy.
 import ./entries { Id, Terms, policy_id }
-import ./money { dollars, round_dollars }
+import ./money { Percent, dollars, round_dollars }
 import ./outline { Outline }
-import ./steps { Ceiling, Step }
+import ./steps { Basis, Ceiling, Step, usual_depreciation }
 import ./worksheet { Pass, Reduction }
 
 pub fn step_title(outline: Outline, step: Step) -> Text {
@@ -21,10 +21,11 @@ pub fn pass_reason(pass: Pass) -> Text {
   reaching = dollars(pass.reaching)
   match pass.step.rule {
     :unfiled => "Nothing is paid until it has been placed under a category of the policy."
-    :depreciation(percent, :assessed, _) => "{percent}% of {reaching}, as assessed for this item."
-    :depreciation(percent, :by_age(age, yearly), _) => {
-      ending = if percent < age * yearly { ", held to the maximum" } else { "" }
-      "{percent}% of {reaching}, for {age.with_noun("year", "years")} at {yearly}% a year{ending}."
+    :depreciation(percent, basis, _) => {
+      usual = usual_depreciation(percent, pass.reaching)
+      working = "{percent}% of {reaching}, {basis_phrase(percent, basis)}"
+      if pass.taken == usual { return "{working}." }
+      "{working}, is {dollars(usual)}, but only {dollars(pass.taken)} of the claimed amount wasn't spent."
     }
     :deductible(amount) if pass.taken < amount =>
       "{dollars(amount)} is due, which takes all of the {reaching} that reached it."
@@ -43,6 +44,29 @@ pub fn reduction_reason(reduction: Reduction) -> Text {
 
   proportion = "{dollars(reduction.before)} of {dollars(pass.reaching)}"
   "Its share of the {dollars(pass.taken)} {shared}, as it made up {proportion}."
+}
+
+// What an item's account says of its replacement, which is nothing if its depreciation is final.
+pub fn recovery_note(passes: [Pass], item: Id) -> Text? {
+  pass =
+    try passes.first_where(it => it.step.scope == item and it.step.rule is :depreciation(_, _, _))
+  :depreciation(percent, _, release) = pass.step.rule else return none
+  match release {
+    :final => none
+    :awaited if pass.taken == 0 =>
+      "Its depreciation is recoverable, within the limits, but it has none."
+    :awaited => "Its depreciation is recoverable, within the limits, once it's replaced."
+    :replaced(cost, _) => {
+      lifted = usual_depreciation(percent, pass.reaching) - pass.taken
+      "Replaced for {dollars(cost)}, which lifted {dollars(lifted)} of depreciation."
+    }
+  }
+}
+
+fn basis_phrase(percent: Percent, basis: Basis) -> Text {
+  :by_age(age, yearly) = basis else return "as assessed for this item"
+  ending = if percent < age * yearly { ", held to the maximum" } else { "" }
+  "for {age.with_noun("year", "years")} at {yearly}% a year{ending}"
 }
 
 fn ceiling_phrase(ceiling: Ceiling, noun: Str) -> Text {

@@ -1,8 +1,8 @@
 import json
 import ./entries { Loss, Years }
-import ./fixtures { small_outline }
+import ./fixtures { recoverable_claim, replace_item, small_outline, sofa }
 import ./money { Amount }
-import ./order { usual_order }
+import ./order { Order, usual_order }
 import ./settlement { settle }
 
 fn first_item_explained(outline: Outline) -> List<Text> {
@@ -63,4 +63,32 @@ test "any percentage with two decimals takes its exact figure, rounded down, and
   expect reason.starts_with("Depreciation: {written(percent)}% of {dollars(claimed.units)}, ")
   expect reason.contains(" at {written(yearly)}% a year") == (own is none)
   expect reason.ends_with("held to the maximum.") == (own is none and age * yearly > most)
+}
+
+test "depreciation that a replacement has lowered gives both figures" {
+  var file = recoverable_claim()
+  replace_item(edit file, sofa, 3600)
+  expect first_item_explained(file.outline)[0]
+    == "Depreciation: 30% of $4,000.00, for 3 years at 10% a year, is $1,200.00, but only $400.00 of the claimed amount wasn't spent."
+}
+
+fn note_on_sofa(loss: Loss, order: Order = usual_order) -> Text? {
+  var outline = recoverable_claim().outline
+  expect outline.revise(sofa, "Sofa", :item(loss))
+  recovery_note(settle(outline, order).passes, sofa)
+}
+
+test "a recoverable item's note says what was lifted, of the figure at that stage" {
+  old_sofa = Loss { claimed: 4000, age: 3 }
+  expect note_on_sofa(old_sofa)
+    == "Its depreciation is recoverable, within the limits, once it's replaced."
+  expect note_on_sofa(Loss { claimed: 4000 })
+    == "Its depreciation is recoverable, within the limits, but it has none."
+  expect note_on_sofa(Loss { ..old_sofa, replaced_for: 2000 })
+    == "Replaced for $2,000.00, which lifted $0.00 of depreciation."
+
+  // It stands at $3,692.31 after its share of the deductible.
+  last = Order { first: :deductibles, second: :limits, third: :depreciation }
+  expect note_on_sofa(Loss { ..old_sofa, replaced_for: 4500 }, last)
+    == "Replaced for $4,500.00, which lifted $1,107.69 of depreciation."
 }

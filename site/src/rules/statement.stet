@@ -6,16 +6,22 @@ import ./money { Cents, dollars, minus_dollars }
 import ./order { Order, Stage }
 import ./outline { Outline }
 import ./policy { follows_policy }
-import ./reasons { place_name, reduction_reason, step_title }
+import ./reasons { place_name, recovery_note, reduction_reason, step_title }
 import ./totals { Totals }
-import ./worksheet { Line, Worksheet, names_each_once }
+import ./worksheet { Line, Pass, Worksheet, names_each_once }
 
 part lemmas/statement
 
 pub data Difference { stage: Stage?, title: Text, amount: Cents, reason: Text }
 
 // The way from a claimed amount to its payment, for one item or for the whole claim.
-pub data Account { name: Text, claimed: Cents, differences: List<Difference>, paid: Cents }
+pub data Account {
+  name: Text,
+  claimed: Cents,
+  differences: List<Difference>,
+  paid: Cents,
+  note: Text? = none,
+}
 
 pub data Section { place: Text, items: List<Account> }
 
@@ -85,11 +91,11 @@ pub fn draft(file: ClaimFile, sheet: Worksheet) -> Statement {
       "{order_sentence(file.order)} {sharing_note}",
     ],
     overall,
-    sections: sections(file.outline, sheet.lines_for(arranged)),
+    sections: sections(file.outline, sheet.passes, sheet.lines_for(arranged)),
   }
 }
 
-pub fn item_account(outline: Outline, line: Line) -> Account {
+pub fn item_account(outline: Outline, passes: [Pass], line: Line) -> Account {
   // The payment and the reductions that are explained add up to the claimed amount.
   claim result.claimed == line.item.claimed() and result.paid == line.payment
   claim result.paid + result.differences.sum(it => it.amount) == result.claimed
@@ -106,7 +112,13 @@ pub fn item_account(outline: Outline, line: Line) -> Account {
     })
   }
 
-  Account { name: line.item.name, claimed: line.item.claimed(), differences, paid: line.payment }
+  Account {
+    name: line.item.name,
+    claimed: line.item.claimed(),
+    differences,
+    paid: line.payment,
+    note: recovery_note(passes, line.item.id),
+  }
 }
 
 fn overall_account(outline: Outline, sheet: Worksheet) -> Account {
@@ -137,7 +149,7 @@ fn overall_account(outline: Outline, sheet: Worksheet) -> Account {
   Account { name: "The whole claim", claimed: totals.claimed, differences, paid: totals.paid }
 }
 
-fn sections(outline: Outline, lines: [Line]) -> List<Section> {
+fn sections(outline: Outline, passes: [Pass], lines: [Line]) -> List<Section> {
   claim is_permutation(listed(result), lines.map(figures_of))
 
   var groups = Map<List<Id>, List<Account>>()
@@ -147,7 +159,7 @@ fn sections(outline: Outline, lines: [Line]) -> List<Section> {
         == lines[..at].count(done => figures_of(done) == figures)
     }
 
-    groups.get_or_insert(line.item.above, []).push(item_account(outline, line))
+    groups.get_or_insert(line.item.above, []).push(item_account(outline, passes, line))
   }
 
   parts = groups.map((above, items) => Section { place: place_name(outline, above), items })
@@ -200,5 +212,6 @@ pub fn Statement.as_text(self) -> Text {
 fn Account.as_text(self) -> Text {
   differences =
     @differences.map(it => "  {it.title}: {minus_dollars(it.amount)}\n    {it.reason}\n")
-  "{@name}\n  Claimed: {dollars(@claimed)}\n{differences.join("")}  To be paid: {dollars(@paid)}"
+  note = @note.map(it => "\n    {it}") else ""
+  "{@name}\n  Claimed: {dollars(@claimed)}\n{differences.join("")}  To be paid: {dollars(@paid)}{note}"
 }

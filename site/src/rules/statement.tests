@@ -1,4 +1,5 @@
 import ./entries { Loss, Terms, policy_id }
+import ./fixtures { laptop, recoverable_claim, replace_item, small_outline, sofa }
 
 test "a statement reads as a letter" {
   var outline = Outline("Renters policy", Terms { deductible: 100, limit: 800 })
@@ -58,4 +59,20 @@ test "a blank heading leaves no gaps" {
   expect statement.subject == "Policy"
   expect statement.opening[0]
     == "You claimed $0.00 for 0 items. The policy pays $0.00, which is all of it."
+}
+
+fn text_of(file: ClaimFile) -> Text { draft(file, file.settled()).as_text() }
+
+test "an item with no depreciation left still says what it was replaced for" {
+  var file = recoverable_claim()
+  replace_item(edit file, sofa, 4500)
+  expect text_of(file).contains(
+    "  To be paid: $3,666.67\n    Replaced for $4,500.00, which lifted $1,200.00 of depreciation.\n"
+  )
+}
+
+test "a replacement changes no word where depreciation is final" {
+  var file = ClaimFile(small_outline())
+  replace_item(edit file, laptop, 2000)
+  expect text_of(file) == text_of(ClaimFile(small_outline()))
 }

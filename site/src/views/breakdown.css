@@ -28,6 +28,7 @@ dt, dd {
   grid-column: 1 / -1;
   color: var(--muted-foreground);
   font-size: .78rem;
+  font-weight: normal;
   line-height: 1.35;
 }
 

@@ -15,7 +15,7 @@ pub view AccountBreakdown(account: Account) {
         <dd class="reason">{difference.reason}</dd>
       </div>
     }
-    <Figure class="total tone-paid" title="To be paid" amount={dollars(account.paid)}/>
+    <Figure class="total tone-paid" title="To be paid" amount={dollars(account.paid)} note={account.note}/>
   </dl>
 }
 
@@ -44,6 +44,10 @@ pub view LevelBreakdown(level: Entry) {
   }
 }
 
-view Figure(title: Str, amount: Str, ...div) {
-  <div ...><dt>{title}</dt><dd class="sum">{amount}</dd></div>
+view Figure(title: Str, amount: Str, note: Text? = none, ...div) {
+  <div ...>
+    <dt>{title}</dt>
+    <dd class="sum">{amount}</dd>
+    if note is some(words) { <dd class="reason note">{words}</dd> }
+  </div>
 }

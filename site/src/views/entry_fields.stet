@@ -1,4 +1,4 @@
-import ../rules/entries { Loss, Terms }
+import ../rules/entries { Loss, Recovery, Terms }
 import ../rules/money { Amount }
 import ../rules/notation { amounts, percentages, ages }
 import ./number_field { NumberField }
@@ -34,6 +34,17 @@ pub view LevelFields(terms: Terms, is_policy: Bool, on.revise: Terms) {
     number={terms.max_depreciation}
     on.enter={on.revise(Terms { ..terms, max_depreciation: value })}
   />
+  <label class="whole-row">
+    "Depreciation is"
+    <select value={terms.recovery} on.change={on.revise(Terms { ..terms, recovery: value })}>
+      <option value="">
+        if is_policy { "Not set, so final" } else { "As above" }
+      </option>
+      for recovery in Recovery.all {
+        <option value={recovery.name}>{recovery.title}</option>
+      }
+    </select>
+  </label>
   <NumberField
     class="whole-row"
     title={if is_policy { "Claim deductible ($)" } else { "Extra deductible for this level ($)" }}
@@ -68,6 +79,14 @@ pub view ItemFields(loss: Loss, on.revise: Loss) {
       on.enter={on.revise(Loss { ..loss, depreciation: value })}
     />
   </div>
+  <NumberField
+    class="whole-row"
+    title="Replaced for ($)"
+    notation={amounts}
+    placeholder="Not replaced"
+    number={loss.replaced_for}
+    on.enter={on.revise(Loss { ..loss, replaced_for: value })}
+  />
 }
 
 pub view PaymentFields(amount: Amount, on.revise: Amount) {

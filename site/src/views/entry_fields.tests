@@ -99,7 +99,10 @@ table Takes | written: Str   | shown: Str | advice: Str {
 fn fields_of(entry: Id) -> List<(Text, Takes)> {
   if entry == brooch { return [("Paid on an earlier claim ($)", :amount)] }
   if entry == laptop {
-    return [("Claimed ($)", :amount), ("Age (years)", :age), ("Depreciation (%)", :percent)]
+    return [
+      ("Claimed ($)", :amount), ("Age (years)", :age), ("Depreciation (%)", :percent),
+      ("Replaced for ($)", :amount),
+    ]
   }
 
   [

@@ -34,6 +34,7 @@ pub live arranged = @file.arranged()
 pub live sheet = @file.settled()
 pub live lines = @sheet.lines_for(@arranged)
 pub live totals = Totals.of(@sheet.lines)
+pub live still_recoverable = @file.still_recoverable(@totals.paid)
 pub live can_undo = @history.can_undo()
 pub live can_redo = @history.can_redo()
 

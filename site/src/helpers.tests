@@ -27,6 +27,9 @@ pub fn summary(tab: BrowserTab) -> Text { tab.texts(css(".summary strong")).join
 
 pub fn to_be_paid(tab: BrowserTab) -> Text { tab.texts(css(".summary .payable strong")).join("") }
 
+// The sums below the summary, as in "Still recoverable $1,700.00".
+pub fn standing(tab: BrowserTab) -> Text { tab.texts(css(".standing :is(span, strong)")).join(" ") }
+
 pub fn row(id: Id) -> Text { css("[data-entry='{id}']") }
 
 // The outline's names and its column of payments, from top to bottom.

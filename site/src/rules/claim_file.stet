@@ -1,9 +1,9 @@
 // All that's saved about one claim.
 import json { Json }
-import ./entries { Entry, Id, Kind, Terms, policy_id }
+import ./entries { Entry, Id, Kind, Recovery, Terms, policy_id }
 import ./money { Cents }
 import ./order { Order, usual_order }
-import ./outline { Outline, is_moved, is_removed }
+import ./outline { Outline, is_moved, is_removed, is_replaced_in_full }
 import ./settlement { settle }
 import ./worksheet { Worksheet }
 
@@ -42,6 +42,31 @@ pub fn ClaimFile.settled(self) -> Worksheet {
   claim identical(result, settle(@outline, @order))
 
   settle(@outline, @order)
+}
+
+// How much more the policy would pay once every item is replaced, or none if no level is
+// recoverable. It takes a second settlement, since a deductible or a limit may absorb what's
+// lifted.
+pub fn ClaimFile.still_recoverable(self, pays: Cents) -> Cents? {
+  proved require pays == @settled().lines.sum(line => line.payment)
+  claim (result is none)
+    == @outline.entries.all(entry => entry.terms().recovery != Recovery.recoverable)
+  claim if result is some(more) {
+    any settle(replaced, order) returned sheet {
+      is_replaced_in_full(@outline, replaced)
+        and order == @order
+        and more == max(sheet.lines.sum(line => line.payment) - pays, 0)
+    }
+  }
+
+  if not @outline.entries.any(entry => entry.terms().recovery == Recovery.recoverable) {
+    return none
+  }
+
+  // Final items are replaced too, which changes none of their amounts.
+  var trial = copy @outline
+  trial.replace_in_full()
+  max(settle(trial, @order).lines.sum(line => line.payment) - pays, 0)
 }
 
 pub fn ClaimFile.payment_if_filed(self, item: Id, level: Id) -> Cents? {

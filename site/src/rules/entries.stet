@@ -11,8 +11,8 @@ pub const policy_id: Id = 0
 
 // Whether depreciation is given back when an item is replaced.
 pub table Recovery | title: Str {
-  recoverable | "Recoverable"
-  final | "Final"
+  recoverable      | "Recoverable"
+  final            | "Final"
 }
 
 pub Recovery is Json
@@ -42,7 +42,12 @@ pub Terms is Json {
 }
 
 // An item's own `depreciation` replaces the figure that its age would give.
-pub data Loss { claimed: Amount, age: Years = 0, depreciation: Percent? = none, replaced_for: Amount? = none }
+pub data Loss {
+  claimed: Amount,
+  age: Years = 0,
+  depreciation: Percent? = none,
+  replaced_for: Amount? = none,
+}
 
 pub Loss is Json {
   version = 2

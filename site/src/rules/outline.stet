@@ -1,5 +1,5 @@
 import json { Json }
-import ./entries { Entry, Id, Kind, Terms, policy_id }
+import ./entries { Entry, Id, Kind, Loss, Terms, policy_id }
 import ./item_list { ListedItem }
 import ./money { Cents }
 
@@ -147,6 +147,28 @@ pub fn Outline.revise(edit self, id: Id, name: Str, kind: Kind) -> Bool {
   proposed[position].name = name
   proposed[position].kind = kind
   @accept(proposed)
+}
+
+// Each item that wasn't replaced has been, for its claimed amount, and nothing else has changed.
+pub spec fn is_replaced_in_full(before: Outline, after: Outline) -> Bool {
+  after.entries.size == before.entries.size and every i, was in before.entries {
+    if was.kind is :item(loss) and loss.replaced_for is none {
+      after.entries[i] == Entry { ..was, kind: :item(Loss { ..loss, replaced_for: loss.claimed }) }
+    } else {
+      after.entries[i] == was
+    }
+  }
+}
+
+pub fn Outline.replace_in_full(edit self) {
+  claim is_replaced_in_full(old self, self)
+
+  var proposed = copy @entries
+  for edit entry in proposed {
+    if edit entry.kind is :item(loss) { loss.replaced_for = loss.replaced_for else loss.claimed }
+  }
+
+  if not @accept(proposed) { panic("an item's amounts have no bearing on its place") }
 }
 
 // One entry has a new holder, and every other has the one that it had. None is lost, renamed or

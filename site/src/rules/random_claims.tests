@@ -1,7 +1,8 @@
 // Builds claims at random, and checks the brief's rules on them.
 import ./claim_file { ClaimFile }
 import ./entries { Id, Kind, Loss, Recovery, Terms, policy_id }
-import ./model { Cause, Outcome, earlier_under, is_under, modeled_outcomes }
+import ./fixtures { replace_item }
+import ./model { Cause, Outcome, earlier_under, is_recoverable, is_under, modeled_outcomes }
 import ./money { Amount, Dollars, Percent }
 import ./next_claim { next_claim }
 import ./order { Order }
@@ -178,6 +179,29 @@ test "the sample matches the model with some levels recoverable and its items re
   for (level, recovery) in settings { make(edit file, :set_recovery(level, recovery)) }
   for at, percent in percents_spent { make(edit file, :replace(u8(at % 40), percent)) }
   expect outcomes(file) == modeled_outcomes(file.outline, order)
+}
+
+fn modeled_total(file: ClaimFile) -> Int {
+  modeled_outcomes(file.outline, file.order).values().sum(outcome => outcome.payment)
+}
+
+test "what's still recoverable is what the model gains by replacing each item that awaits it" (
+  edits: List<Edit>,
+  order: Order,
+  recovery: Recovery,
+) {
+  file = built(edits + [Edit.set_recovery(0, recovery)], order)
+  var replaced = copy file
+  for item in file.outline.items() {
+    if item.kind is :item(loss)
+        and loss.replaced_for is none
+        and is_recoverable(file.outline, item) {
+      replace_item(edit replaced, item.id, loss.claimed)
+    }
+  }
+
+  pays = modeled_total(file)
+  expect (file.still_recoverable(pays) else 0) == max(modeled_total(replaced) - pays, 0)
 }
 
 test "the statement has every item, and its account of the whole claim adds up" (

@@ -49,3 +49,16 @@ test "depreciation that comes last is still held to what wasn't spent of the cla
   replace_item(edit file, sofa, 3600)
   expect depreciation_of(file, sofa) == 40_000 and pays(file) == 310_000
 }
+
+test "nothing is still recoverable if replacing an item would lower what the policy pays" {
+  // Once it's replaced the phone takes more of the limit, and loses all that to its own deductible.
+  var outline = Outline("Policy", Terms { limit: 1000, recovery: Recovery.recoverable })
+  phones = outline.add(policy_id, "Phones", :level(Terms { deductible: 1000 }))
+  expect outline.add(phones, "Phone", :item(Loss { claimed: 1000, depreciation: 50 })) == 2
+  _ = outline.add(policy_id, "Rug", :item(Loss { claimed: 1000 }))
+  order = Order { first: :depreciation, second: :limits, third: :deductibles }
+  var file = ClaimFile { ..ClaimFile(outline), order }
+  expect pays(file) == 66_667 and file.still_recoverable(pays(file)) == 0
+  replace_item(edit file, 2, 1000)
+  expect pays(file) == 50_000
+}

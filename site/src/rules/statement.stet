@@ -5,7 +5,6 @@ import ./gates { Gate, gates_of, narrowing_in }
 import ./money { Cents, dollars, minus_dollars }
 import ./order { Order, Stage }
 import ./outline { Outline }
-import ./policy { follows_policy }
 import ./reasons { place_name, recovery_note, reduction_reason, step_title }
 import ./totals { Totals }
 import ./worksheet { Line, Pass, Worksheet, names_each_once }
@@ -30,6 +29,8 @@ pub data Statement { subject: Text, opening: List<Text>, overall: Account, secti
 pub const title = "Statement of settlement"
 
 const sharing_note = "A deductible or a limit that covers several items is shared among them in proportion to what each stood at by then. Odd cents go to the largest remainders."
+
+const recovery_terms = "That's how much more the policy would pay if each item that awaits replacement were replaced for its claimed amount."
 
 // What an item's account says, apart from the words of its reasons.
 spec data Figures { name: Text, claimed: Int, differences: List<(Stage?, Int)>, paid: Int }
@@ -72,9 +73,7 @@ spec fn Account.sums_up(self, lines: [Line]) -> Bool {
 
 pub fn draft(file: ClaimFile, sheet: Worksheet) -> Statement {
   // The page has to prove that the sheet is this file's, settled in this file's order.
-  proved require follows_policy(sheet.passes.map(pass => pass.step), file.outline, file.order)
-  proved require sheet.lines.map(line => line.item)
-    == file.outline.entries.filter(entry => entry.kind is :item(_))
+  proved require identical(sheet, file.settled())
 
   // Each item is listed once, with its own payment and reductions.
   claim is_permutation(listed(result.sections), sheet.lines.map(figures_of))
@@ -84,12 +83,15 @@ pub fn draft(file: ClaimFile, sheet: Worksheet) -> Statement {
   prove file.outline.entries.all_distinct(entry => entry.id)
   prove names_each_once(arranged, sheet.lines)
   overall = overall_account(file.outline, sheet)
+  var opening: List<Text> = [outcome(file.heading, sheet.lines.size, overall)]
+  if file.still_recoverable(overall.paid) is some(more) and more > 0 {
+    opening.push("{dollars(more)} is still recoverable. {recovery_terms}")
+  }
+
+  opening.push("{order_sentence(file.order)} {sharing_note}")
   Statement {
     subject: subject(file),
-    opening: [
-      outcome(file.heading, sheet.lines.size, overall),
-      "{order_sentence(file.order)} {sharing_note}",
-    ],
+    opening,
     overall,
     sections: sections(file.outline, sheet.passes, sheet.lines_for(arranged)),
   }

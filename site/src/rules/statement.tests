@@ -1,5 +1,5 @@
 import ./entries { Loss, Terms, policy_id }
-import ./fixtures { laptop, recoverable_claim, replace_item, small_outline, sofa }
+import ./fixtures { laptop, recoverable_claim, replace_item, small_outline, sofa, television }
 
 test "a statement reads as a letter" {
   var outline = Outline("Renters policy", Terms { deductible: 100, limit: 800 })
@@ -75,4 +75,12 @@ test "a replacement changes no word where depreciation is final" {
   var file = ClaimFile(small_outline())
   replace_item(edit file, laptop, 2000)
   expect text_of(file) == text_of(ClaimFile(small_outline()))
+}
+
+test "the opening gives what's still recoverable, unless that's nothing" {
+  var file = recoverable_claim()
+  expect draft(file, file.settled()).opening[1]
+    == "$1,700.00 is still recoverable. {recovery_terms}"
+  for item in [sofa, television] { replace_item(edit file, item, 1) }
+  expect not text_of(file).contains("still recoverable")
 }

@@ -41,8 +41,10 @@ pub fn Rule.due(self, reaching: Cents) -> Cents {
   claim result <= reaching
   claim match self {
     :unfiled => result == reaching
-    :depreciation(percent, _, :replaced(_, unspent)) => result == min(usual_depreciation(percent, reaching), unspent)
-    :depreciation(percent, _, _) => result * 10_000 <= reaching * percent.units < (result + 1) * 10_000
+    :depreciation(percent, _, :replaced(_, unspent)) =>
+      result == min(usual_depreciation(percent, reaching), unspent)
+    :depreciation(percent, _, _) =>
+      result * 10_000 <= reaching * percent.units < (result + 1) * 10_000
     :deductible(amount) => result == amount or (result < amount and result == reaching)
     :item_cap(ceiling, _) | :limit(ceiling) => ceiling.lets_through(reaching - result, reaching)
   }

@@ -15,7 +15,12 @@ pub view AccountBreakdown(account: Account) {
         <dd class="reason">{difference.reason}</dd>
       </div>
     }
-    <Figure class="total tone-paid" title="To be paid" amount={dollars(account.paid)} note={account.note}/>
+    <Figure
+      class="total tone-paid"
+      title="To be paid"
+      amount={dollars(account.paid)}
+      note={account.note}
+    />
   </dl>
 }
 

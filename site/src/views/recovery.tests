@@ -1,7 +1,9 @@
 // Recoverable depreciation, as it's set and shown on the page.
-import test_tabs { BrowserTab, css }
-import ../helpers { enter, open_claim, payments, row, to_be_paid }
+import test_tabs { BrowserTab, css, role }
+import ../helpers { enter, open_claim, payments, row, standing, to_be_paid }
+import ../rules/claim_file { ClaimFile }
 import ../rules/entries { Id, policy_id }
+import ../rules/order { Order }
 import ../rules/fixtures { recoverable_claim, sofa, television }
 
 with test_tabs
@@ -37,10 +39,11 @@ test "a replaced coat keeps its depreciation only while it's under a final level
   tab.type("Filed under", "Clothing")
   enter(tab, "Replaced for ($)", "1000")
   expect depreciation(tab) == "−$500.00" and to_be_paid(tab) == "$4,800.00"
-  expect not tab.is_visible(css(".note"))
+  expect not tab.is_visible(css(".note")) and standing(tab) == "Still recoverable $1,700.00"
 
   tab.type("Filed under", "Policy")
   expect depreciation(tab) == "" and to_be_paid(tab) == "$5,300.00"
+  expect standing(tab) == "Still recoverable $1,700.00"
   tab.click("Undo")
   expect to_be_paid(tab) == "$4,800.00"
 
@@ -49,6 +52,36 @@ test "a replaced coat keeps its depreciation only while it's under a final level
   tab.reload()
   tab.click(row(coat))
   expect depreciation(tab) == "" and to_be_paid(tab) == "$5,300.00"
+  expect standing(tab) == "Still recoverable $1,700.00"
   expect tab.texts(css(".note"))
     == ["Replaced for $1,000.00, which lifted $500.00 of depreciation."]
+}
+
+test "what's still recoverable follows the order of stages, and shows in every view" {
+  set_time_limit(120s)
+  order = Order { first: :deductibles, second: :limits, third: :depreciation }
+  tab = open_claim(ClaimFile { ..recoverable_claim(), order })
+  tab.click(row(television))
+  tab.click("Remove")
+  for screen in ["Flow", "Items", "Statement", "Outline"] {
+    tab.click(role(:tab, screen))
+    expect to_be_paid(tab) == "$2,450.00" and standing(tab) == "Still recoverable $1,050.00"
+  }
+
+  tab.click(row(sofa))
+  expect depreciation(tab) == "−$1,050.00"
+  enter(tab, "Replaced for ($)", "3600")
+  expect depreciation(tab) == "−$400.00" and to_be_paid(tab) == "$3,100.00"
+  expect standing(tab) == "Still recoverable $0.00"
+}
+
+const saved_sample: Str = embed "../earlier_version/claim_before_payments.json"
+
+test "little of the sample's depreciation can be recovered, since its Contents limit is used up" {
+  tab = open_claim(ClaimFile.blank())
+  tab.store(:unsent, "claim", saved_sample)
+  expect standing(tab) == ""
+  tab.type("Depreciation is", "Recoverable")
+  expect to_be_paid(tab) == "$19,667.15" and standing(tab) == "Still recoverable $13.38"
+  expect tab.texts(css(".stages .tone-depreciation strong")) == ["−$6,578.11"]
 }

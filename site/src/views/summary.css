@@ -19,6 +19,21 @@
 .payable { background: #0f6b5c; color: #fff; }
 .payable span { color: #d3efe8; }
 
+/* These sums only show once there's a payment or a recoverable level, in a row of their own. */
+.standing { display: flex; grid-column: 1 / -1; justify-content: end; gap: .6rem; }
+
+.standing .figure {
+  display: flex;
+  flex-wrap: wrap;
+  align-items: baseline;
+  column-gap: .6rem;
+  padding-block: .3rem;
+  border: 1px solid var(--border);
+  background: var(--sheet);
+}
+
+.recoverable { --tone-color: var(--depreciation); }
+
 .stages small {
   display: block;
   margin-top: .2rem;
@@ -49,6 +64,8 @@
   .stages { grid-area: 2 / 1 / 3 / -1; }
   .figure { padding-inline: .6rem; }
   .figure strong { font-size: clamp(.8rem, 3.4vw, 1.25rem); }
+  .standing { gap: .4rem; }
+  .standing .figure { display: grid; flex: 1; }
 }
 
 /* On a phone, each stage's handle goes in its corner. */

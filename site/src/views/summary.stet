@@ -42,5 +42,13 @@ pub view Summary() {
       <span>"To be paid"</span>
       <strong>{dollars(desk.totals.paid)}</strong>
     </div>
+    if desk.still_recoverable is some(more) {
+      <div class="standing">
+        <div class="figure recoverable">
+          <span>"Still recoverable"</span>
+          <strong>{dollars(more)}</strong>
+        </div>
+      </div>
+    }
   </section>
 }

@@ -1,5 +1,5 @@
 // Which items get their depreciation back when they're replaced.
-import ./entries { Id, Loss, Recovery }
+import ./entries { Entry, Id, Loss, Recovery }
 import ./outline { Outline }
 import ./policy { is_release_of, nearest_recovery }
 import ./steps { Release }
@@ -17,4 +17,17 @@ pub fn release_of(outline: Outline, above: [Id], loss: Loss) -> Release {
   if recovery == :final { return :final }
   cost = loss.replaced_for else return :awaited
   :replaced(cost.units, max(loss.claimed.units - cost.units, 0))
+}
+
+// An item is marked as replaced even where that changes nothing, but only a recoverable one awaits
+// it.
+pub table Mark | title: Str {
+  awaited | "Awaits replacement"
+  replaced | "Replaced"
+}
+
+pub fn mark_of(outline: Outline, item: Entry) -> Mark? {
+  :item(loss) = item.kind else return none
+  if loss.replaced_for is not none { return Mark.replaced }
+  if release_of(outline, item.above, loss) is :awaited { Mark.awaited } else { none }
 }

@@ -5,6 +5,7 @@ import ./entries { Id }
 import ./money { Dollars }
 import ./outline { Outline }
 import ./reasons { place_name }
+import ./recovery { mark_of }
 import ./totals { Totals }
 import ./worksheet { Line }
 
@@ -18,6 +19,8 @@ pub data Row {
   deductibles: Dollars,
   limits: Dollars,
   paid: Dollars,
+  replacement: Text,
+  replaced_for: Dollars?,
 }
 
 pub Row is fields.Fields
@@ -34,20 +37,30 @@ pub fn Row.of(outline: Outline, line: Line) -> Row {
     deductibles: Dollars.units(totals.deductibles),
     limits: Dollars.units(totals.limits),
     paid: Dollars.units(totals.paid),
+    replacement: mark_of(outline, line.item)?.title else "",
+    replaced_for: if line.item.kind is :item(loss) { loss.replaced_for } else { none },
   }
 }
 
 pub fn as_csv(rows: [Row]) -> Text {
   var sheet = csv.Writer.for_people(',', [:words, :words])
-  sheet.write_row([
+  var headings: List<Text> = [
     "Item", "Filed under", "Claimed", "Not yet filed", "Depreciation", "Deductibles", "Limits",
     "To be paid",
-  ])
+  ]
+  has_replacements = rows.any(row => not row.replacement.is_empty())
+  if has_replacements { headings.extend(["Replacement", "Replaced for"]) }
+  sheet.write_row(headings)
   for row in rows {
     sheet.write_cell(row.item)
     sheet.write_cell(row.level)
     amounts = [row.claimed, row.unfiled, row.depreciation, row.deductibles, row.limits, row.paid]
     for amount in amounts { sheet.write_cell("{amount}") }
+    if has_replacements {
+      sheet.write_cell(row.replacement)
+      sheet.write_cell(row.replaced_for.map(cost => "{cost}") else "")
+    }
+
     sheet.end_row()
   }
 

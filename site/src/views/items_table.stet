@@ -12,7 +12,7 @@ import ../rules/schedule { Row }
 pub view ItemsTable() {
   live rows = desk.lines.map(line => Row.of(desk.outline, line))
   live columns = [
-    column("item", "Item", width: 260, also_shows: ["level"]),
+    column("item", "Item", width: 260, also_shows: ["level", "replacement"]),
     column("claimed", "Claimed"),
     column("depreciation", "Depreciation"),
     column("deductibles", "Deductibles"),
@@ -77,6 +77,12 @@ view Cell(row: Row, field: Str) {
         {row.item}
       </button>
       <small class="place">{row.level}</small>
+      if not row.replacement.is_empty() {
+        <small class="replacement" class.awaited={row.replaced_for is none}>
+          {row.replacement}
+          if row.replaced_for is some(cost) { " for {dollars(cost.units)}" }
+        </small>
+      }
     }
     "claimed" => <span class="sum">{dollars(row.claimed.units)}</span>
     "depreciation" => <Taken stage={:depreciation} amount={row.depreciation}/>

@@ -6,6 +6,9 @@
 .words small { flex: 1; color: var(--muted-foreground); font-size: .75rem; }
 .level b, .level .paid { font-weight: 600; }
 
+.words .replacement { flex: none; color: var(--paid); }
+.words .awaited { color: var(--depreciation); }
+
 .earlier { align-items: center; gap: .4rem; color: var(--earlier); }
 .earlier b { font-style: italic; }
 
@@ -14,8 +17,8 @@
 .claimed { color: var(--muted-foreground); }
 
 @container (max-width: 45rem) {
-  .level .words { display: grid; gap: 0; }
-  .level .words > * { line-height: 1.15; }
+  .level .words, .words:has(.replacement) { display: grid; gap: 0; }
+  .level .words > *, .words:has(.replacement) > * { line-height: 1.15; }
   .words small { font-size: .7rem; }
   .earlier small { flex: none; }
 }

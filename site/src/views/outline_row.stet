@@ -3,6 +3,7 @@ import ../desk
 import ../rules/entries { Entry }
 import ../rules/money { dollars }
 import ../rules/reasons { terms_in_brief }
+import ../rules/recovery { mark_of }
 import ../rules/totals { Totals, totals_within, usage_of }
 import ./bars { ShareBar, UsageBar }
 
@@ -26,7 +27,12 @@ pub view OutlineRow(entry: Entry, is_drop_target: Bool) {
         <Amounts totals={@totals}/>
       }
       :item(_) => {
-        <span class="words"><b>{entry.name}</b></span>
+        <span class="words">
+          <b>{entry.name}</b>
+          if mark_of(desk.outline, entry) is some(mark) {
+            <small class="replacement {mark.name}">{mark.title}</small>
+          }
+        </span>
         <span class="gauge"><ShareBar totals={@totals}/></span>
         <Amounts totals={@totals}/>
       }

@@ -2,9 +2,9 @@
 import test_tabs { BrowserTab, css, role }
 import ../helpers { enter, open_claim, payments, row, standing, to_be_paid }
 import ../rules/claim_file { ClaimFile }
-import ../rules/entries { Id, policy_id }
+import ../rules/entries { Id, Loss, Recovery, Terms, policy_id }
 import ../rules/order { Order }
-import ../rules/fixtures { recoverable_claim, sofa, television }
+import ../rules/fixtures { recoverable_claim, replace_item, sofa, television }
 
 with test_tabs
 
@@ -84,4 +84,31 @@ test "little of the sample's depreciation can be recovered, since its Contents l
   tab.type("Depreciation is", "Recoverable")
   expect to_be_paid(tab) == "$19,667.15" and standing(tab) == "Still recoverable $13.38"
   expect tab.texts(css(".stages .tone-depreciation strong")) == ["−$6,578.11"]
+}
+
+test "the outline, the table and its download mark what's replaced and what awaits it" {
+  set_time_limit(120s)
+  var file = recoverable_claim()
+  replace_item(edit file, sofa, 3600)
+  clothing = file.outline.add(policy_id, "Clothing", :level(Terms { recovery: Recovery.final }))
+  _ = file.outline.add(clothing, "Hat", :item(Loss { claimed: 0 }))
+  _ = file.outline.add(clothing, "Scarf", :item(Loss { claimed: 0, replaced_for: 0 }))
+  tab = open_claim(file)
+  expect tab.texts(css(".entry .words > *")).join(", ")
+    == "Policy, $500 deductible · 10% a year · recoverable, Sofa, Replaced, Television, Awaits replacement, Clothing, final, Hat, Scarf, Replaced"
+
+  tab.click(role(:tab, "Items"))
+  expect tab.texts(css(".schedule :is(.row-link, .replacement)")).join(", ")
+    == "Sofa, Replaced for $3,600.00, Television, Awaits replacement, Hat, Scarf, Replaced for $0.00"
+  tab.type("Search the items", "awaits")
+  expect tab.texts(css(".row-link")) == ["Television"]
+  tab.click("Download all as CSV")
+  lines = tab.downloads()[0].text().lines()
+  expect lines[0].ends_with(",Limits,To be paid,Replacement,Replaced for")
+  expect lines[1..] == [
+    "Sofa,Policy,4000.00,0.00,400.00,321.43,0.00,3278.57,Replaced,3600.00",
+    "Television,Policy,2500.00,0.00,500.00,178.57,0.00,1821.43,Awaits replacement,",
+    "Hat,Clothing,0.00,0.00,0.00,0.00,0.00,0.00,,",
+    "Scarf,Clothing,0.00,0.00,0.00,0.00,0.00,0.00,Replaced,0.00",
+  ]
 }

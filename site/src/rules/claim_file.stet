@@ -1,10 +1,13 @@
 // All that's saved about one claim.
 import json { Json }
 import ./entries { Entry, Id, Kind, Recovery, Terms, policy_id }
+import ./ledger { Ledger }
 import ./money { Cents }
 import ./order { Order, usual_order }
 import ./outline { Outline, is_moved, is_removed, is_replaced_in_full }
+import ./payments { Balance, Payment, may_follow, net_of }
 import ./settlement { settle }
+import ./statement
 import ./worksheet { Worksheet }
 
 // What a statement is headed with.
@@ -12,7 +15,13 @@ pub data Heading is Json { claimant: Text = "", reference: Text = "", loss: Text
 
 // `arrangement` is the order in which siblings are shown, and an entry that isn't in it comes last.
 // It's kept apart from the outline so that no amount can depend on it.
-pub data ClaimFile { heading: Heading, order: Order, outline: Outline, arrangement: List<Id> = [] }
+pub data ClaimFile {
+  heading: Heading,
+  order: Order,
+  outline: Outline,
+  arrangement: List<Id> = [],
+  ledger: Ledger = Ledger(),
+}
 
 // The version stops an earlier page from opening a claim without the parts that it doesn't know.
 pub ClaimFile is Json {
@@ -44,11 +53,41 @@ pub fn ClaimFile.settled(self) -> Worksheet {
   settle(@outline, @order)
 }
 
+pub spec fn ClaimFile.pays(self) -> Int { @settled().lines.sum(line => line.payment) }
+
+pub fn ClaimFile.balance(self, sheet: Worksheet) -> Balance {
+  proved require identical(sheet, @settled())
+  claim result.pays == @pays() and result.paid_so_far == net_of(@ledger.payments)
+
+  Balance(sheet.lines.sum(line => line.payment), @ledger.payments)
+}
+
+// Adds a payment, with the statement as it then reads.
+pub fn ClaimFile.record(edit self, payment: Payment) {
+  claim succeeds == may_follow(old @ledger.payments, payment, (old self).pays())
+  claim if fails { identical(self, old self) }
+  claim if succeeds { is_recorded(old self, self, payment) }
+
+  sheet = @settled()
+  if @balance(sheet).refusal_of(payment) is some(refusal) { fail refusal }
+  kept = statement.draft(self, sheet, added: payment)
+  @ledger.push(payment, kept)
+}
+
+// The payment comes last, its statement has what the policy pays, and nothing else has changed.
+pub spec fn is_recorded(before: ClaimFile, after: ClaimFile, payment: Payment) -> Bool {
+  after == ClaimFile { ..before, ledger: after.ledger }
+    and after.ledger.payments == before.ledger.payments + [payment]
+    and after.ledger.statements.last() is some(kept)
+    and after.ledger.statements == before.ledger.statements + [kept]
+    and kept.overall.paid == before.pays()
+}
+
 // How much more the policy would pay once every item is replaced, or none if no level is
 // recoverable. It takes a second settlement, since a deductible or a limit may absorb what's
 // lifted.
 pub fn ClaimFile.still_recoverable(self, pays: Cents) -> Cents? {
-  proved require pays == @settled().lines.sum(line => line.payment)
+  proved require pays == @pays()
   claim (result is none)
     == @outline.entries.all(entry => entry.terms().recovery != Recovery.recoverable)
   claim if result is some(more) {
@@ -88,7 +127,7 @@ pub fn ClaimFile.payment_if_filed(self, item: Id, level: Id) -> Cents? {
 // there.
 pub fn ClaimFile.move(edit self, id: Id, holder: Id?, before: Id? = none) -> Bool {
   claim result or identical(self, old self)
-  claim @heading == old @heading and @order == old @order
+  claim @heading == old @heading and @order == old @order and @ledger == old @ledger
   claim if result { is_moved(old @outline, @outline, id, holder) }
 
   // Reordering siblings changes no amount, since it changes nothing that `settle` is given.
@@ -108,7 +147,7 @@ pub fn ClaimFile.move(edit self, id: Id, holder: Id?, before: Id? = none) -> Boo
 pub fn ClaimFile.remove(edit self, id: Id) -> Bool {
   claim result or identical(self, old self)
   claim result == (id != policy_id and (old @outline).get(id) is not none)
-  claim @heading == old @heading and @order == old @order
+  claim @heading == old @heading and @order == old @order and @ledger == old @ledger
   claim if result { is_removed(old @outline, @outline, id) }
   claim if result {
     @arrangement == (old @arrangement).filter(other => other != id)

@@ -1,9 +1,11 @@
 // A claim that's small enough to work out by hand, and meets every kind of reduction.
+import time { Date }
 import ./claim_file { ClaimFile, Heading }
 import ./entries { Id, Loss, Recovery, Terms, policy_id }
-import ./money { Amount }
+import ./money { Amount, Dollars }
 import ./order { Order }
 import ./outline { Outline }
+import ./payments { Payment }
 
 pub const contents: Id = 1
 pub const valuables: Id = 2
@@ -64,4 +66,20 @@ pub fn recoverable_claim() -> ClaimFile {
 pub fn replace_item(edit file: ClaimFile, id: Id, replaced_for: Amount?) {
   some(:item(loss)) = file.outline.get(id)?.kind else panic("only an item can be replaced")
   expect file.outline.revise(id, file.outline.name_of(id), :item(Loss { ..loss, replaced_for }))
+}
+
+pub fn payment_of(amount: Dollars, note: Str = "") -> Payment {
+  Payment { direction: :payment, amount, date: Date { year: 2027, month: 1, day: 8 }, note }
+}
+
+pub fn repayment_of(amount: Dollars) -> Payment {
+  Payment { ..payment_of(amount), direction: :repayment }
+}
+
+// The same claim, with all of its $4,300 paid in two parts.
+pub fn paid_claim() -> ClaimFile {
+  var file = recoverable_claim()
+  expect file.record(payment_of(2000, note: "Advance, check 1041")) succeeds
+  expect file.record(payment_of(2300)) succeeds
+  file
 }

@@ -1,5 +1,6 @@
 import ./claim_file { ClaimFile, Heading }
 import ./entries { Entry, Id }
+import ./ledger { Ledger }
 import ./money { Cents, Dollars, largest_amount }
 import ./outline { Outline, earlier_within, is_removed, lifted_out_of, only_payments_are_in_items }
 import ./worksheet { Line, paid_within }
@@ -20,7 +21,7 @@ spec fn has_no_items(outline: Outline) -> Bool {
 // their levels as earlier payments. Those that count against an item's cap are named after it, so
 // that they can be filed under it if it's claimed again.
 pub fn next_claim(file: ClaimFile) -> ClaimFile {
-  claim result.order == file.order
+  claim result.order == file.order and result.ledger.payments.is_empty()
   claim keeps_levels(file.outline, result.outline) and has_no_items(result.outline)
 
   // Each limit counts all that it did before, and all that this claim pays within it.
@@ -38,6 +39,7 @@ pub fn next_claim(file: ClaimFile) -> ClaimFile {
   var next = ClaimFile {
     ..without_items(file),
     heading: Heading { claimant: file.heading.claimant },
+    ledger: Ledger(),
   }
 
   for at, level in file.outline.entries {

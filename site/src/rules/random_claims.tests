@@ -1,12 +1,14 @@
 // Builds claims at random, and checks the brief's rules on them.
+import json
 import ./claim_file { ClaimFile }
 import ./entries { Id, Kind, Loss, Recovery, Terms, policy_id }
-import ./fixtures { replace_item }
+import ./fixtures { payment_of, replace_item }
 import ./model { Cause, Outcome, earlier_under, is_recoverable, is_under, modeled_outcomes }
 import ./money { Amount, Dollars, Percent }
 import ./next_claim { next_claim }
 import ./order { Order }
 import ./outline { Outline }
+import ./payments { Direction, Payment }
 import ./statement
 import ./steps { Step }
 import ./worksheet { Line }
@@ -244,4 +246,53 @@ test "the next claim names all that has been paid for each item with a cap" (
     expect named.sum(payment => earlier_under(next, payment.id))
       == earlier_under(file.outline, line.item.id) + line.payment
   }
+}
+
+// An amount is drawn near the gap between what's paid and what the policy pays, or near nothing.
+type Offset = Int where -2 <= it <= 2
+
+type Event =
+  | change(Edit)
+  | record(direction: Direction, halves_of_gap: Pick, offset: Offset)
+  | remove_latest
+
+test "edits and payments in any order keep the sums right, and every payment as it was" (
+  edits: List<Edit>,
+  events: List<Event>,
+  order: Order,
+) {
+  set_time_limit(120s)
+  var file = built(edits, order)
+
+  // Each payment, what it added to the sum paid, and the statement just afterward.
+  var recorded = List<(Payment, Int, Text)>()
+  for event in events {
+    match event {
+      :change(change) => make(edit file, change)
+      :record(direction, halves_of_gap, offset) => {
+        gap = modeled_total(file) - recorded.sum(it => it.1)
+        amount = gap.abs() * (halves_of_gap % 3) / 2 + offset
+        sign = if direction == :payment { 1 } else { -1 }
+        payment = Payment { ..payment_of(Dollars.units(amount)), direction }
+        if 0 < amount <= sign * gap {
+          file.record(payment)
+          recorded.push((payment, sign * amount, statement.draft(file, file.settled()).as_text()))
+        } else {
+          expect file.record(payment) fails _
+        }
+      }
+      :remove_latest => {
+        file.ledger.remove_latest()
+        _ = recorded.pop()
+      }
+    }
+
+    balance = file.balance(file.settled())
+    expect balance.paid_so_far == recorded.sum(it => it.1) and balance.paid_so_far >= 0
+    expect balance.paid_so_far + balance.due - balance.overpaid == modeled_total(file)
+  }
+
+  expect file.ledger.payments == recorded.map(it => it.0)
+  expect file.ledger.statements.map(kept => kept.as_text()) == recorded.map(it => it.2)
+  expect json.try_decode<ClaimFile>(json.encode(file)) == file
 }

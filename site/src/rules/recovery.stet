@@ -22,8 +22,8 @@ pub fn release_of(outline: Outline, above: [Id], loss: Loss) -> Release {
 // An item is marked as replaced even where that changes nothing, but only a recoverable one awaits
 // it.
 pub table Mark | title: Str {
-  awaited | "Awaits replacement"
-  replaced | "Replaced"
+  awaited      | "Awaits replacement"
+  replaced     | "Replaced"
 }
 
 pub fn mark_of(outline: Outline, item: Entry) -> Mark? {

@@ -1,20 +1,22 @@
 // Drafts the statement that explains every difference between what was claimed and what's paid.
+import json { Json }
 import ./claim_file { ClaimFile, Heading }
 import ./entries { Id }
 import ./gates { Gate, gates_of, narrowing_in }
 import ./money { Cents, dollars, minus_dollars }
 import ./order { Order, Stage }
 import ./outline { Outline }
+import ./payments { Balance, Payment }
 import ./reasons { place_name, recovery_note, reduction_reason, step_title }
 import ./totals { Totals }
 import ./worksheet { Line, Pass, Worksheet, names_each_once }
 
 part lemmas/statement
 
-pub data Difference { stage: Stage?, title: Text, amount: Cents, reason: Text }
+pub data Difference is Json { stage: Stage?, title: Text, amount: Cents, reason: Text }
 
 // The way from a claimed amount to its payment, for one item or for the whole claim.
-pub data Account {
+pub data Account is Json {
   name: Text,
   claimed: Cents,
   differences: List<Difference>,
@@ -22,9 +24,15 @@ pub data Account {
   note: Text? = none,
 }
 
-pub data Section { place: Text, items: List<Account> }
+pub data Section is Json { place: Text, items: List<Account> }
 
-pub data Statement { subject: Text, opening: List<Text>, overall: Account, sections: List<Section> }
+pub data Statement is Json {
+  subject: Text,
+  opening: List<Text>,
+  overall: Account,
+  payments: List<Payment>,
+  sections: List<Section>,
+}
 
 pub const title = "Statement of settlement"
 
@@ -71,14 +79,18 @@ spec fn Account.sums_up(self, lines: [Line]) -> Bool {
     }
 }
 
-pub fn draft(file: ClaimFile, sheet: Worksheet) -> Statement {
+// With `added`, it's the statement as it will read once that payment is recorded.
+pub fn draft(file: ClaimFile, sheet: Worksheet, added: Payment? = none) -> Statement {
   // The page has to prove that the sheet is this file's, settled in this file's order.
   proved require identical(sheet, file.settled())
 
   // Each item is listed once, with its own payment and reductions.
   claim is_permutation(listed(result.sections), sheet.lines.map(figures_of))
   claim result.overall.sums_up(sheet.lines)
+  claim result.payments == file.ledger.payments + (if added is some(it) { [it] } else { [] })
 
+  var payments = copy file.ledger.payments
+  if added is some(payment) { payments.push(payment) }
   arranged = file.arranged()
   prove file.outline.entries.all_distinct(entry => entry.id)
   prove names_each_once(arranged, sheet.lines)
@@ -93,6 +105,7 @@ pub fn draft(file: ClaimFile, sheet: Worksheet) -> Statement {
     subject: subject(file),
     opening,
     overall,
+    payments,
     sections: sections(file.outline, sheet.passes, sheet.lines_for(arranged)),
   }
 }

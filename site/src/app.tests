@@ -1,8 +1,8 @@
 import json
 import test_tabs { BrowserTab, css, open_blank_tab, open_tab, role }
-import ./helpers { enter, names, open_small_claim, row, saved_claim, summary }
+import ./helpers { enter, names, open_small_claim, row, open_claim, saved_claim, standing, summary }
 import ./rules/entries { policy_id }
-import ./rules/fixtures { omega, seiko, unusual_file }
+import ./rules/fixtures { omega, paid_claim, seiko, sofa, unusual_file }
 import ./sample
 
 with test_tabs
@@ -19,6 +19,24 @@ test "every screen fits a phone" {
     tab.click(role(:tab, screen.title))
     expect not tab.overflows_horizontally(css("html"))
   }
+}
+
+test "once there's a payment, every screen has its sums and says what the policy pays" {
+  set_time_limit(120s)
+  tab = open_claim(paid_claim())
+  for entry in [policy_id, sofa] {
+    tab.click(role(:tab, "Outline"))
+    tab.click(row(entry))
+    for screen in Screen.all {
+      tab.click(role(:tab, screen.title))
+      expect standing(tab) == "Still recoverable $1,700.00 Paid so far $4,300.00 Due now $0.00"
+      expect tab.has_text(css(".screen"), "Policy pays") and not tab.screen().contains("To be paid")
+    }
+  }
+
+  tab.click(role(:tab, "Items"))
+  tab.click("Download all as CSV")
+  expect tab.downloads()[0].text().contains(",Limits,Policy pays,")
 }
 
 test "every field of an item that isn't added yet outlasts a visit to every screen" {

@@ -7,6 +7,7 @@ import ./rules/entries { Id, Kind, policy_id }
 import ./rules/claim_file { ClaimFile, Heading }
 import ./rules/item_list { ListedItem }
 import ./rules/order { Order }
+import ./rules/payments
 import ./rules/totals { Totals }
 import ./sample
 
@@ -34,6 +35,8 @@ pub live arranged = @file.arranged()
 pub live sheet = @file.settled()
 pub live lines = @sheet.lines_for(@arranged)
 pub live totals = Totals.of(@sheet.lines)
+pub live balance = @file.balance(@sheet)
+pub live paid_title = payments.paid_title(@file.ledger.payments)
 pub live still_recoverable = @file.still_recoverable(@totals.paid)
 pub live can_undo = @history.can_undo()
 pub live can_redo = @history.can_redo()

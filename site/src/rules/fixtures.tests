@@ -68,7 +68,7 @@ pub fn replace_item(edit file: ClaimFile, id: Id, replaced_for: Amount?) {
   expect file.outline.revise(id, file.outline.name_of(id), :item(Loss { ..loss, replaced_for }))
 }
 
-pub fn payment_of(amount: Dollars, note: Str = "") -> Payment {
+pub fn payment_of(amount: Dollars, note: Text? = none) -> Payment {
   Payment { direction: :payment, amount, date: Date { year: 2027, month: 1, day: 8 }, note }
 }
 

@@ -61,8 +61,8 @@ test "a file is refused if a payment is more than was due, or isn't as its state
     saved.replace(`"amount":2000.00`, `"amount":0.00`),
     saved.replace(`"direction":"payment"`, `"direction":"repayment"`),
     saved.replace(
-      `2300.00,"date":"2027-01-08","note":""}],"statements"`,
-      `1.00,"date":"2027-01-08","note":""}],"statements"`,
+      `2300.00,"date":"2027-01-08"}],"statements"`,
+      `1.00,"date":"2027-01-08"}],"statements"`,
     ),
   )
   expect json.try_decode<ClaimFile>(saved) == paid_claim()

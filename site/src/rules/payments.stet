@@ -2,7 +2,8 @@
 // and is an entry in the outline.
 import json { Json }
 import time { Date }
-import ./money { Cents, Dollars, dollars }
+import zone
+import ./money { Cents, Dollars, dollars, minus_dollars }
 
 pub table Direction | title: Str {
   payment           | "Payment"
@@ -12,7 +13,7 @@ pub table Direction | title: Str {
 pub Direction is Json
 
 // What's due can pass the largest amount that an item may have, so a payment can too.
-pub data Payment is Json { direction: Direction, amount: Dollars, date: Date, note: Text = "" }
+pub data Payment is Json { direction: Direction, amount: Dollars, date: Date, note: Text? = none }
 
 pub spec fn net_of(payments: [Payment]) -> Int {
   payments.sum(it => if it.direction == :payment { it.amount.units } else { -it.amount.units })
@@ -78,4 +79,26 @@ pub fn Refusal.reason(self, balance: Balance) -> Text {
     :over_due => "That's more than the {dollars(balance.due)} that's due."
     :over_overpaid => "That's more than the {dollars(balance.overpaid)} that's overpaid."
   }
+}
+
+// What the settled amount is called, wherever it's shown.
+pub fn paid_title(payments: [Payment]) -> Literal {
+  if payments.is_empty() { "To be paid" } else { "Policy pays" }
+}
+
+// "Overpaid" takes the place of "Due now".
+pub fn Balance.title(self) -> Literal { if @overpaid > 0 { "Overpaid" } else { "Due now" } }
+
+pub fn Balance.outstanding(self) -> Cents { max(@due, @overpaid) }
+
+// As in "Payment 1", for the one at the start of the list.
+pub fn Payment.name(self, at: Int) -> Text { "{@direction.title} {at + 1}" }
+
+// The date is in English, as the rest of a statement is, so that it reads the same in any browser.
+pub fn Payment.title(self, at: Int) -> Text {
+  "{@name(at)}, {zone.format("%B %-d, %Y", @date.start_of_day())}"
+}
+
+pub fn Payment.sum(self) -> Text {
+  if @direction == :payment { dollars(@amount.units) } else { minus_dollars(@amount.units) }
 }

@@ -42,11 +42,11 @@ pub fn Row.of(outline: Outline, line: Line) -> Row {
   }
 }
 
-pub fn as_csv(rows: [Row]) -> Text {
+pub fn as_csv(rows: [Row], paid_title: Str) -> Text {
   var sheet = csv.Writer.for_people(',', [:words, :words])
   var headings: List<Text> = [
     "Item", "Filed under", "Claimed", "Not yet filed", "Depreciation", "Deductibles", "Limits",
-    "To be paid",
+    paid_title,
   ]
   has_replacements = rows.any(row => not row.replacement.is_empty())
   if has_replacements { headings.extend(["Replacement", "Replaced for"]) }

@@ -6,7 +6,7 @@ import ./gates { Gate, gates_of, narrowing_in }
 import ./money { Cents, dollars, minus_dollars }
 import ./order { Order, Stage }
 import ./outline { Outline }
-import ./payments { Balance, Payment }
+import ./payments { Balance, Payment, paid_title }
 import ./reasons { place_name, recovery_note, reduction_reason, step_title }
 import ./totals { Totals }
 import ./worksheet { Line, Pass, Worksheet, names_each_once }
@@ -35,6 +35,7 @@ pub data Statement is Json {
 }
 
 pub const title = "Statement of settlement"
+pub const payments_title = "Payments on this claim"
 
 const sharing_note = "A deductible or a limit that covers several items is shared among them in proportion to what each stood at by then. Odd cents go to the largest remainders."
 
@@ -96,6 +97,10 @@ pub fn draft(file: ClaimFile, sheet: Worksheet, added: Payment? = none) -> State
   prove names_each_once(arranged, sheet.lines)
   overall = overall_account(file.outline, sheet)
   var opening: List<Text> = [outcome(file.heading, sheet.lines.size, overall)]
+  if not payments.is_empty() {
+    opening.push(balance_sentence(Balance(overall.paid, payments)))
+  }
+
   if file.still_recoverable(overall.paid) is some(more) and more > 0 {
     opening.push("{dollars(more)} is still recoverable. {recovery_terms}")
   }
@@ -207,26 +212,48 @@ fn outcome(heading: Heading, count: Int, overall: Account) -> Text {
   "You claimed {dollars(overall.claimed)} for {items}{occasion}. The policy pays {dollars(overall.paid)}, {ending}."
 }
 
+fn balance_sentence(balance: Balance) -> Text {
+  state = if balance.overpaid > 0 { "overpaid" } else { "due now" }
+  "{dollars(balance.paid_so_far)} has been paid so far, and {dollars(balance.outstanding())} is {state}."
+}
+
 fn order_sentence(order: Order) -> Text {
   "Your policy applies {order.first.name} first, then {order.second.name}, and then {order.third.name}."
 }
+
+pub fn Statement.balance(self) -> Balance { Balance(@overall.paid, @payments) }
 
 // The same statement as plain text, for an email.
 pub fn Statement.as_text(self) -> Text {
   var blocks: List<Text> = ["{title}\n{@subject}"]
   blocks.extend(@opening)
-  blocks.push(@overall.as_text())
+  total_title = paid_title(@payments)
+  blocks.push(@overall.as_text(total_title))
+  if not @payments.is_empty() { blocks.push(@payments_as_text()) }
   for section in @sections {
     blocks.push("== {section.place} ==")
-    blocks.append(section.items.map(item => item.as_text()))
+    blocks.append(section.items.map(item => item.as_text(total_title)))
   }
 
   "{blocks.join("\n\n")}\n"
 }
 
-fn Account.as_text(self) -> Text {
+fn Statement.payments_as_text(self) -> Text {
+  var lines: List<Text> = [payments_title]
+  for at, payment in @payments {
+    lines.push("  {payment.title(at)}: {payment.sum()}")
+    if payment.note is some(note) { lines.push("    {note}") }
+  }
+
+  balance = @balance()
+  lines.push("  Paid so far: {dollars(balance.paid_so_far)}")
+  lines.push("  {balance.title()}: {dollars(balance.outstanding())}")
+  lines.join("\n")
+}
+
+fn Account.as_text(self, total_title: Str) -> Text {
   differences =
     @differences.map(it => "  {it.title}: {minus_dollars(it.amount)}\n    {it.reason}\n")
   note = @note.map(it => "\n    {it}") else ""
-  "{@name}\n  Claimed: {dollars(@claimed)}\n{differences.join("")}  To be paid: {dollars(@paid)}{note}"
+  "{@name}\n  Claimed: {dollars(@claimed)}\n{differences.join("")}  {total_title}: {dollars(@paid)}{note}"
 }

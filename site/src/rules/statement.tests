@@ -1,5 +1,8 @@
 import ./entries { Loss, Terms, policy_id }
-import ./fixtures { laptop, recoverable_claim, replace_item, small_outline, sofa, television }
+import ./fixtures {
+  laptop, paid_claim, recoverable_claim, repayment_of, replace_item, small_outline, sofa,
+  television,
+}
 
 test "a statement reads as a letter" {
   var outline = Outline("Renters policy", Terms { deductible: 100, limit: 800 })
@@ -83,4 +86,54 @@ test "the opening gives what's still recoverable, unless that's nothing" {
     == "$1,700.00 is still recoverable. {recovery_terms}"
   for item in [sofa, television] { replace_item(edit file, item, 1) }
   expect not text_of(file).contains("still recoverable")
+}
+
+test "a statement lists its payments, and opens with what's due or overpaid" {
+  var file = paid_claim()
+  expect file.remove(television)
+  file.record(repayment_of(500))
+  expect text_of(file) == """
+    Statement of settlement
+    Policy
+
+    You claimed $4,000.00 for 1 item. The policy pays $2,300.00, and the difference of $1,700.00 is explained below.
+
+    $3,800.00 has been paid so far, and $1,500.00 is overpaid.
+
+    $1,200.00 is still recoverable. {recovery_terms}
+
+    Your policy applies depreciation first, then deductibles, and then limits. {sharing_note}
+
+    The whole claim
+      Claimed: $4,000.00
+      Depreciation: −$1,200.00
+        Taken from 1 item, for age and wear.
+      Claim deductible: −$500.00
+        $500.00 is taken once, from the $2,800.00 that reached it.
+      Policy pays: $2,300.00
+
+    Payments on this claim
+      Payment 1, January 8, 2027: $2,000.00
+        Advance, check 1041
+      Payment 2, January 8, 2027: $2,300.00
+      Repayment 3, January 8, 2027: −$500.00
+      Paid so far: $3,800.00
+      Overpaid: $1,500.00
+
+    == Policy ==
+
+    Sofa
+      Claimed: $4,000.00
+      Depreciation: −$1,200.00
+        30% of $4,000.00, for 3 years at 10% a year.
+      Claim deductible: −$500.00
+        $500.00 is taken once, from the $2,800.00 that reached it.
+      Policy pays: $2,300.00
+        Its depreciation is recoverable, within the limits, once it's replaced.
+
+    """
+
+  first = file.ledger.statements[0].as_text()
+  expect first.contains("\n$2,000.00 has been paid so far, and $2,300.00 is due now.\n")
+  expect first.contains("check 1041\n  Paid so far: $2,000.00\n  Due now: $2,300.00\n")
 }

@@ -1,11 +1,12 @@
 import ../desk
 import ../rules/entries { Entry }
 import ../rules/money { dollars, minus_dollars }
+import ../rules/payments { Balance, Payment }
 import ../rules/statement { Account }
 import ../rules/totals { totals_within, usage_of }
 
 // The way from what was claimed to what's paid, with a reason for each difference.
-pub view AccountBreakdown(account: Account) {
+pub view AccountBreakdown(account: Account, paid_title: Str) {
   <dl class="breakdown">
     <Figure title="Claimed" amount={dollars(account.claimed)}/>
     for at, difference in account.differences key at {
@@ -17,7 +18,7 @@ pub view AccountBreakdown(account: Account) {
     }
     <Figure
       class="total tone-paid"
-      title="To be paid"
+      title={paid_title}
       amount={dollars(account.paid)}
       note={account.note}
     />
@@ -37,7 +38,7 @@ pub view LevelBreakdown(level: Entry) {
         amount={minus_dollars(@totals.taken_by(stage))}
       />
     }
-    <Figure class="total tone-paid" title="To be paid" amount={dollars(@totals.paid)}/>
+    <Figure class="total tone-paid" title={desk.paid_title} amount={dollars(@totals.paid)}/>
   </dl>
   if usage_of(desk.sheet, level.id) is some(usage) {
     <dl class="breakdown">
@@ -47,6 +48,20 @@ pub view LevelBreakdown(level: Entry) {
       <Figure class="total" title="Left afterward" amount={dollars(usage.left())}/>
     </dl>
   }
+}
+
+pub view PaymentsBreakdown(payments: [Payment], balance: Balance) {
+  <dl class="breakdown">
+    for at, payment in payments key at {
+      <Figure title={payment.title(at)} amount={payment.sum()} note={payment.note}/>
+    }
+    <Figure class="total" title="Paid so far" amount={dollars(balance.paid_so_far)}/>
+    <Figure
+      class={if balance.overpaid > 0 { "total tone-limits" } else { "total tone-paid" }}
+      title={balance.title()}
+      amount={dollars(balance.outstanding())}
+    />
+  </dl>
 }
 
 view Figure(title: Str, amount: Str, note: Text? = none, ...div) {

@@ -23,7 +23,7 @@ pub view Flow() {
       <p class="hint">
         "Read it from the bottom. Each stream is an item, and is colored where it loses something. Click a stream or a level to follow it."
       </p>
-      <Band class="end-band tone-paid" title="To be paid" amount={dollars(@paid.sum())}>
+      <Band class="end-band tone-paid" title={desk.paid_title} amount={dollars(@paid.sum())}>
         <Streams lines={@lines} before={@paid} after={@paid}/>
       </Band>
       for at, gate in @gates.reversed() key at {

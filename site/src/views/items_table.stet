@@ -17,7 +17,7 @@ pub view ItemsTable() {
     column("depreciation", "Depreciation"),
     column("deductibles", "Deductibles"),
     column("limits", "Limits"),
-    column("paid", "To be paid"),
+    column("paid", desk.paid_title),
   ]
   live table =
     data_table.table(@rows, row => "{row.id}", @columns, is_paged: false, selectable: true)
@@ -39,7 +39,7 @@ pub view ItemsTable() {
       <LevelMenu is_disabled={@table.selected.is_empty()} on.choose={file_ticked(value)}/>
       <button
         class="ghost end"
-        on.click={Files.download(File([schedule.as_csv(@rows)], "items.csv"))}
+        on.click={Files.download(File([schedule.as_csv(@rows, desk.paid_title)], "items.csv"))}
       >
         "Download all as CSV"
       </button>

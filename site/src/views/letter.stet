@@ -2,8 +2,9 @@ import icons { Icon }
 import widgets/toasts
 import ../desk
 import ../rules/claim_file { Heading }
+import ../rules/payments
 import ../rules/statement { Statement }
-import ./breakdown { AccountBreakdown }
+import ./breakdown { AccountBreakdown, PaymentsBreakdown }
 
 pub view StatementScreen() {
   live drafted = statement.draft(desk.file, desk.sheet)
@@ -29,6 +30,8 @@ pub view StatementScreen() {
 }
 
 view Letter(drafted: Statement) {
+  live paid_title = payments.paid_title(drafted.payments)
+
   <article class="panel letter" tabindex="0" aria-label={statement.title}>
     <hgroup>
       <h2>{statement.title}</h2>
@@ -37,14 +40,22 @@ view Letter(drafted: Statement) {
     for at, paragraph in drafted.opening key at { <p class="opening">{paragraph}</p> }
     <section class="overall">
       <h3>{drafted.overall.name}</h3>
-      <AccountBreakdown account={drafted.overall}/>
+      <AccountBreakdown account={drafted.overall} paid_title={@paid_title}/>
     </section>
+    if not drafted.payments.is_empty() {
+      <section class="payments">
+        <h3>{statement.payments_title}</h3>
+        <PaymentsBreakdown payments={drafted.payments} balance={drafted.balance()}/>
+      </section>
+    }
     for at, section in drafted.sections key at {
       <section>
         <h3>{section.place}</h3>
         <div class="accounts">
           for place, item in section.items key place {
-            <div><h4>{item.name}</h4><AccountBreakdown account={item}/></div>
+            <div>
+              <h4>{item.name}</h4><AccountBreakdown account={item} paid_title={@paid_title}/>
+            </div>
           }
         </div>
       </section>

@@ -1,7 +1,7 @@
 import test_tabs { css }
 import ../helpers { enter, open_claim, open_small_claim }
 import ../rules/claim_file { ClaimFile }
-import ../rules/fixtures { bicycle, brooch, omega, small_outline }
+import ../rules/fixtures { bicycle, brooch, omega, paid_claim, small_outline }
 import ../rules/order { Order }
 
 with test_tabs
@@ -61,4 +61,14 @@ test "the statement of a fully filed claim follows its policy's order, and has n
     "$1,000.00 is taken once, from the $2,496.00 that reached it.",
   ]
   expect not tab.is_visible(css(".alert.warning"))
+}
+
+test "the statement lists the payments, with what's paid so far and due" {
+  tab = open_claim(paid_claim())
+  tab.click("Statement")
+  expect tab.texts(css(".letter .payments :is(dt, dd)")) == [
+    "Payment 1, January 8, 2027", "$2,000.00", "Advance, check 1041",
+    "Payment 2, January 8, 2027", "$2,300.00",
+    "Paid so far", "$4,300.00", "Due now", "$0.00",
+  ]
 }

@@ -19,7 +19,7 @@ pub view OutlineTree(drop_level: Id?) {
   <div class="column-heads" aria-hidden="true">
     <span>"Policy outline"</span>
     <span>"Claimed"</span>
-    <span>"To be paid"</span>
+    <span>{desk.paid_title}</span>
   </div>
   <movable.Movable
     tree={@tree}

@@ -33,6 +33,8 @@
 }
 
 .recoverable { --tone-color: var(--depreciation); }
+.due { --tone-color: var(--paid); }
+.overpaid { --tone-color: var(--limits); }
 
 .stages small {
   display: block;

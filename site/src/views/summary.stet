@@ -39,16 +39,34 @@ pub view Summary() {
       <small>"Drag these into the order that the policy specifies."</small>
     </div>
     <div class="figure payable">
-      <span>"To be paid"</span>
+      <span>{desk.paid_title}</span>
       <strong>{dollars(desk.totals.paid)}</strong>
     </div>
-    if desk.still_recoverable is some(more) {
-      <div class="standing">
+    <Standing/>
+  </section>
+}
+
+view Standing() {
+  live has_payments = not desk.file.ledger.payments.is_empty()
+
+  if @has_payments or desk.still_recoverable is not none {
+    <div class="standing">
+      if desk.still_recoverable is some(more) {
         <div class="figure recoverable">
           <span>"Still recoverable"</span>
           <strong>{dollars(more)}</strong>
         </div>
-      </div>
-    }
-  </section>
+      }
+      if @has_payments {
+        <div class="figure">
+          <span>"Paid so far"</span>
+          <strong>{dollars(desk.balance.paid_so_far)}</strong>
+        </div>
+        <div class="figure due" class.overpaid={desk.balance.overpaid > 0}>
+          <span>{desk.balance.title()}</span>
+          <strong>{dollars(desk.balance.outstanding())}</strong>
+        </div>
+      }
+    </div>
+  }
 }

@@ -12,8 +12,15 @@ import ./views/summary { Summary }
 import ./views/top_bar { TopBar }
 import ./views/workbench { Workbench }
 
-// Every other change goes through `save`, which has to keep the order of stages.
-claim never uses desk.replace_file except [desk.save, desk.set_order, desk.open]
+// Every other change goes through `save`, which has to keep the order of stages and the payments.
+claim never uses desk.replace_file except [
+  desk.save,
+  desk.set_order,
+  desk.record,
+  desk.remove_latest_payment,
+  desk.open,
+]
+
 claim never uses Storage.set except [desk.replace_file, desk.undo_change, desk.redo_change]
 
 table Screen | title: Str {

@@ -4,10 +4,11 @@ import unicode
 import extra/undo
 import widgets/toasts
 import ./rules/entries { Id, Kind, policy_id }
-import ./rules/claim_file { ClaimFile, Heading }
+import ./rules/claim_file { ClaimFile, Heading, is_recorded }
 import ./rules/item_list { ListedItem }
+import ./rules/ledger { lacks_only_latest }
 import ./rules/order { Order }
-import ./rules/payments
+import ./rules/payments { Payment }
 import ./rules/totals { Totals }
 import ./sample
 
@@ -120,6 +121,26 @@ pub fn set_heading(heading: Heading) {
   save(ClaimFile { ..@file, heading })
 }
 
+// Fails with a Refusal, and then changes nothing.
+pub fn record(payment: Payment) {
+  claim before replace_file(changed) { is_recorded(@file, changed, payment) }
+
+  var changed = copy @file
+  changed.record(payment)
+  replace_file(changed)
+}
+
+pub fn remove_latest_payment() {
+  claim before replace_file(changed) {
+    changed == ClaimFile { ..@file, ledger: changed.ledger }
+      and lacks_only_latest(@file.ledger, changed.ledger)
+  }
+
+  var changed = copy @file
+  changed.ledger.remove_latest()
+  replace_file(changed)
+}
+
 pub fn open(other: ClaimFile) {
   replace_file(other)
   @replacements += 1
@@ -148,8 +169,9 @@ fn follow_other_tab() {
 }
 
 fn save(changed: ClaimFile) {
-  // No edit loses the policy's order of stages, even one that's added later.
-  proved require changed.order == @file.order
+  // No edit loses the policy's order of stages, or changes a payment or its statement, even one
+  // that's added later.
+  proved require changed.order == @file.order and changed.ledger == @file.ledger
   claim before replace_file(kept) { kept == changed }
 
   replace_file(changed)

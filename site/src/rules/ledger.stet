@@ -31,9 +31,13 @@ pub fn Ledger.push(edit self, take payment: Payment, take kept: Statement) {
   @statements.push(kept)
 }
 
+pub spec fn lacks_only_latest(before: Ledger, after: Ledger) -> Bool {
+  left = max(before.payments.size - 1, 0)
+  after.payments == before.payments[..left] and after.statements == before.statements[..left]
+}
+
 pub fn Ledger.remove_latest(edit self) {
-  spec left = max(old @payments.size - 1, 0)
-  claim @payments == (old @payments)[..left] and @statements == (old @statements)[..left]
+  claim lacks_only_latest(old self, self)
 
   _ = @payments.pop()
   _ = @statements.pop()

@@ -24,6 +24,14 @@ pub const amounts = Notation<Amount> {
   advice_for_comma: "Enter an amount such as 1250,50, up to 999999999,99.",
 }
 
+// A payment is held to what's due, which can be more than the largest amount.
+pub const sums = Notation<Dollars> {
+  read: read_dollars,
+  keypad: "decimal",
+  advice: "Enter an amount such as 1,250.50.",
+  advice_for_comma: "Enter an amount such as 1250,50.",
+}
+
 pub const percentages = Notation<Percent> {
   read: read_percent,
   keypad: "decimal",
@@ -41,10 +49,12 @@ pub fn without_dollar_sign(text: Str) -> Str {
   unicode.trim(trimmed.strip_prefix("$") else trimmed)
 }
 
-fn read_amount(text: Str, mark: DecimalMark) -> Amount? {
+fn read_amount(text: Str, mark: DecimalMark) -> Amount? { Amount.of(try read_dollars(text, mark)) }
+
+fn read_dollars(text: Str, mark: DecimalMark) -> Dollars? {
   number = try without_commas(respelled(without_dollar_sign(text), mark))
   if decimals_in(number) > 2 { return none }
-  Amount.of(try Dollars.read(number))
+  Dollars.read(number)
 }
 
 fn read_percent(text: Str, mark: DecimalMark) -> Percent? {

@@ -87,7 +87,9 @@ pub fn paid_title(payments: [Payment]) -> Literal {
 }
 
 // "Overpaid" takes the place of "Due now".
-pub fn Balance.title(self) -> Literal { if @overpaid > 0 { "Overpaid" } else { "Due now" } }
+pub fn Balance.title(self) -> Literal {
+  if @overpaid > 0 { "Overpaid" } else { "Due now" }
+}
 
 pub fn Balance.outstanding(self) -> Cents { max(@due, @overpaid) }
 

@@ -45,7 +45,13 @@ pub fn Row.of(outline: Outline, line: Line) -> Row {
 pub fn as_csv(rows: [Row], paid_title: Str) -> Text {
   var sheet = csv.Writer.for_people(',', [:words, :words])
   var headings: List<Text> = [
-    "Item", "Filed under", "Claimed", "Not yet filed", "Depreciation", "Deductibles", "Limits",
+    "Item",
+    "Filed under",
+    "Claimed",
+    "Not yet filed",
+    "Depreciation",
+    "Deductibles",
+    "Limits",
     paid_title,
   ]
   has_replacements = rows.any(row => not row.replacement.is_empty())

@@ -55,7 +55,10 @@ pub view Inspector(entry: Entry) {
     </div>
     if entry.kind is :level(_) { <LevelBreakdown level={entry}/> }
     if desk.sheet.lines.first_where(line => line.item.id == entry.id) is some(line) {
-      <AccountBreakdown account={item_account(desk.outline, desk.sheet.passes, line)} paid_title={desk.paid_title}/>
+      <AccountBreakdown
+        account={item_account(desk.outline, desk.sheet.passes, line)}
+        paid_title={desk.paid_title}
+      />
     }
   </aside>
 }

@@ -1,4 +1,5 @@
-aside { align-self: start; gap: .9rem; padding: .9rem 1rem 1rem; }
+.beside { display: flex; flex-direction: column; gap: .75rem; min-height: 0; overflow: auto; }
+aside { flex: none; gap: .9rem; padding: .9rem 1rem 1rem; }
 aside p { margin: 0; }
 
 .letter { display: block; padding: 2.2rem 1rem; overflow-wrap: anywhere; }
@@ -39,9 +40,9 @@ h4 { margin: 0 0 .3rem; font-family: var(--font-sans); font-size: .9rem; }
 
 .accounts > div { break-inside: avoid; }
 
-@media screen and (width < 66rem) { aside { order: -1; } }
+@media screen and (width < 66rem) { .beside { order: -1; } }
 
 @media print {
-  aside.panel { display: none; }
+  .beside { display: none; }
   .letter { padding: 0; overflow: visible; border: 0; background: none; }
 }

@@ -5,27 +5,31 @@ import ../rules/claim_file { Heading }
 import ../rules/payments
 import ../rules/statement { Statement }
 import ./breakdown { AccountBreakdown, PaymentsBreakdown }
+import ./payments_panel { PaymentsPanel }
 
 pub view StatementScreen() {
   live drafted = statement.draft(desk.file, desk.sheet)
 
   <div class="with-details">
     <Letter drafted={@drafted}/>
-    <aside class="panel" aria-label="Send the statement">
-      <h2>"Send the statement"</h2>
-      <HeadingFields heading={desk.file.heading}/>
-      if desk.arranged.any(entry => not entry.is_filed()) {
-        <p class="alert warning">
-          "Not every item is filed. Nothing is paid for those that aren't."
-        </p>
-      }
-      <div class="row">
-        <button class="primary" on.click={Window.print()}>
-          <Icon name={icons.printer}/>"Print"
-        </button>
-        <button on.click={copy_text(@drafted.as_text())}>"Copy as text"</button>
-      </div>
-    </aside>
+    <div class="beside">
+      <aside class="panel" aria-label="Send the statement">
+        <h2>"Send the statement"</h2>
+        <HeadingFields heading={desk.file.heading}/>
+        if desk.arranged.any(entry => not entry.is_filed()) {
+          <p class="alert warning">
+            "Not every item is filed. Nothing is paid for those that aren't."
+          </p>
+        }
+        <div class="row">
+          <button class="primary" on.click={Window.print()}>
+            <Icon name={icons.printer}/>"Print"
+          </button>
+          <button on.click={copy_text(@drafted.as_text())}>"Copy as text"</button>
+        </div>
+      </aside>
+      <PaymentsPanel/>
+    </div>
   </div>
 }
 

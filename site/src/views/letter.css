@@ -40,9 +40,13 @@ h4 { margin: 0 0 .3rem; font-family: var(--font-sans); font-size: .9rem; }
 
 .accounts > div { break-inside: avoid; }
 
+.kept header { display: flex; flex-wrap: wrap; align-items: center; gap: .5rem; margin-bottom: .75rem; }
+.kept header p { flex: 1 1 16rem; margin: 0; font-weight: 600; }
+
+@media screen { .kept { width: 54rem; max-width: calc(100vw - 1rem); padding: .75rem; } }
 @media screen and (width < 66rem) { .beside { order: -1; } }
 
 @media print {
-  .beside { display: none; }
+  .beside, .kept header, .with-details:has(~ .kept) { display: none; }
   .letter { padding: 0; overflow: visible; border: 0; background: none; }
 }

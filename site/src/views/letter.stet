@@ -1,4 +1,5 @@
 import icons { Icon }
+import widgets/dialog
 import widgets/toasts
 import ../desk
 import ../rules/claim_file { Heading }
@@ -8,7 +9,15 @@ import ./breakdown { AccountBreakdown, PaymentsBreakdown }
 import ./payments_panel { PaymentsPanel }
 
 pub view StatementScreen() {
+  var opened: Int? = none
   live drafted = statement.draft(desk.file, desk.sheet)
+
+  // Another tab may remove the payment, and give its number to another.
+  task close_for_another_claim {
+    restart on desk.replacements
+
+    @opened = none
+  }
 
   <div class="with-details">
     <Letter drafted={@drafted}/>
@@ -21,15 +30,32 @@ pub view StatementScreen() {
             "Not every item is filed. Nothing is paid for those that aren't."
           </p>
         }
-        <div class="row">
-          <button class="primary" on.click={Window.print()}>
-            <Icon name={icons.printer}/>"Print"
-          </button>
-          <button on.click={copy_text(@drafted.as_text())}>"Copy as text"</button>
-        </div>
+        <SendButtons drafted={@drafted}/>
       </aside>
-      <PaymentsPanel/>
+      <PaymentsPanel on.open={@opened = value}/>
     </div>
+  </div>
+  if @opened is some(at) and desk.file.ledger.statements.get(at) is some(kept) {
+    <KeptStatement name={kept.payments[at].name(at)} kept={kept} on.close={@opened = none}/>
+  }
+}
+
+// An open dialog is printed in place of the page.
+view KeptStatement(name: Str, kept: Statement, on.close) {
+  <dialog.Dialog class="kept" aria-label="Statement of {name}" on.close={on.close()}>
+    <header>
+      <p>"As it read when {name} was recorded"</p>
+      <SendButtons drafted={kept}/>
+      <button class="ghost" autofocus on.click={on.close()}>"Close"</button>
+    </header>
+    <Letter drafted={kept}/>
+  </dialog.Dialog>
+}
+
+view SendButtons(drafted: Statement) {
+  <div class="row">
+    <button class="primary" on.click={Window.print()}><Icon name={icons.printer}/>"Print"</button>
+    <button on.click={copy_text(drafted.as_text())}>"Copy as text"</button>
   </div>
 }
 

@@ -1,5 +1,6 @@
-import test_tabs { css }
-import ../helpers { enter, open_claim, open_small_claim }
+import json
+import test_tabs { BrowserTab, css, wait }
+import ../helpers { enter, open_claim, open_small_claim, standing, summary }
 import ../rules/claim_file { ClaimFile }
 import ../rules/fixtures { bicycle, brooch, omega, paid_claim, small_outline }
 import ../rules/order { Order }
@@ -71,4 +72,65 @@ test "the statement lists the payments, with what's paid so far and due" {
     "Payment 2, January 8, 2027", "$2,300.00",
     "Paid so far", "$4,300.00", "Due now", "$0.00",
   ]
+}
+
+// Each payment's own statement, as it's shown and as it's copied.
+fn kept_statements(tab: BrowserTab) -> List<(Text, Text)> {
+  tab.click("Statement")
+  [1, 2].map(number => {
+    wait(1s)
+    tab.click("Open the statement of Payment {number}")
+    tab.click(css("dialog button", text: "Copy as text"))
+    shown = tab.texts(css("dialog .letter")).join("")
+    tab.click("Close")
+    (shown, tab.copied() else "")
+  })
+}
+
+test "a payment's statement reads as before after a late item, a new name, a reload and a file" {
+  set_time_limit(180s)
+  tab = open_claim(paid_claim())
+  before = kept_statements(tab)
+  for text in [before[0].0, before[0].1] {
+    expect text.contains("$2,300.00 is due now")
+      and text.contains("Payment 1")
+      and not text.contains("Payment 2")
+  }
+
+  expect before[1].0 == tab.texts(css(".letter")).join("")
+
+  enter(tab, "Claimant", "Ann Lee")
+  tab.click("Outline")
+  tab.type("New item", "Drill")
+  enter(tab, "Amount ($)", "400")
+  tab.type("Filed under", "Policy")
+  expect summary(tab).starts_with("$6,900.00 $0.00 −$1,700.00 −$500.00 $0.00 $4,700.00 ")
+  expect standing(tab).ends_with("Due now $400.00")
+  expect kept_statements(tab) == before and tab.has_text(css(".letter"), "Drill")
+
+  tab.reload()
+  expect kept_statements(tab) == before
+
+  tab.click("Save to a file")
+  other = open_claim(ClaimFile.blank())
+  other.add_file("claim.json", "application/json", tab.downloads()[0].body)
+  other.type(css("input[type=file]"), "claim.json")
+  other.click("Replace")
+  expect kept_statements(other) == before
+}
+
+test "a payment's statement is printed alone, and closes if another tab changes the claim" {
+  tab = open_claim(paid_claim())
+  tab.click("Statement")
+  tab.click("Open the statement of Payment 1")
+  others = [css(".with-details .letter"), css("dialog header"), css(".beside"), css(".summary")]
+  expect others.all(part => tab.is_visible(part))
+  tab.set_printing(true)
+  expect tab.is_visible(css("dialog .letter")) and not others.any(part => tab.is_visible(part))
+
+  tab.set_printing(false)
+  var changed = paid_claim()
+  changed.ledger.remove_latest()
+  tab.store(:unsent, "claim", json.encode(changed))
+  expect not tab.is_visible(css("dialog"))
 }

@@ -2,7 +2,7 @@ import browser
 import ../desk
 import ./payment_form { PaymentForm }
 
-pub view PaymentsPanel() {
+pub view PaymentsPanel(on.open: Int) {
   live payments = desk.file.ledger.payments
 
   <aside class="panel" aria-label="Payments">
@@ -17,6 +17,13 @@ pub view PaymentsPanel() {
           <b>{payment.sum()}</b>
           if payment.note is some(note) { <small>{note}</small> }
           <div class="row">
+            <button
+              class="small"
+              aria-label="Open the statement of {payment.name(at)}"
+              on.click={on.open(at)}
+            >
+              "Open its statement"
+            </button>
             if at == @payments.size - 1 {
               <button
                 class="ghost small"

@@ -1,8 +1,10 @@
 import json
 import test_tabs { BrowserTab, css, open_blank_tab, open_tab, role }
 import ./helpers { enter, names, open_small_claim, row, open_claim, saved_claim, standing, summary }
-import ./rules/entries { policy_id }
-import ./rules/fixtures { omega, paid_claim, seiko, sofa, unusual_file }
+import ./rules/entries { Loss, policy_id }
+import ./rules/fixtures {
+  omega, paid_claim, payment_of, recoverable_claim, seiko, sofa, unusual_file,
+}
 import ./sample
 
 with test_tabs
@@ -19,6 +21,24 @@ test "every screen fits a phone" {
     tab.click(role(:tab, screen.title))
     expect not tab.overflows_horizontally(css("html"))
   }
+}
+
+test "large sums, a long note and a payment's statement fit a phone" {
+  set_time_limit(120s)
+  var file = recoverable_claim()
+  _ = file.outline.add(policy_id, "Yacht", :item(Loss { claimed: 9_999_999.99, age: 2 }))
+  file.record(payment_of(4_000_000, note: "0123456789".repeat(20)))
+  tab = open_claim(file)
+  tab.resize(360, 740)
+  for screen in Screen.all {
+    tab.click(role(:tab, screen.title))
+    expect not tab.overflows_horizontally(css("html"))
+  }
+
+  expect not tab.overflows_horizontally(css("[aria-label=Payments]"))
+  tab.click("Open the statement of Payment 1")
+  expect tab.bounding_box(css("dialog")).width <= 360.0
+    and not tab.overflows_horizontally(css("dialog"))
 }
 
 test "once there's a payment, every screen has its sums and says what the policy pays" {

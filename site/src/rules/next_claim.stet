@@ -3,6 +3,7 @@ import ./entries { Entry, Id }
 import ./ledger { Ledger }
 import ./money { Cents, Dollars, largest_amount }
 import ./outline { Outline, earlier_within, is_removed, lifted_out_of, only_payments_are_in_items }
+import ./payments { net_of }
 import ./worksheet { Line, paid_within }
 
 part lemmas/next_claim
@@ -21,6 +22,9 @@ spec fn has_no_items(outline: Outline) -> Bool {
 // their levels as earlier payments. Those that count against an item's cap are named after it, so
 // that they can be filed under it if it's claimed again.
 pub fn next_claim(file: ClaimFile) -> ClaimFile {
+  // An overpayment would be forgotten, and would count against no limit.
+  proved require net_of(file.ledger.payments) <= file.pays()
+
   claim result.order == file.order and result.ledger.payments.is_empty()
   claim keeps_levels(file.outline, result.outline) and has_no_items(result.outline)
 

@@ -7,6 +7,7 @@ import widgets/menus
 import widgets/toasts
 import ../desk
 import ../rules/claim_file { ClaimFile }
+import ../rules/money { Cents, dollars }
 import ../rules/next_claim { next_claim }
 import ../sample
 
@@ -47,12 +48,41 @@ pub view FileActions() {
 action start(choice: Start) {
   skip if running
 
-  if not await may_replace(choice.effect) { return }
-  desk.open(match choice {
-    :blank => ClaimFile.blank()
-    :next => next_claim(desk.file)
-    :burglary => sample.burglary()
-  })
+  match choice {
+    :blank => if await may_replace(choice.effect) { desk.open(ClaimFile.blank()) }
+    :next => await start_next_claim()
+    :burglary => if await may_replace(choice.effect) { desk.open(sample.burglary()) }
+  }
+}
+
+// It asks again if another tab has changed the claim meanwhile, since the question names its sums.
+fn start_next_claim() {
+  loop {
+    file = copy desk.file
+    balance = file.balance(file.settled())
+    if balance.overpaid > 0 {
+      reason =
+        "{dollars(balance.overpaid)} is overpaid. Record its repayment before the next claim."
+      return toasts.show(reason, kind: :error, duration: 10s)
+    }
+
+    warnings = loose_ends(balance.due, file.still_recoverable(balance.pays) else 0)
+    if not await may_replace("{warnings}{Start.next.effect}") { return }
+    if desk.file == file { return desk.open(next_claim(file)) }
+  }
+}
+
+fn loose_ends(due: Cents, recoverable: Cents) -> Text {
+  var words = ""
+  if due > 0 {
+    words.add("{dollars(due)} is due now, and is carried forward as if it had been sent. ")
+  }
+
+  if recoverable > 0 {
+    words.add("{dollars(recoverable)} is still recoverable, and nothing is reserved for it. ")
+  }
+
+  words
 }
 
 action open_file(file: File) {

@@ -1,7 +1,13 @@
+import json
 import test_tabs { BrowserTab, css, wait }
-import ../helpers { names, open_claim, open_small_claim, saved_claim, to_be_paid }
+import ../helpers {
+  enter, names, open_claim, open_small_claim, row, saved_claim, standing, to_be_paid,
+}
 import ../rules/claim_file { ClaimFile }
-import ../rules/fixtures { unusual_file }
+import ../rules/entries { Terms, policy_id }
+import ../rules/fixtures {
+  paid_claim, payment_of, recoverable_claim, sofa, television, unusual_file,
+}
 
 with test_tabs
 
@@ -31,6 +37,60 @@ test "the next claim has only what this one left of each limit" {
   tab = open_small_claim()
   start_new(tab, "Next claim on this policy")
   expect tab.texts(css(".usage")) == ["$0.00 left", "$600.00 left"] and to_be_paid(tab) == "$0.00"
+}
+
+fn ask_for_next_claim(tab: BrowserTab) -> Text {
+  tab.click("New")
+  tab.click("Next claim on this policy")
+  wait(1s)
+  tab.texts(css("dialog")).join("")
+}
+
+test "the next claim names what's due or recoverable, and counts all that the policy pays" {
+  set_time_limit(120s)
+  var file = recoverable_claim()
+  terms = Terms { ..file.outline.entries[0].terms(), limit: 6000 }
+  expect file.outline.revise(policy_id, "Policy", :level(terms))
+  _ = file.outline.add(policy_id, "Flood", :earlier_payment(1000))
+  file.record(payment_of(4300))
+  tab = open_claim(file)
+  expect to_be_paid(tab) == "$4,300.00" and standing(tab).starts_with("Still recoverable $700.00 ")
+  question = ask_for_next_claim(tab)
+  expect question.contains("$700.00 is still recoverable") and not question.contains("is due")
+  tab.click("Cancel")
+
+  for (item, cost) in [(sofa, "4000"), (television, "2500")] {
+    tab.click(row(item))
+    enter(tab, "Replaced for ($)", cost)
+  }
+
+  expect to_be_paid(tab) == "$5,000.00"
+  expect standing(tab) == "Still recoverable $0.00 Paid so far $4,300.00 Due now $700.00"
+  later = ask_for_next_claim(tab)
+  expect later.contains("$700.00 is due now") and not later.contains("recoverable")
+  tab.click("Replace")
+  expect standing(tab) == "Still recoverable $0.00" and tab.texts(css(".usage")) == ["$0.00 left"]
+  tab.click("Undo")
+  expect saved_claim(tab).ledger == file.ledger
+}
+
+test "an overpaid claim has no next claim, even if another tab overpays it during the question" {
+  set_time_limit(120s)
+  var overpaid = paid_claim()
+  expect overpaid.remove(television)
+  is_meanwhile = each(false, true)
+  tab = open_claim(if is_meanwhile { paid_claim() } else { overpaid })
+  expect ask_for_next_claim(tab).is_empty() != is_meanwhile
+  if is_meanwhile {
+    tab.store(:unsent, "claim", json.encode(overpaid))
+    tab.click("Replace")
+  }
+
+  expect tab.has_text(
+    css(".toast"),
+    "$2,000.00 is overpaid. Record its repayment before the next claim.",
+  )
+  expect saved_claim(tab) == overpaid
 }
 
 test "a saved file opens as it was" {

@@ -66,8 +66,8 @@
   .stages { grid-area: 2 / 1 / 3 / -1; }
   .figure { padding-inline: .6rem; }
   .figure strong { font-size: clamp(.8rem, 3.4vw, 1.25rem); }
-  .standing { gap: .4rem; }
-  .standing .figure { display: grid; flex: 1; }
+  .standing { flex-wrap: wrap; gap: .4rem; }
+  .standing .figure { display: grid; flex: auto; }
 }
 
 /* On a phone, each stage's handle goes in its corner. */

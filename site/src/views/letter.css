@@ -38,7 +38,7 @@ h4 { margin: 0 0 .3rem; font-family: var(--font-sans); font-size: .9rem; }
   gap: 1rem;
 }
 
-.accounts > div { break-inside: avoid; }
+.accounts > div, .payments { break-inside: avoid; }
 
 .kept header { display: flex; flex-wrap: wrap; align-items: center; gap: .5rem; margin-bottom: .75rem; }
 .kept header p { flex: 1 1 16rem; margin: 0; font-weight: 600; }

@@ -1,8 +1,9 @@
 // Which items get their depreciation back when they're replaced.
 import ./entries { Entry, Id, Loss, Recovery }
+import ./money { Cents }
 import ./outline { Outline }
-import ./policy { is_release_of, nearest_recovery }
-import ./steps { Release }
+import ./policy { is_depreciation_of, is_release_of, nearest_recovery }
+import ./steps { Release, Rule, usual_depreciation }
 
 pub fn release_of(outline: Outline, above: [Id], loss: Loss) -> Release {
   claim is_release_of(outline, above, loss, result)
@@ -17,6 +18,26 @@ pub fn release_of(outline: Outline, above: [Id], loss: Loss) -> Release {
   if recovery == :final { return :final }
   cost = loss.replaced_for else return :awaited
   :replaced(cost.units, max(loss.claimed.units - cost.units, 0))
+}
+
+// A replacement never adds to an item's depreciation, and lifts none unless that's recoverable. Nor
+// does lifting it ever leave the item standing at more than was spent.
+pub proof fn lifts_only_what_was_spent(
+  outline: Outline,
+  above: [Id],
+  loss: Loss,
+  rule: Rule,
+  reaching: Cents,
+) {
+  require is_depreciation_of(outline, above, loss, rule) and reaching <= loss.claimed.units
+  claim rule is :depreciation(percent, _, _)
+    and rule.due(reaching) <= usual_depreciation(percent, reaching)
+  claim if rule is :depreciation(percent, _, _)
+      and rule.due(reaching) < usual_depreciation(percent, reaching) {
+    nearest_recovery(outline, above) == :recoverable
+      and loss.replaced_for is some(cost)
+      and reaching - rule.due(reaching) <= cost.units
+  }
 }
 
 // An item is marked as replaced even where that changes nothing, but only a recoverable one awaits

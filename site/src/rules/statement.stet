@@ -7,6 +7,7 @@ import ./money { Cents, dollars, minus_dollars }
 import ./order { Order, Stage }
 import ./outline { Outline }
 import ./payments { Balance, Payment, paid_title }
+import ./policy { follows_policy }
 import ./reasons { place_name, recovery_note, reduction_reason, step_title }
 import ./totals { Totals }
 import ./worksheet { Line, Pass, Worksheet, names_each_once }
@@ -83,7 +84,10 @@ spec fn Account.sums_up(self, lines: [Line]) -> Bool {
 // With `added`, it's the statement as it will read once that payment is recorded.
 pub fn draft(file: ClaimFile, sheet: Worksheet, added: Payment? = none) -> Statement {
   // The page has to prove that the sheet is this file's, settled in this file's order.
-  proved require identical(sheet, file.settled())
+  proved require follows_policy(sheet.passes.map(pass => pass.step), file.outline, file.order)
+  proved require sheet.lines.map(line => line.item)
+    == file.outline.entries.filter(entry => entry.kind is :item(_))
+  proved require sheet.lines.sum(line => line.payment) == file.pays()
 
   // Each item is listed once, with its own payment and reductions.
   claim is_permutation(listed(result.sections), sheet.lines.map(figures_of))

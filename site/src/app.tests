@@ -115,3 +115,10 @@ test "clicking and typing at random breaks nothing" {
   set_time_limit(120s)
   open_small_claim().run_random_steps(150)
 }
+
+test "clicking and typing at random breaks nothing in a claim with payments" {
+  set_time_limit(120s)
+  tab = open_claim(paid_claim())
+  tab.click("Statement")
+  tab.run_random_steps(80)
+}

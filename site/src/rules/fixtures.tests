@@ -42,12 +42,15 @@ pub fn small_outline() -> Outline {
 
 // The same outline in a file where nothing has its default, so a test sees any part that's reset.
 pub fn unusual_file() -> ClaimFile {
-  ClaimFile {
+  var file = ClaimFile {
     heading: Heading { claimant: "Ann Lee", reference: "7", loss: "the theft" },
     order: Order { first: :limits, second: :depreciation, third: :deductibles },
     outline: small_outline(),
     arrangement: [laptop, valuables, brooch, watches, seiko, omega],
   }
+
+  expect file.record(payment_of(100, note: "Advance")) succeeds
+  file
 }
 
 pub const sofa: Id = 1

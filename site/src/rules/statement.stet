@@ -227,7 +227,8 @@ fn order_sentence(order: Order) -> Text {
 
 pub fn Statement.balance(self) -> Balance { Balance(@overall.paid, @payments) }
 
-// The same statement as plain text, for an email.
+// The same statement as plain text, for an email. Those that payments keep are written by this too,
+// so new labels here would change how they read.
 pub fn Statement.as_text(self) -> Text {
   var blocks: List<Text> = ["{title}\n{@subject}"]
   blocks.extend(@opening)

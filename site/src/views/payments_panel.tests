@@ -1,7 +1,8 @@
+import json
 import test_tabs { BrowserTab, css, open_blank_tab, open_tab, role, wait }
 import ../helpers { enter, open_claim, row, saved_claim, standing, to_be_paid }
 import ../rules/claim_file { ClaimFile }
-import ../rules/fixtures { paid_claim, payment_of, recoverable_claim, sofa, television }
+import ../rules/fixtures { paid_claim, recoverable_claim, sofa, television }
 
 with test_tabs
 
@@ -143,4 +144,14 @@ test "two tabs can't both pay what's due" {
   for tab in [first, second] { tab.click("Record payment") }
   expect refusal(second) == "Nothing is due, so no payment can be recorded."
   expect saved_claim(second).ledger.payments.size == 1 and listed(first) == listed(second)
+}
+
+test "the page says so if the browser has no room for a payment, which a file still gets" {
+  tab = open_payments(recoverable_claim())
+  tab.set_storage_full(true)
+  tab.click("Record payment")
+  expect tab.screen().contains("couldn't be saved")
+  tab.click("Save to a file")
+  expect json.decode<ClaimFile>(tab.downloads()[0].text()).ledger.payments.map(it => it.amount)
+    == [4300]
 }

@@ -119,15 +119,16 @@ test "a file that would take the deductible twice is refused" {
   expect tab.is_visible("That isn't a claim that this page saved.") and tab.is_disabled("Undo")
 }
 
-// The sample burglary as the page saved it when percentages had to be whole, and then before it had
-// payments. Both pages gave this statement.
+// The sample burglary as the page saved it when percentages had to be whole, before it had
+// payments, and before a payment could be set by hand. All three pages gave this statement.
 const with_whole_percentages: Str = embed "../earlier_version/claim.json"
 const before_payments: Str = embed "../earlier_version/claim_before_payments.json"
+const before_set_payments: Str = embed "../earlier_version/claim_before_set_payments.json"
 const earlier_statement: Str = embed "../earlier_version/statement.txt"
 
 test "a claim that an earlier version saved has the same statement, word for word" {
   set_time_limit(120s)
-  earlier_claim = each(with_whole_percentages, before_payments)
+  earlier_claim = each(with_whole_percentages, before_payments, before_set_payments)
   tab = open_claim(ClaimFile.blank())
   if each(true, false) {
     choose_file(tab, earlier_claim)
@@ -142,4 +143,21 @@ test "a claim that an earlier version saved has the same statement, word for wor
   tab.click("Statement")
   tab.click("Copy as text")
   expect tab.copied() == earlier_statement
+}
+
+// A claim with one payment, from before a payment could be set by hand.
+const earlier_paid_claim: Str = embed "../earlier_version/paid_claim.json"
+const earlier_kept_statement: Str = embed "../earlier_version/paid_statement.txt"
+
+test "a statement that an earlier version kept has the same words and colors" {
+  tab = open_claim(ClaimFile.blank())
+  choose_file(tab, earlier_paid_claim)
+  tab.click("Replace")
+  tab.reload()
+  tab.click("Statement")
+  tab.click("Open the statement of Payment 1")
+  tab.click(css("dialog button", text: "Copy as text"))
+  expect tab.copied() == earlier_kept_statement
+  expect tab.texts(css("dialog .overall .tone-unfiled .sum")) == ["−$300.00"]
+  expect tab.texts(css("dialog .overall .tone-depreciation .sum")) == ["−$1,700.00"]
 }

@@ -53,8 +53,7 @@ pub fn recovery_note(passes: [Pass], item: Id) -> Text? {
   :depreciation(percent, _, release) = pass.step.rule else return none
   match release {
     :final => none
-    :awaited if pass.taken == 0 =>
-      "Its depreciation is recoverable, within the limits, but it has none."
+    :awaited if pass.taken == 0 => none
     :awaited => "Its depreciation is recoverable, within the limits, once it's replaced."
     :replaced(cost, _) => {
       lifted = usual_depreciation(percent, pass.reaching) - pass.taken

@@ -82,8 +82,7 @@ test "a recoverable item's note says what was lifted, of the figure at that stag
   old_sofa = Loss { claimed: 4000, age: 3 }
   expect note_on_sofa(old_sofa)
     == "Its depreciation is recoverable, within the limits, once it's replaced."
-  expect note_on_sofa(Loss { claimed: 4000 })
-    == "Its depreciation is recoverable, within the limits, but it has none."
+  expect note_on_sofa(Loss { claimed: 4000 }) is none
   expect note_on_sofa(Loss { ..old_sofa, replaced_for: 2000 })
     == "Replaced for $2,000.00, which lifted $0.00 of depreciation."
 

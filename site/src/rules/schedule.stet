@@ -37,7 +37,7 @@ pub fn Row.of(outline: Outline, line: Line) -> Row {
     deductibles: Dollars.units(totals.deductibles),
     limits: Dollars.units(totals.limits),
     paid: Dollars.units(totals.paid),
-    replacement: mark_of(outline, line.item)?.title else "",
+    replacement: mark_of(outline, line.item, totals.depreciation)?.title else "",
     replaced_for: if line.item.kind is :item(loss) { loss.replaced_for } else { none },
   }
 }

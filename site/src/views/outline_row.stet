@@ -29,7 +29,7 @@ pub view OutlineRow(entry: Entry, is_drop_target: Bool) {
       :item(_) => {
         <span class="words">
           <b>{entry.name}</b>
-          if mark_of(desk.outline, entry) is some(mark) {
+          if mark_of(desk.outline, entry, @totals.depreciation) is some(mark) {
             <small class="replacement {mark.name}">{mark.title}</small>
           }
         </span>

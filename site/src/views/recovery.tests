@@ -112,3 +112,31 @@ test "the outline, the table and its download mark what's replaced and what awai
     "Scarf,Clothing,0.00,0.00,0.00,0.00,0.00,0.00,Replaced,0.00",
   ]
 }
+
+const later_saved_sample: Str = embed "../earlier_version/claim_before_set_payments.json"
+
+test "only the sample's items that lose something to depreciation await replacement" {
+  set_time_limit(120s)
+  tab = open_claim(ClaimFile.blank())
+  tab.store(:unsent, "claim", later_saved_sample)
+  tab.type("Depreciation is", "Recoverable")
+  expect to_be_paid(tab) == "$19,667.15" and standing(tab) == "Still recoverable $13.38"
+  tab.click(role(:tab, "Items"))
+  tab.click("Download all as CSV")
+  awaited = tab.downloads()[0].text().lines().filter(line => line.contains("Awaits replacement"))
+  expect awaited.size == 20
+  expect not awaited.any(line => line.contains("Cash") or line.contains("Watches"))
+  tab.click("Statement")
+  expect tab.count(css(".accounts .note")) == 20
+}
+
+test "an item that's left with nothing before depreciation doesn't await replacement" {
+  order = Order { first: :limits, second: :deductibles, third: :depreciation }
+  var file = ClaimFile { ..recoverable_claim(), order }
+  rugs = file.outline.add(policy_id, "Rugs", :level(Terms { limit: 0 }))
+  expect file.outline.add(rugs, "Rug", :item(Loss { claimed: 900, age: 5 })) == 4
+  tab = open_claim(file)
+  tab.click(row(4))
+  expect tab.texts(css(".words:has(.awaited) b")) == ["Sofa", "Television"]
+  expect not tab.is_visible(css(".note"))
+}

@@ -2,16 +2,15 @@
 // level's deductible, cap or limit.
 import ./entries { Id }
 import ./money { Cents, round_dollars }
-import ./order { Stage }
 import ./outline { Outline }
 import ./reasons { pass_reason, step_title }
-import ./steps { Step }
+import ./steps { Cause, Step }
 import ./worksheet { Line, Pass }
 
 part lemmas/gates
 
 // `before` and `after` have an amount for each line.
-pub data Gate { stage: Stage, title: Text, reason: Text, before: List<Cents>, after: List<Cents> }
+pub data Gate { cause: Cause, title: Text, reason: Text, before: List<Cents>, after: List<Cents> }
 
 pub fn Gate.taken(self) -> Cents {
   claim result == @narrowing()
@@ -21,8 +20,8 @@ pub fn Gate.taken(self) -> Cents {
 
 pub spec fn Gate.narrowing(self) -> Int { @before.sum() - @after.sum() }
 
-pub spec fn narrowing_in(gates: [Gate], stage: Stage) -> Int {
-  gates.sum(gate => if gate.stage == stage { gate.narrowing() } else { 0 })
+pub spec fn narrowing_in(gates: [Gate], cause: Cause) -> Int {
+  gates.sum(gate => if gate.cause == cause { gate.narrowing() } else { 0 })
 }
 
 type Clause = unfiled | depreciation | deductible(Id) | item_cap(Id) | limit(Id)
@@ -31,9 +30,10 @@ type Clause = unfiled | depreciation | deductible(Id) | item_cap(Id) | limit(Id)
 pub fn gates_of(outline: Outline, passes: [Pass], lines: [Line]) -> List<Gate> {
   proved require every line in lines { line.loses_only_to(passes) }
 
-  // The gates of each stage hold back just what the items lost in it.
-  claim every stage: Stage {
-    narrowing_in(result, stage) == lines.sum(line => line.lost_in(stage))
+  // The gates of each cause hold back just what the items lost to it. Not being filed has no gate.
+  claim every cause: Cause {
+    narrowing_in(result, cause)
+      == (if cause == :unfiled { 0 } else { lines.sum(line => line.lost_in(cause)) })
   }
 
   groups = by_clause(passes)
@@ -45,17 +45,17 @@ pub fn gates_of(outline: Outline, passes: [Pass], lines: [Line]) -> List<Gate> {
       passed.has(other) == (other != :unfiled and groups.has(other) and not _rest.has(other))
     }
 
-    invariant every stage: Stage {
-      narrowing_in(gates, stage) == lost_to_any(lines, passed, stage)
+    invariant every cause: Cause {
+      narrowing_in(gates, cause) == lost_to_any(lines, passed, cause)
     }
 
+    if clause == :unfiled { continue }
     step = group[0].step
-    stage = step.rule.stage() else continue
     after = amounts_after(before, lines, clause)
     proof passing_one_more(lines, passed, step)
     spec passed = passed + [clause]
     gates.push(Gate {
-      stage,
+      cause: step.rule.cause(),
       title: step_title(outline, step),
       reason: group_reason(group),
       before,

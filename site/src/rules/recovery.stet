@@ -40,8 +40,8 @@ pub proof fn lifts_only_what_was_spent(
   }
 }
 
-// An item is marked as replaced even where that changes nothing, but only a recoverable one that has
-// lost something to depreciation awaits it.
+// An item is marked as replaced even where that changes nothing, but only a recoverable one that
+// has lost something to depreciation awaits it.
 pub table Mark | title: Str {
   awaited      | "Awaits replacement"
   replaced     | "Replaced"
@@ -50,5 +50,9 @@ pub table Mark | title: Str {
 pub fn mark_of(outline: Outline, item: Entry, depreciation: Cents) -> Mark? {
   :item(loss) = item.kind else return none
   if loss.replaced_for is not none { return Mark.replaced }
-  if depreciation > 0 and release_of(outline, item.above, loss) is :awaited { Mark.awaited } else { none }
+  if depreciation > 0 and release_of(outline, item.above, loss) is :awaited {
+    Mark.awaited
+  } else {
+    none
+  }
 }

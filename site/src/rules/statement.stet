@@ -9,12 +9,32 @@ import ./outline { Outline }
 import ./payments { Balance, Payment, paid_title }
 import ./policy { follows_policy }
 import ./reasons { place_name, recovery_note, reduction_reason, step_title }
+import ./steps { Cause }
 import ./totals { Totals }
 import ./worksheet { Line, Pass, Worksheet, names_each_once }
 
 part lemmas/statement
 
-pub data Difference is Json { stage: Stage?, title: Text, amount: Cents, reason: Text }
+pub data Difference { cause: Cause, title: Text, amount: Cents, reason: Text }
+
+pub Difference is Json {
+  version = 2
+  fn upgrade(take old: DifferenceV1) -> Difference {
+    cause: Cause = match old.stage {
+      none => :unfiled
+      some(:depreciation) => :depreciation
+      some(:deductibles) => :deductibles
+      some(:limits) => :limits
+    }
+
+    Difference { cause, title: old.title, amount: old.amount, reason: old.reason }
+  }
+}
+
+// As earlier versions of the page kept it, with a payment.
+data DifferenceV1 { stage: Stage?, title: Text, amount: Cents, reason: Text }
+
+pub DifferenceV1 is Json
 
 // The way from a claimed amount to its payment, for one item or for the whole claim.
 pub data Account is Json {
@@ -43,13 +63,13 @@ const sharing_note = "A deductible or a limit that covers several items is share
 const recovery_terms = "That's how much more the policy would pay if each item that awaits replacement were replaced for its claimed amount."
 
 // What an item's account says, apart from the words of its reasons.
-spec data Figures { name: Text, claimed: Int, differences: List<(Stage?, Int)>, paid: Int }
+spec data Figures { name: Text, claimed: Int, differences: List<(Cause, Int)>, paid: Int }
 
 spec fn Account.figures(self) -> Figures {
   Figures {
     name: @name,
     claimed: @claimed,
-    differences: @differences.map(it => (it.stage, it.amount)),
+    differences: @differences.map(it => (it.cause, it.amount)),
     paid: @paid,
   }
 }
@@ -58,7 +78,7 @@ spec fn figures_of(line: Line) -> Figures {
   Figures {
     name: line.item.name,
     claimed: line.item.claimed(),
-    differences: line.reductions.map(it => (it.pass.step.rule.stage(), it.amount)),
+    differences: line.reductions.map(it => (it.pass.step.rule.cause(), it.amount)),
     paid: line.payment,
   }
 }
@@ -67,17 +87,17 @@ spec fn listed(parts: [Section]) -> [Figures] {
   parts.flat_map(section => section.items).map(item => item.figures())
 }
 
-spec fn explained_in(differences: [Difference], stage: Stage?) -> Int {
-  differences.sum(it => if it.stage == stage { it.amount } else { 0 })
+spec fn explained_in(differences: [Difference], cause: Cause) -> Int {
+  differences.sum(it => if it.cause == cause { it.amount } else { 0 })
 }
 
-// An account adds up, and agrees with the items on what's claimed, paid and lost in each stage.
+// An account adds up, and agrees with the items on what's claimed, paid and lost to each cause.
 spec fn Account.sums_up(self, lines: [Line]) -> Bool {
   @paid + @differences.sum(it => it.amount) == @claimed
     and @claimed == lines.sum(line => line.item.claimed())
     and @paid == lines.sum(line => line.payment)
-    and every stage: Stage? {
-      explained_in(@differences, stage) == lines.sum(line => line.lost_in(stage))
+    and every cause: Cause {
+      explained_in(@differences, cause) == lines.sum(line => line.lost_in(cause))
     }
 }
 
@@ -129,7 +149,7 @@ pub fn item_account(outline: Outline, passes: [Pass], line: Line) -> Account {
   for reduction in line.reductions {
     step = reduction.pass.step
     differences.push(Difference {
-      stage: step.rule.stage(),
+      cause: step.rule.cause(),
       title: step_title(outline, step),
       amount: reduction.amount,
       reason: reduction_reason(reduction),
@@ -151,7 +171,7 @@ fn overall_account(outline: Outline, sheet: Worksheet) -> Account {
   totals = Totals.of(sheet.lines)
   passed = gates_of(outline, sheet.passes, sheet.lines)
   var differences = passed.map(gate => Difference {
-    stage: gate.stage,
+    cause: gate.cause,
     title: gate.title,
     amount: gate.taken(),
     reason: gate.reason,
@@ -161,15 +181,15 @@ fn overall_account(outline: Outline, sheet: Worksheet) -> Account {
   if totals.unfiled > 0 {
     reason = "Nothing is paid for an item until it has been placed under a category of the policy."
     differences.insert(0, Difference {
-      stage: none,
+      cause: :unfiled,
       title: "Not yet filed",
       amount: totals.unfiled,
       reason,
     })
   }
 
-  prove every stage: Stage? { explained_in(differences, stage) == totals.lost_in(stage) }
-  proof stages_explain_all(differences)
+  prove every cause: Cause { explained_in(differences, cause) == totals.lost_in(cause) }
+  proof causes_explain_all(differences)
   Account { name: "The whole claim", claimed: totals.claimed, differences, paid: totals.paid }
 }
 

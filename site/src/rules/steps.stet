@@ -1,4 +1,5 @@
 // A step is one rule of the policy, applied to one item or to all the items within a level.
+import json { Json }
 import ./entries { Id, Years }
 import ./money { Cents, Percent }
 import ./order { Stage }
@@ -68,14 +69,26 @@ pub fn Rule.room(self) -> Cents? {
   }
 }
 
-pub fn Rule.stage(self) -> Stage? {
+// What a reduction is counted and colored as. One that's in no stage comes before them all.
+pub table Cause | stage: Stage? {
+  unfiled       | none
+  depreciation  | Stage.depreciation
+  deductibles   | Stage.deductibles
+  limits        | Stage.limits
+}
+
+pub Cause is Json
+
+pub fn Rule.cause(self) -> Cause {
   match self {
-    :unfiled => none
-    :depreciation(_, _, _) => Stage.depreciation
-    :deductible(_) => Stage.deductibles
-    :item_cap(_, _) | :limit(_) => Stage.limits
+    :unfiled => :unfiled
+    :depreciation(_, _, _) => :depreciation
+    :deductible(_) => :deductibles
+    :item_cap(_, _) | :limit(_) => :limits
   }
 }
+
+pub fn Rule.stage(self) -> Stage? { @cause().stage }
 
 pub fn Step.is_deductible_of(self, level: Id) -> Bool {
   @scope == level and @rule is :deductible(_)

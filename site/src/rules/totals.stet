@@ -2,6 +2,7 @@
 import ./entries { Id }
 import ./money { Cents }
 import ./order { Stage }
+import ./steps { Cause }
 import ./worksheet { Line, Worksheet }
 
 pub data Totals {
@@ -17,8 +18,8 @@ pub fn Totals.of(lines: [Line]) -> Totals {
   claim result.claimed == lines.sum(line => line.item.claimed())
   claim result.paid == lines.sum(line => line.payment)
   claim result.claimed == result.paid + result.held_back()
-  claim every stage: Stage? {
-    result.lost_in(stage) == lines.sum(line => line.lost_in(stage))
+  claim every cause: Cause {
+    result.lost_in(cause) == lines.sum(line => line.lost_in(cause))
   }
 
   var totals = Totals {}
@@ -28,25 +29,25 @@ pub fn Totals.of(lines: [Line]) -> Totals {
 
 spec fn Totals.held_back(self) -> Int { @unfiled + @depreciation + @deductibles + @limits }
 
-pub spec fn Totals.lost_in(self, stage: Stage?) -> Int {
-  if stage is some(its) { @taken_by(its) } else { @unfiled }
+pub spec fn Totals.lost_in(self, cause: Cause) -> Int {
+  if cause.stage is some(stage) { @taken_by(stage) } else { @unfiled }
 }
 
 fn Totals.add(edit self, line: Line) {
   claim @claimed == old @claimed + line.item.claimed() and @paid == old @paid + line.payment
   claim @held_back() == old @held_back() + line.item.claimed() - line.payment
-  claim every stage: Stage? {
-    @lost_in(stage) == (old self).lost_in(stage) + line.lost_in(stage)
+  claim every cause: Cause {
+    @lost_in(cause) == (old self).lost_in(cause) + line.lost_in(cause)
   }
 
   for at, reduction in line.reductions {
     invariant @held_back() == old @held_back() + line.reductions[..at].sum(done => done.amount)
 
-    match reduction.pass.step.rule.stage() {
-      some(:depreciation) => @depreciation += reduction.amount
-      some(:deductibles) => @deductibles += reduction.amount
-      some(:limits) => @limits += reduction.amount
-      none => @unfiled += reduction.amount
+    match reduction.pass.step.rule.cause() {
+      :unfiled => @unfiled += reduction.amount
+      :depreciation => @depreciation += reduction.amount
+      :deductibles => @deductibles += reduction.amount
+      :limits => @limits += reduction.amount
     }
   }
 

@@ -2,9 +2,8 @@
 // item.
 import ./entries { Entry, Id }
 import ./money { Cents }
-import ./order { Stage }
 import ./sharing { share }
-import ./steps { Step }
+import ./steps { Cause, Step }
 
 part lemmas/worksheet
 
@@ -44,12 +43,11 @@ pub spec fn Pass.taken_as_deductible(self, level: Id) -> Int {
   if @step.is_deductible_of(level) { @taken } else { 0 }
 }
 
-// What's lost for not being filed is in no stage.
-pub spec fn Reduction.amount_in(self, stage: Stage?) -> Int {
-  if @pass.step.rule.stage() == stage { @amount } else { 0 }
+pub spec fn Reduction.amount_in(self, cause: Cause) -> Int {
+  if @pass.step.rule.cause() == cause { @amount } else { 0 }
 }
 
-pub spec fn Line.lost_in(self, stage: Stage?) -> Int { @reductions.sum(it => it.amount_in(stage)) }
+pub spec fn Line.lost_in(self, cause: Cause) -> Int { @reductions.sum(it => it.amount_in(cause)) }
 
 pub spec fn Line.share_of(self, pass: Pass) -> Int {
   @reductions.sum(it => if it.pass.number == pass.number { it.amount } else { 0 })

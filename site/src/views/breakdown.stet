@@ -10,7 +10,7 @@ pub view AccountBreakdown(account: Account, paid_title: Str) {
   <dl class="breakdown">
     <Figure title="Claimed" amount={dollars(account.claimed)}/>
     for at, difference in account.differences key at {
-      <div class="tone-{difference.stage?.name else "unfiled"}">
+      <div class="tone-{difference.cause.name}">
         <dt>{difference.title}</dt>
         <dd class="sum">{minus_dollars(difference.amount)}</dd>
         <dd class="reason">{difference.reason}</dd>

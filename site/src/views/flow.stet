@@ -28,7 +28,7 @@ pub view Flow() {
       </Band>
       for at, gate in @gates.reversed() key at {
         <Band
-          class="tone-{gate.stage.name}"
+          class="tone-{gate.cause.name}"
           title={gate.title}
           amount={minus_dollars(gate.taken())}
           reason={gate.reason}

@@ -14,12 +14,11 @@ proof fn counts_by_section(parts: [Section], figures: Figures) {
 proof fn gates_are_explained(passed: [Gate], differences: [Difference]) {
   require differences.size == passed.size
   require every i, gate in passed {
-    differences[i].stage == gate.stage and differences[i].amount == gate.narrowing()
+    differences[i].cause == gate.cause and differences[i].amount == gate.narrowing()
   }
 
-  claim explained_in(differences, none) == 0
-  claim every stage: Stage {
-    explained_in(differences, stage) == narrowing_in(passed, stage)
+  claim every cause: Cause {
+    explained_in(differences, cause) == narrowing_in(passed, cause)
   }
 
   if passed.size > 0 {
@@ -27,10 +26,10 @@ proof fn gates_are_explained(passed: [Gate], differences: [Difference]) {
   }
 }
 
-proof fn stages_explain_all(differences: [Difference]) {
+proof fn causes_explain_all(differences: [Difference]) {
   claim differences.sum(it => it.amount)
-    == explained_in(differences, none)
-      + explained_in(differences, Stage.depreciation)
-      + explained_in(differences, Stage.deductibles)
-      + explained_in(differences, Stage.limits)
+    == explained_in(differences, Cause.unfiled)
+      + explained_in(differences, Cause.depreciation)
+      + explained_in(differences, Cause.deductibles)
+      + explained_in(differences, Cause.limits)
 }

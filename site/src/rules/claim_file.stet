@@ -26,9 +26,30 @@ pub data ClaimFile {
 // The version stops an earlier page from opening a claim without the parts that it doesn't know.
 pub ClaimFile is Json {
   is_saved = true
-  version = 2
-  fn upgrade(take old: ClaimFileV1) -> ClaimFile {
+  version = 3
+  fn upgrade(take old: ClaimFileV2) -> ClaimFile {
     ClaimFile {
+      heading: old.heading,
+      order: old.order,
+      outline: old.outline,
+      arrangement: old.arrangement,
+      ledger: old.ledger,
+    }
+  }
+}
+
+data ClaimFileV2 {
+  heading: Heading,
+  order: Order,
+  outline: Outline,
+  arrangement: List<Id> = [],
+  ledger: Ledger = Ledger(),
+}
+
+pub ClaimFileV2 is Json {
+  version = 2
+  fn upgrade(take old: ClaimFileV1) -> ClaimFileV2 {
+    ClaimFileV2 {
       heading: old.heading,
       order: old.order,
       outline: old.outline,

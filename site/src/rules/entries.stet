@@ -41,13 +41,16 @@ pub Terms is Json {
   }
 }
 
-// An item's own `depreciation` replaces the figure that its age would give.
+// An item's own `depreciation` replaces the figure that its age would give. `reason` is for
+// `set_payment`, and says nothing without it.
 pub data Loss {
   claimed: Amount,
   age: Years = 0,
   depreciation: Percent? = none,
   replaced_for: Amount? = none,
-}
+  set_payment: Amount? = none,
+  reason: Text? = none,
+} where (set_payment else 0) <= claimed
 
 pub Loss is Json {
   version = 2
@@ -86,6 +89,13 @@ pub fn Entry.terms(self) -> Terms {
 pub fn Entry.claimed(self) -> Cents {
   if @kind is :item(loss) { loss.claimed.units } else { 0 }
 }
+
+// An item that isn't filed keeps its set payment, but it doesn't count.
+pub fn Entry.set_payment(self) -> Cents? {
+  if @kind is :item(loss) and @is_filed() { loss.set_payment?.units } else { none }
+}
+
+pub fn Entry.is_set_by_hand(self) -> Bool { @set_payment() is not none }
 
 pub fn Entry.paid_earlier_within(self, scope: Id) -> Cents {
   if @kind is :earlier_payment(amount) and @is_within(scope) { amount.units } else { 0 }

@@ -71,6 +71,12 @@ pub fn replace_item(edit file: ClaimFile, id: Id, replaced_for: Amount?) {
   expect file.outline.revise(id, file.outline.name_of(id), :item(Loss { ..loss, replaced_for }))
 }
 
+pub fn set_by_hand(edit file: ClaimFile, id: Id, set_payment: Amount?, reason: Text? = none) {
+  some(:item(loss)) = file.outline.get(id)?.kind else panic("only an item has a payment to set")
+  revised = Loss { ..loss, set_payment, reason }
+  expect file.outline.revise(id, file.outline.name_of(id), :item(revised))
+}
+
 pub fn payment_of(amount: Dollars, note: Text? = none) -> Payment {
   Payment { direction: :payment, amount, date: Date { year: 2027, month: 1, day: 8 }, note }
 }

@@ -1,5 +1,5 @@
-// A gate is one place where money was held back on its way up: depreciation as a whole, or one
-// level's deductible, cap or limit.
+// A gate is one place where money was held back on its way up: adjustments or depreciation as a
+// whole, or one level's deductible, cap or limit.
 import ./entries { Id }
 import ./money { Cents, round_dollars }
 import ./outline { Outline }
@@ -24,7 +24,7 @@ pub spec fn narrowing_in(gates: [Gate], cause: Cause) -> Int {
   gates.sum(gate => if gate.cause == cause { gate.narrowing() } else { 0 })
 }
 
-type Clause = unfiled | depreciation | deductible(Id) | item_cap(Id) | limit(Id)
+type Clause = unfiled | adjustment | depreciation | deductible(Id) | item_cap(Id) | limit(Id)
 
 // The gates in the order that they were passed.
 pub fn gates_of(outline: Outline, passes: [Pass], lines: [Line]) -> List<Gate> {
@@ -100,6 +100,7 @@ fn amounts_after(before: [Cents], lines: [Line], clause: Clause) -> List<Cents> 
 fn clause_of(step: Step) -> Clause {
   match step.rule {
     :unfiled => :unfiled
+    :adjustment(_) => :adjustment
     :depreciation(_, _, _) => :depreciation
     :deductible(_) => :deductible(step.scope)
     :item_cap(_, level) => :item_cap(level)
@@ -114,6 +115,7 @@ fn lost_to(line: Line, clause: Clause) -> Cents {
 fn group_reason(group: [Pass]) -> Text {
   items = group.size.with_noun("item", "items")
   match group[0].step.rule {
+    :adjustment(_) => "Payment was set by hand for {items}."
     :depreciation(_, _, _) => "Taken from {items}, for age and wear."
     :item_cap(ceiling, _) => {
       ending = if group.any(has_earlier_payment) { ", counting earlier payments" } else { "" }

@@ -22,7 +22,7 @@ pub fn earlier_under(outline: Outline, scope: Id) -> Int {
 }
 
 // Why an item lost something, and under which level's terms.
-pub type Cause = unfiled | depreciation | deductible(Id) | cap(Id) | limit(Id)
+pub type Cause = unfiled | adjustment | depreciation | deductible(Id) | cap(Id) | limit(Id)
 
 // An item's payment, and all that it lost on the way there, in cents.
 pub data Outcome { payment: Int, losses: List<(Cause, Int)> = [] }
@@ -32,7 +32,12 @@ pub fn modeled_outcomes(outline: Outline, order: Order) -> Map<Id, Outcome> {
   for entry in outline.entries {
     :item(loss) = entry.kind else continue
     var outcome = Outcome { payment: loss.claimed.units }
-    if not is_under(outline, entry, policy_id) { outcome.lose(:unfiled, loss.claimed.units) }
+    if not is_under(outline, entry, policy_id) {
+      outcome.lose(:unfiled, loss.claimed.units)
+    } else if loss.set_payment is some(set) {
+      outcome.lose(:adjustment, loss.claimed.units - set.units)
+    }
+
     outcomes[entry.id] = outcome
   }
 
@@ -56,9 +61,11 @@ fn visit_level(outline: Outline, level: Entry, stage: Stage, edit outcomes: Map<
   items = outline.entries
     .filter(entry => entry.kind is :item(_) and is_under(outline, entry, level.id))
     .map(item => item.id)
+  others = items.filter(id => not has_set_payment(outline, id))
   total = items.sum(id => outcomes[id].payment)
+  bearable = others.sum(id => outcomes[id].payment)
   if stage == :deductibles {
-    spread(min(terms.deductible.units, total), :deductible(level.id), items, edit outcomes)
+    spread(min(terms.deductible.units, bearable), :deductible(level.id), others, edit outcomes)
   }
 
   if stage == :limits and terms.limit is some(limit) {
@@ -69,7 +76,7 @@ fn visit_level(outline: Outline, level: Entry, stage: Stage, edit outcomes: Map<
 
 fn visit_item(outline: Outline, item: Entry, loss: Loss, stage: Stage, edit outcome: Outcome) {
   levels = holders_nearest_first(outline, item)
-  if stage == :depreciation {
+  if stage == :depreciation and loss.set_payment is none {
     yearly = levels.filter_map(level => level.terms().yearly_depreciation).first() else 0
     most = levels.filter_map(level => level.terms().max_depreciation).first() else 100
     percent = loss.depreciation else min(yearly * loss.age, most)
@@ -88,6 +95,10 @@ fn visit_item(outline: Outline, item: Entry, loss: Loss, stage: Stage, edit outc
       outcome.lose(:cap(level.id), excess.clamp(0, outcome.payment))
     }
   }
+}
+
+pub fn has_set_payment(outline: Outline, id: Id) -> Bool {
+  outline.get(id)?.kind is some(:item(loss)) and loss.set_payment is not none
 }
 
 pub fn is_recoverable(outline: Outline, item: Entry) -> Bool {

@@ -57,12 +57,12 @@ pub fn plan(outline: Outline, order: Order) -> List<Step> {
   claim applies_ceilings(result, outline)
   claim deducts_each_once(result, outline)
 
-  unfiled = unfiled_steps(outline)
+  opening = opening_steps(outline)
   first = stage_steps(outline, order.first)
   second = stage_steps(outline, order.second)
   third = stage_steps(outline, order.third)
-  proof joining_stages(unfiled, first, second, third, outline, order)
-  unfiled + first + second + third
+  proof joining_stages(opening, first, second, third, outline, order)
+  opening + first + second + third
 }
 
 fn stage_steps(outline: Outline, stage: Stage) -> List<Step> {
@@ -77,11 +77,22 @@ fn stage_steps(outline: Outline, stage: Stage) -> List<Step> {
   }
 }
 
-fn unfiled_steps(outline: Outline) -> List<Step> {
+// These come before any stage, whatever the order.
+fn opening_steps(outline: Outline) -> List<Step> {
   claim is_whole_stage(result, outline, none)
 
-  unfiled = outline.entries.filter(entry => not entry.is_filed())
-  unfiled.map(item => Step { scope: item.id, rule: :unfiled })
+  var steps = List<Step>()
+  for at, entry in outline.entries {
+    invariant has_scopes_from(steps, outline.entries, at)
+
+    if not entry.is_filed() {
+      steps.push(Step { scope: entry.id, rule: :unfiled })
+    } else if entry.set_payment() is some(amount) {
+      steps.push(Step { scope: entry.id, rule: :adjustment(amount) })
+    }
+  }
+
+  steps
 }
 
 fn depreciation_steps(outline: Outline) -> List<Step> {

@@ -22,6 +22,10 @@ pub spec fn calls_for(outline: Outline, step: Step) -> Bool {
 spec fn applies_to(outline: Outline, entry: Entry, rule: Rule) -> Bool {
   match rule {
     :unfiled => not entry.is_filed()
+    :adjustment(amount) => entry.is_filed()
+      and entry.kind is :item(loss)
+      and loss.set_payment is some(set)
+      and amount == set.units
     :depreciation(_, _, _) =>
       entry.kind is :item(loss) and is_depreciation_of(outline, entry.above, loss, rule)
     :deductible(amount) => entry.kind is :level(terms) and amount == terms.deductible.units
@@ -81,7 +85,7 @@ pub spec fn may_precede(outline: Outline, order: Order, earlier: Step, later: St
   turn(order, earlier.rule.stage()) < turn(order, later.rule.stage())
 }
 
-// Items that aren't filed are set aside before any stage.
+// Items that aren't filed are set aside before any stage, and adjustments are made then too.
 pub spec fn turn(order: Order, stage: Stage?) -> Int {
   if stage is none {
     0

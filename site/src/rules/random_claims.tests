@@ -2,8 +2,10 @@
 import json
 import ./claim_file { ClaimFile }
 import ./entries { Id, Kind, Loss, Recovery, Terms, policy_id }
-import ./fixtures { payment_of, replace_item }
-import ./model { Cause, Outcome, earlier_under, is_recoverable, is_under, modeled_outcomes }
+import ./fixtures { payment_of, replace_item, set_by_hand }
+import ./model {
+  Cause, Outcome, earlier_under, has_set_payment, is_recoverable, is_under, modeled_outcomes,
+}
 import ./money { Amount, Dollars, Percent }
 import ./next_claim { next_claim }
 import ./order { Order }
@@ -37,6 +39,7 @@ type Edit =
   | add_unfiled(claimed: Sum, age: Pick, own: Percent?)
   | set_recovery(level: Pick, recovery: Recovery?)
   | replace(item: u8, percent_spent: u8?)
+  | set_payment(item: u8, percent: u8?)
   | revise(entry: Pick, drawn: Drawn)
   | move(entry: Pick, holder: Pick?, before: Pick)
   | remove(entry: Pick)
@@ -98,6 +101,12 @@ fn make(edit file: ClaimFile, change: Edit) {
       )
       expect file.outline.revise(item.id, "", :item(Loss { ..loss, replaced_for }))
     }
+    :set_payment(choice, percent) => {
+      items = file.outline.items()
+      item = items.get(choice % max(items.size, 1)) else return
+      amount = percent.map(it => Dollars.units(item.claimed() * min(it, 100) / 100))
+      set_by_hand(edit file, item.id, amount, reason: "Agreed for <{item.id}>")
+    }
     :revise(entry, drawn) => _ = file.outline.revise(pick(file, entry), "", kind_of(drawn))
     :move(entry, holder, before) =>
       _ = file.move(pick(file, entry), holder.map(it => pick(file, it)), pick(file, before))
@@ -137,13 +146,15 @@ test "a claim that's built at random keeps every rule" (edits: List<Edit>, order
     lines.flat_map(line => line.reductions).filter(it => it.pass.step.is_deductible_of(policy_id))
   taken = shares.sum(it => it.amount)
   deductible = file.outline.entries[0].terms().deductible.units
-  expect taken == deductible or (taken < deductible and lines.all(line => line.payment == 0))
+  others = lines.filter(line => not has_set_payment(file.outline, line.item.id))
+  expect taken == deductible or (taken < deductible and others.all(line => line.payment == 0))
   expect lines.all(line => line.item.is_filed() or line.payment == 0)
 }
 
 fn cause_of(step: Step) -> Cause {
   match step.rule {
     :unfiled => :unfiled
+    :adjustment(_) => :adjustment
     :depreciation(_, _, _) => :depreciation
     :deductible(_) => :deductible(step.scope)
     :item_cap(_, level) => :cap(level)
@@ -180,6 +191,15 @@ test "the sample matches the model with some levels recoverable and its items re
   make(edit file, :set_recovery(0, Recovery.recoverable))
   for (level, recovery) in settings { make(edit file, :set_recovery(level, recovery)) }
   for at, percent in percents_spent { make(edit file, :replace(u8(at % 40), percent)) }
+  expect outcomes(file) == modeled_outcomes(file.outline, order)
+}
+
+test "the sample matches the model with some payments set by hand" (
+  order: Order,
+  percents: List<(u8, u8)>,
+) {
+  var file = ClaimFile { ..sample.burglary(), order }
+  for (item, percent) in percents { make(edit file, :set_payment(item, percent)) }
   expect outcomes(file) == modeled_outcomes(file.outline, order)
 }
 

@@ -8,6 +8,7 @@ import ./worksheet { Pass, Reduction }
 pub fn step_title(outline: Outline, step: Step) -> Text {
   match step.rule {
     :unfiled => "Not yet filed"
+    :adjustment(_) => "Adjustment"
     :depreciation(_, _, _) => "Depreciation"
     :deductible(_) if step.scope == policy_id => "Claim deductible"
     :deductible(_) => "{outline.name_of(step.scope)} deductible"
@@ -21,6 +22,7 @@ pub fn pass_reason(pass: Pass) -> Text {
   reaching = dollars(pass.reaching)
   match pass.step.rule {
     :unfiled => "Nothing is paid until it has been placed under a category of the policy."
+    :adjustment(set_payment) => "Its payment was set by hand at {dollars(set_payment)}."
     :depreciation(percent, basis, _) => {
       usual = usual_depreciation(percent, pass.reaching)
       working = "{percent}% of {reaching}, {basis_phrase(percent, basis)}"

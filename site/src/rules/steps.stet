@@ -1,6 +1,6 @@
 // A step is one rule of the policy, applied to one item or to all the items within a level.
 import json { Json }
-import ./entries { Id, Years }
+import ./entries { Entry, Id, Years }
 import ./money { Cents, Percent }
 import ./order { Stage }
 
@@ -23,6 +23,7 @@ pub type Release = final | awaited | replaced(cost: Cents, unspent: Cents)
 
 pub type Rule =
   | unfiled
+  | adjustment(set_payment: Cents)
   | depreciation(percent: Percent, basis: Basis, release: Release)
   | deductible(amount: Cents)
   | item_cap(ceiling: Ceiling, level: Id)
@@ -42,6 +43,7 @@ pub fn Rule.due(self, reaching: Cents) -> Cents {
   claim result <= reaching
   claim match self {
     :unfiled => result == reaching
+    :adjustment(set_payment) => reaching - result == min(set_payment, reaching)
     :depreciation(percent, _, :replaced(_, unspent)) =>
       result == min(usual_depreciation(percent, reaching), unspent)
     :depreciation(percent, _, _) =>
@@ -52,6 +54,7 @@ pub fn Rule.due(self, reaching: Cents) -> Cents {
 
   match self {
     :unfiled => reaching
+    :adjustment(set_payment) => max(reaching - set_payment, 0)
     :depreciation(percent, _, release) => {
       usual = usual_depreciation(percent, reaching)
       if release is :replaced(_, unspent) { min(usual, unspent) } else { usual }
@@ -72,6 +75,7 @@ pub fn Rule.room(self) -> Cents? {
 // What a reduction is counted and colored as. One that's in no stage comes before them all.
 pub table Cause | stage: Stage? {
   unfiled       | none
+  adjustment    | none
   depreciation  | Stage.depreciation
   deductibles   | Stage.deductibles
   limits        | Stage.limits
@@ -82,6 +86,7 @@ pub Cause is Json
 pub fn Rule.cause(self) -> Cause {
   match self {
     :unfiled => :unfiled
+    :adjustment(_) => :adjustment
     :depreciation(_, _, _) => :depreciation
     :deductible(_) => :deductibles
     :item_cap(_, _) | :limit(_) => :limits
@@ -89,6 +94,12 @@ pub fn Rule.cause(self) -> Cause {
 }
 
 pub fn Rule.stage(self) -> Stage? { @cause().stage }
+
+// A payment that's set by hand has no depreciation, and bears no share of any deductible.
+pub fn Step.reaches(self, item: Entry) -> Bool {
+  item.is_within(@scope)
+    and not (@rule is :depreciation(_, _, _) | :deductible(_) and item.is_set_by_hand())
+}
 
 pub fn Step.is_deductible_of(self, level: Id) -> Bool {
   @scope == level and @rule is :deductible(_)

@@ -8,6 +8,7 @@ import ./worksheet { Line, Worksheet }
 pub data Totals {
   claimed: Cents = 0,
   unfiled: Cents = 0,
+  adjustments: Cents = 0,
   depreciation: Cents = 0,
   deductibles: Cents = 0,
   limits: Cents = 0,
@@ -27,10 +28,13 @@ pub fn Totals.of(lines: [Line]) -> Totals {
   totals
 }
 
-spec fn Totals.held_back(self) -> Int { @unfiled + @depreciation + @deductibles + @limits }
+spec fn Totals.held_back(self) -> Int {
+  @unfiled + @adjustments + @depreciation + @deductibles + @limits
+}
 
 pub spec fn Totals.lost_in(self, cause: Cause) -> Int {
-  if cause.stage is some(stage) { @taken_by(stage) } else { @unfiled }
+  if cause.stage is some(stage) { return @taken_by(stage) }
+  if cause == :adjustment { @adjustments } else { @unfiled }
 }
 
 fn Totals.add(edit self, line: Line) {
@@ -45,6 +49,7 @@ fn Totals.add(edit self, line: Line) {
 
     match reduction.pass.step.rule.cause() {
       :unfiled => @unfiled += reduction.amount
+      :adjustment => @adjustments += reduction.amount
       :depreciation => @depreciation += reduction.amount
       :deductibles => @deductibles += reduction.amount
       :limits => @limits += reduction.amount

@@ -30,6 +30,14 @@ pub spec fn paid_within(lines: [Line], scope: Id) -> Int {
   lines.sum(line => line.payment_within(scope))
 }
 
+fn Line.payment_reaching(self, step: Step) -> Cents {
+  if step.reaches(@item) { @payment } else { 0 }
+}
+
+spec fn total_reaching(lines: [Line], step: Step) -> Int {
+  lines.sum(line => line.payment_reaching(step))
+}
+
 pub spec fn Line.share_of_deductible(self, level: Id) -> Int {
   @reductions.sum(it => if it.pass.step.is_deductible_of(level) { it.amount } else { 0 })
 }
@@ -53,10 +61,9 @@ pub spec fn Line.share_of(self, pass: Pass) -> Int {
   @reductions.sum(it => if it.pass.number == pass.number { it.amount } else { 0 })
 }
 
-// What an item brings to a pass: all that the earlier ones left it, if it's within this one's
-// scope.
+// What an item brings to a pass: all that the earlier ones left it, if this one reaches it.
 pub spec fn Line.brought_to(self, pass: Pass) -> Int {
-  if not @item.is_within(pass.step.scope) { return 0 }
+  if not pass.step.reaches(@item) { return 0 }
   @item.claimed() - @reductions.sum(it => if it.pass.number < pass.number { it.amount } else { 0 })
 }
 
@@ -132,15 +139,13 @@ pub fn Worksheet.apply(edit self, step: Step) {
   claim @passes.map(pass => pass.step) == (old @passes).map(pass => pass.step) + [step]
   claim @lines.map(line => line.item) == (old @lines).map(line => line.item)
 
-  // The items within the step's scope lose what its rule asks for, and the others lose nothing.
+  // The items that the step reaches lose what its rule asks for, and the others lose nothing.
   claim @passes.last() is some(last)
-    and last.reaching == paid_within(old @lines, step.scope)
-    and paid_within(@lines, step.scope) == last.reaching - last.taken
-  claim every i, line in old @lines {
-    line.item.is_within(step.scope) or @lines[i].payment == line.payment
-  }
+    and last.reaching == total_reaching(old @lines, step)
+    and total_reaching(@lines, step) == last.reaching - last.taken
+  claim every i, line in old @lines { step.reaches(line.item) or @lines[i].payment == line.payment }
 
-  weights = @lines.map(line => line.payment_within(step.scope))
+  weights = @lines.map(line => line.payment_reaching(step))
   reaching: Cents = weights.sum()
   pass = Pass { number: @passes.size, step, reaching, taken: step.rule.due(reaching) }
   if pass.taken > 0 {
@@ -156,12 +161,12 @@ pub fn Worksheet.apply(edit self, step: Step) {
 
 fn reduce_each(edit lines: List<Line>, pass: Pass, amounts: [Int]) {
   proved require amounts.size == lines.size and amounts.sum() == pass.taken
-  proved require every i, line in lines { 0 <= amounts[i] <= line.payment_within(pass.step.scope) }
+  proved require every i, line in lines { 0 <= amounts[i] <= line.payment_reaching(pass.step) }
   claim lines.size == old lines.size
   claim every i, line in old lines { lines[i].item == line.item }
   claim every i, line in old lines { is_reduced(line, lines[i], pass, amounts[i]) }
   claim every i, line in old lines { lines[i].payment == line.payment - amounts[i] }
-  claim paid_within(lines, pass.step.scope) == paid_within(old lines, pass.step.scope) - pass.taken
+  claim total_reaching(lines, pass.step) == total_reaching(old lines, pass.step) - pass.taken
   claim every scope: Id { paid_within(lines, scope) <= paid_within(old lines, scope) }
   claim every level: Id {
     deducted(lines, level) == deducted(old lines, level) + pass.taken_as_deductible(level)
@@ -180,8 +185,7 @@ fn reduce_each(edit lines: List<Line>, pass: Pass, amounts: [Int]) {
       lines[i].payment == line.payment - (if i < at { amounts[i] } else { 0 })
     }
 
-    invariant paid_within(lines, pass.step.scope)
-      == paid_within(old lines, pass.step.scope) - so_far
+    invariant total_reaching(lines, pass.step) == total_reaching(old lines, pass.step) - so_far
     invariant every scope: Id { paid_within(lines, scope) <= paid_within(old lines, scope) }
     invariant every level: Id {
       deducted(lines, level)

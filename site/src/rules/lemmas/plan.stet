@@ -97,26 +97,26 @@ proof fn adding_limit(done: [Step], step: Step, outline: Outline, levels: [Entry
 }
 
 proof fn joining_stages(
-  unfiled: [Step],
+  opening: [Step],
   first: [Step],
   second: [Step],
   third: [Step],
   outline: Outline,
   order: Order,
 ) {
-  require is_whole_stage(unfiled, outline, none) and is_whole_stage(first, outline, order.first)
+  require is_whole_stage(opening, outline, none) and is_whole_stage(first, outline, order.first)
   require is_whole_stage(second, outline, order.second)
     and is_whole_stage(third, outline, order.third)
   require applies_ceilings(first, outline)
     or applies_ceilings(second, outline)
     or applies_ceilings(third, outline)
 
-  spec steps = unfiled + first + second + third
+  spec steps = opening + first + second + third
   claim follows_policy(steps, outline, order) by {
     // Each stage takes the plan one turn further.
-    joining_follows_policy(unfiled, first, outline, order, order.first)
-    joining_follows_policy(unfiled + first, second, outline, order, order.second)
-    joining_follows_policy(unfiled + first + second, third, outline, order, order.third)
+    joining_follows_policy(opening, first, outline, order, order.first)
+    joining_follows_policy(opening + first, second, outline, order, order.second)
+    joining_follows_policy(opening + first + second, third, outline, order, order.third)
   }
 
   claim deducts_each_once(steps, outline) by { following_deducts_once(steps, outline, order) }

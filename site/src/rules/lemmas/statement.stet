@@ -29,6 +29,7 @@ proof fn gates_are_explained(passed: [Gate], differences: [Difference]) {
 proof fn causes_explain_all(differences: [Difference]) {
   claim differences.sum(it => it.amount)
     == explained_in(differences, Cause.unfiled)
+      + explained_in(differences, Cause.adjustment)
       + explained_in(differences, Cause.depreciation)
       + explained_in(differences, Cause.deductibles)
       + explained_in(differences, Cause.limits)

@@ -13,8 +13,8 @@ spec fn is_reduced(was: Line, now: Line, pass: Pass, amount: Int) -> Bool {
 proof fn reducing_one(was: Line, now: Line, passes: [Pass], pass: Pass, amount: Int) {
   require was.loses_only_to(passes) and pass.number == passes.size
   require is_reduced(was, now, pass, amount)
-  require 0 <= amount <= pass.taken and amount <= was.payment_within(pass.step.scope)
-  claim now.share_of(pass) == amount and now.brought_to(pass) == was.payment_within(pass.step.scope)
+  require 0 <= amount <= pass.taken and amount <= was.payment_reaching(pass.step)
+  claim now.share_of(pass) == amount and now.brought_to(pass) == was.payment_reaching(pass.step)
 
   claim every earlier: Pass {
     if earlier.number < pass.number {
@@ -38,12 +38,12 @@ proof fn reducing_is_fair(
   }
 
   require every line in before { line.loses_only_to(passes) }
-  require pass.number == passes.size and pass.reaching == paid_within(before, pass.step.scope)
+  require pass.number == passes.size and pass.reaching == total_reaching(before, pass.step)
   require after.size == before.size and shares.size == before.size and shares.sum() == pass.taken
   require every i, line in before { is_reduced(line, after[i], pass, shares[i]) }
-  require every i, line in before { 0 <= shares[i] <= line.payment_within(pass.step.scope) }
+  require every i, line in before { 0 <= shares[i] <= line.payment_reaching(pass.step) }
   require every i, line in before {
-    error = pass.taken * line.payment_within(pass.step.scope) - shares[i] * pass.reaching
+    error = pass.taken * line.payment_reaching(pass.step) - shares[i] * pass.reaching
     error == 0 or -pass.reaching < error < pass.reaching
   }
 
@@ -53,7 +53,7 @@ proof fn reducing_is_fair(
 
   prove every i, line in before {
     after[i].share_of(pass) == shares[i]
-      and after[i].brought_to(pass) == line.payment_within(pass.step.scope)
+      and after[i].brought_to(pass) == line.payment_reaching(pass.step)
       and after[i].loses_only_to(passes + [pass])
       and after[i].bears_its_part(pass)
   } by {
@@ -73,14 +73,14 @@ proof fn reducing_is_fair(
 proof fn taking_nothing_is_fair(lines: [Line], passes: [Pass], pass: Pass) {
   require every line in lines { line.loses_only_to(passes) }
   require pass.number == passes.size
-    and pass.reaching == paid_within(lines, pass.step.scope)
+    and pass.reaching == total_reaching(lines, pass.step)
     and pass.taken == 0
   claim is_shared_fairly(pass, lines)
   claim every line in lines { line.loses_only_to(passes + [pass]) }
 
   prove every line in lines {
     line.share_of(pass) == 0
-      and line.brought_to(pass) == line.payment_within(pass.step.scope)
+      and line.brought_to(pass) == line.payment_reaching(pass.step)
       and line.loses_only_to(passes + [pass])
   }
 }

@@ -70,7 +70,11 @@ fn visit_level(outline: Outline, level: Entry, stage: Stage, edit outcomes: Map<
 
   if stage == :limits and terms.limit is some(limit) {
     excess = total + earlier_under(outline, level.id) - limit.units
-    spread(excess.clamp(0, total), :limit(level.id), items, edit outcomes)
+    spread(excess.clamp(0, bearable), :limit(level.id), others, edit outcomes)
+
+    // The limit still holds if the set payments alone are over it.
+    set = items.filter(id => has_set_payment(outline, id))
+    spread((excess - bearable).clamp(0, total - bearable), :limit(level.id), set, edit outcomes)
   }
 }
 

@@ -1,5 +1,5 @@
 // Puts each reduction into words that a claimant can check against the policy.
-import ./entries { Id, Terms, policy_id }
+import ./entries { Entry, Id, Terms, policy_id }
 import ./money { Percent, dollars, round_dollars }
 import ./outline { Outline }
 import ./steps { Basis, Ceiling, Step, usual_depreciation }
@@ -32,20 +32,35 @@ pub fn pass_reason(pass: Pass) -> Text {
     :deductible(amount) if pass.taken < amount =>
       "{dollars(amount)} is due, which takes all of the {reaching} that reached it."
     :deductible(amount) => "{dollars(amount)} is taken once, from the {reaching} that reached it."
-    :item_cap(ceiling, _) => "{reaching} is over {ceiling_phrase(ceiling, "cap")}."
-    :limit(ceiling) => "{reaching} in all is over {ceiling_phrase(ceiling, "limit")}."
+    :item_cap(ceiling, _) =>
+      "{reaching} is over {ceiling_phrase(ceiling, "cap")}.{set_remark(pass)}"
+    :limit(ceiling) =>
+      "{reaching} in all is over {ceiling_phrase(ceiling, "limit")}.{set_remark(pass)}"
   }
 }
 
+// What a cap or a limit did to the set payments that reached it, if any did.
+fn set_remark(pass: Pass) -> Text {
+  if pass.set_by_hand == 0 { return "" }
+  if pass.taken_from(true) > 0 { return " That holds even for a payment that's set by hand." }
+  " None of the excess comes off the {dollars(pass.set_by_hand)} that's set by hand."
+}
+
 // Why one item lost what it did.
-pub fn reduction_reason(reduction: Reduction) -> Text {
+pub fn reduction_reason(reduction: Reduction, item: Entry) -> Text {
   pass = reduction.pass
   if reduction.before == pass.reaching { return pass_reason(pass) }
 
-  shared = if pass.step.rule is :limit(_) { "over the limit" } else { "deducted" }
+  is_set = item.is_set_by_hand()
+  shared = match pass.step.rule {
+    :limit(_) if is_set => "by which the set payments alone are over the limit"
+    :limit(_) if pass.set_by_hand > 0 => "over the limit that falls on items with no set payment"
+    :limit(_) => "over the limit"
+    else => "deducted"
+  }
 
-  proportion = "{dollars(reduction.before)} of {dollars(pass.reaching)}"
-  "Its share of the {dollars(pass.taken)} {shared}, as it made up {proportion}."
+  proportion = "{dollars(reduction.before)} of {dollars(pass.brought_by(is_set))}"
+  "Its share of the {dollars(pass.taken_from(is_set))} {shared}, as it made up {proportion}."
 }
 
 // What an item's account says of its replacement, which is nothing if its depreciation is final.

@@ -1,13 +1,16 @@
 import json
 import ./entries { Loss, Years }
-import ./fixtures { recoverable_claim, replace_item, small_outline, sofa }
+import ./claim_file { ClaimFile }
+import ./fixtures { omega, recoverable_claim, replace_item, ring, set_by_hand, small_outline, sofa }
 import ./money { Amount }
 import ./order { Order, usual_order }
 import ./settlement { settle }
 
 fn first_item_explained(outline: Outline) -> List<Text> {
-  settle(outline, usual_order).lines[0].reductions
-    .map(it => "{step_title(outline, it.pass.step)}: {reduction_reason(it)}")
+  line = settle(outline, usual_order).lines[0]
+  line.reductions.map(
+    it => "{step_title(outline, it.pass.step)}: {reduction_reason(it, line.item)}"
+  )
 }
 
 test "a shared reduction gives the figures that its share came from" {
@@ -90,4 +93,20 @@ test "a recoverable item's note says what was lifted, of the figure at that stag
   last = Order { first: :deductibles, second: :limits, third: :depreciation }
   expect note_on_sofa(Loss { ..old_sofa, replaced_for: 4500 }, last)
     == "Replaced for $4,500.00, which lifted $1,107.69 of depreciation."
+}
+
+test "a cap or a limit says what it did about set payments" {
+  var file = ClaimFile(small_outline())
+  set_by_hand(edit file, ring, 2000)
+  expect first_item_explained(file.outline)[2]
+    == "Valuables limit: Its share of the $1,333.33 over the limit that falls on items with no set payment, as it made up $1,500.00 of $2,333.33."
+  expect file.settled().passes.last().map(pass_reason)
+    == "$3,833.34 in all is over the $3,120.00 left of the $4,120 limit after $1,000.00 paid earlier. None of the excess comes off the $2,000.00 that's set by hand."
+
+  set_by_hand(edit file, omega, 3000)
+  expect first_item_explained(file.outline) == [
+    "Adjustment: Its payment was set by hand at $3,000.00.",
+    "Watches cap per item: $3,000.00 is over the $1,500 cap. That holds even for a payment that's set by hand.",
+    "Valuables limit: Its share of the $500.00 by which the set payments alone are over the limit, as it made up $1,500.00 of $3,500.00.",
+  ]
 }

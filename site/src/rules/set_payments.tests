@@ -3,7 +3,9 @@ import json
 import ./claim_file { ClaimFile }
 import ./entries { Id, Loss, Terms, policy_id }
 import ./fixtures { recoverable_claim, replace_item, set_by_hand, sofa, television }
-import ./order { Order }
+import ./money { Amount }
+import ./next_claim { next_claim }
+import ./order { Order, usual_order }
 import ./totals { Totals, totals_within }
 
 fn payments(file: ClaimFile) -> List<Int> { file.settled().lines.map(line => line.payment) }
@@ -65,6 +67,36 @@ test "the other items share each deductible" {
   // What they can't bear isn't taken.
   expect file.outline.revise(tablet, "Tablet", :item(Loss { claimed: 30 }))
   expect payments(file) == [250_833, 179_167, 80_000, 0]
+}
+
+// The sofa's payment is set to $3,500, and $1,000 was paid on an earlier claim.
+fn limited_claim(order: Order, limit: Amount? = none, item_cap: Amount? = none) -> ClaimFile {
+  var file = ClaimFile { ..recoverable_claim(), order }
+  terms = Terms { ..file.outline.entries[0].terms(), limit, item_cap }
+  expect file.outline.revise(policy_id, "Policy", :level(terms))
+  _ = file.outline.add(sofa, "Repair", :earlier_payment(1000))
+  set_by_hand(edit file, sofa, 3500)
+  file
+}
+
+test "a set payment that fits in a limit is paid whole, and the others bear the excess" {
+  expect payments(limited_claim(usual_order, limit: 5000)) == [350_000, 50_000]
+}
+
+test "a set payment is only cut by as much as it's over a limit or a cap" (order: Order) {
+  expect payments(limited_claim(order, limit: 4500)) == [350_000, 0]
+  expect payments(limited_claim(order, limit: 4499.99)) == [349_999, 0]
+  expect payments(limited_claim(order, limit: 900)) == [0, 0]
+  expect payments(limited_claim(order, item_cap: 4500))[0] == 350_000
+  expect totals_of(limited_claim(order, item_cap: 3000), sofa)
+    == Totals { claimed: 400_000, adjustments: 50_000, limits: 150_000, paid: 200_000 }
+}
+
+test "set payments that are over a limit together share the excess" (order: Order) {
+  var file = limited_claim(order, limit: 5000)
+  _ = add_item(edit file, policy_id, "Rug", Loss { claimed: 9000, set_payment: 1500 })
+  expect payments(file) == [280_000, 0, 120_000]
+  expect next_claim(file).outline.paid_earlier(policy_id) == 500_000
 }
 
 test "a file is refused if a set payment is over its claimed amount" {

@@ -152,7 +152,7 @@ pub fn item_account(outline: Outline, passes: [Pass], line: Line) -> Account {
       cause: step.rule.cause(),
       title: step_title(outline, step),
       amount: reduction.amount,
-      reason: reduction_reason(reduction),
+      reason: reduction_reason(reduction, line.item),
     })
   }
 

@@ -8,8 +8,19 @@ import ./steps { Cause, Step }
 part lemmas/worksheet
 
 // A step that has been applied, with the total that reached it and the total that it held back.
-// `number` counts the passes before it.
-pub data Pass { number: Size, step: Step, reaching: Cents, taken: Cents }
+// `number` counts the passes before it, and `set_by_hand` is the set payments' part of `reaching`.
+pub data Pass { number: Size, step: Step, reaching: Cents, set_by_hand: Cents, taken: Cents }
+
+// What the items with a set payment brought to a pass, or else what the others did.
+pub fn Pass.brought_by(self, is_set: Bool) -> Int {
+  if is_set { @set_by_hand } else { @reaching - @set_by_hand }
+}
+
+// The others bear all that they can, and only the rest comes off the set payments.
+pub fn Pass.taken_from(self, is_set: Bool) -> Int {
+  from_others = min(@taken, @brought_by(false))
+  if is_set { @taken - from_others } else { from_others }
+}
 
 // One item's share of what a pass took, and what the item stood at just before.
 pub data Reduction { pass: Pass, before: Cents, amount: Cents }
@@ -32,6 +43,10 @@ pub spec fn paid_within(lines: [Line], scope: Id) -> Int {
 
 fn Line.payment_reaching(self, step: Step) -> Cents {
   if step.reaches(@item) { @payment } else { 0 }
+}
+
+fn Line.payment_among(self, is_set: Bool, step: Step) -> Cents {
+  if @item.is_set_by_hand() == is_set { @payment_reaching(step) } else { 0 }
 }
 
 spec fn total_reaching(lines: [Line], step: Step) -> Int {
@@ -67,15 +82,22 @@ pub spec fn Line.brought_to(self, pass: Pass) -> Int {
   @item.claimed() - @reductions.sum(it => if it.pass.number < pass.number { it.amount } else { 0 })
 }
 
-// An item's share of a pass is less than a cent from its exact proportion.
+// An item's share of a pass is less than a cent from its exact proportion, among the set payments
+// if it has one, and else among the others.
 pub spec fn Line.bears_its_part(self, pass: Pass) -> Bool {
-  error = pass.taken * @brought_to(pass) - @share_of(pass) * pass.reaching
-  0 <= @share_of(pass) <= @brought_to(pass)
-    and (error == 0 or -pass.reaching < error < pass.reaching)
+  is_fair_part(pass, @item.is_set_by_hand(), @brought_to(pass), @share_of(pass))
+}
+
+spec fn is_fair_part(pass: Pass, is_set: Bool, brought: Int, part: Int) -> Bool {
+  whole = pass.brought_by(is_set)
+  error = pass.taken_from(is_set) * brought - part * whole
+  0 <= part <= min(brought, pass.taken_from(is_set)) and (error == 0 or -whole < error < whole)
 }
 
 pub spec fn is_shared_fairly(pass: Pass, lines: [Line]) -> Bool {
   pass.reaching == lines.sum(line => line.brought_to(pass))
+    and pass.set_by_hand
+      == lines.sum(line => if line.item.is_set_by_hand() { line.brought_to(pass) } else { 0 })
     and pass.taken == lines.sum(line => line.share_of(pass))
     and every line in lines { line.bears_its_part(pass) }
 }
@@ -145,11 +167,12 @@ pub fn Worksheet.apply(edit self, step: Step) {
     and total_reaching(@lines, step) == last.reaching - last.taken
   claim every i, line in old @lines { step.reaches(line.item) or @lines[i].payment == line.payment }
 
-  weights = @lines.map(line => line.payment_reaching(step))
-  reaching: Cents = weights.sum()
-  pass = Pass { number: @passes.size, step, reaching, taken: step.rule.due(reaching) }
+  others = @lines.map(line => line.payment_among(false, step))
+  set_by_hand: Cents = @lines.sum(line => line.payment_among(true, step))
+  reaching: Cents = others.sum() + set_by_hand
+  pass = Pass { number: @passes.size, step, reaching, set_by_hand, taken: step.rule.due(reaching) }
   if pass.taken > 0 {
-    shares = share(pass.taken, weights)
+    shares = shares_of(pass, @lines, others)
     reduce_each(edit @lines, pass, shares)
     proof reducing_is_fair(old @lines, @lines, @passes, pass, shares)
   } else {
@@ -157,6 +180,13 @@ pub fn Worksheet.apply(edit self, step: Step) {
   }
 
   @passes.push(pass)
+}
+
+// `others` has what each item without a set payment brings to the pass.
+fn shares_of(pass: Pass, lines: [Line], others: [Cents]) -> List<Int> {
+  if pass.taken_from(true) == 0 { return share(pass.taken, others) }
+  cuts = share(pass.taken_from(true), lines.map(line => line.payment_among(true, pass.step)))
+  List.filled_by(lines.size, at => others[at] + cuts[at])
 }
 
 fn reduce_each(edit lines: List<Line>, pass: Pass, amounts: [Int]) {

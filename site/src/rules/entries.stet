@@ -97,6 +97,10 @@ pub fn Entry.set_payment(self) -> Cents? {
 
 pub fn Entry.is_set_by_hand(self) -> Bool { @set_payment() is not none }
 
+pub fn Entry.reason(self) -> Text? {
+  if @kind is :item(loss) { loss.reason } else { none }
+}
+
 pub fn Entry.paid_earlier_within(self, scope: Id) -> Cents {
   if @kind is :earlier_payment(amount) and @is_within(scope) { amount.units } else { 0 }
 }

@@ -69,14 +69,17 @@ pub fn gates_of(outline: Outline, passes: [Pass], lines: [Line]) -> List<Gate> {
   gates
 }
 
-// The passes that took anything, in a group for each clause of the policy.
+// The passes that took anything, in a group for each clause of the policy. A set payment counts
+// even if it's all that was claimed.
 fn by_clause(passes: [Pass]) -> Map<Clause, List<Pass>> {
   claim every pass in passes { pass.taken == 0 or result.has(clause_of(pass.step)) }
   claim every clause, group in result { group.all(pass => clause_of(pass.step) == clause) }
 
   var groups = Map<Clause, List<Pass>>()
   for pass in passes {
-    if pass.taken > 0 { groups.get_or_insert(clause_of(pass.step), []).push(pass) }
+    if pass.taken > 0 or pass.step.rule is :adjustment(_) {
+      groups.get_or_insert(clause_of(pass.step), []).push(pass)
+    }
   }
 
   groups

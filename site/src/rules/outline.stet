@@ -56,6 +56,8 @@ pub fn Outline.name_of(self, id: Id) -> Text { @get(id)?.name else "" }
 
 pub fn Outline.items(self) -> List<Entry> { @entries.filter(entry => entry.kind is :item(_)) }
 
+pub fn Outline.has_set_payments(self) -> Bool { @entries.any(entry => entry.is_set_by_hand()) }
+
 // The entry itself if it's a level, or else the level that it's in.
 pub fn Outline.nearest_level(self, id: Id) -> Id? {
   (try @path_into(id)).last_where(other => @get(other)?.kind is some(:level(_)))

@@ -6,7 +6,7 @@ import ./fixtures { payment_of, replace_item, set_by_hand }
 import ./model {
   Cause, Outcome, earlier_under, has_set_payment, is_recoverable, is_under, modeled_outcomes,
 }
-import ./money { Amount, Dollars, Percent }
+import ./money { Amount, Dollars, Percent, dollars }
 import ./next_claim { next_claim }
 import ./order { Order }
 import ./outline { Outline }
@@ -236,6 +236,28 @@ test "the statement has every item, and its account of the whole claim adds up" 
   expect whole.paid + whole.differences.sum(it => it.amount) == whole.claimed
   items = drafted.sections.flat_map(section => section.items)
   expect items.size == file.outline.items().size and items.sum(item => item.paid) == whole.paid
+}
+
+test "the statement's text has each filed item's set payment and reason, and no other" (
+  edits: List<Edit>,
+  percents: List<(u8, u8?)>,
+  order: Order,
+) {
+  file = built(edits + percents.map(((item, percent)) => Edit.set_payment(item, percent)), order)
+  drafted = statement.draft(file, file.settled())
+  text = drafted.as_text()
+  var count = 0
+  for item in file.outline.items() {
+    if item.is_filed() and item.kind is :item(loss) and loss.set_payment is some(set) {
+      reason = loss.reason.map(it => " Reason: {it}") else ""
+      expect text.contains("Its payment was set by hand at {dollars(set.units)}.{reason}\n")
+      count += 1
+    }
+  }
+
+  accounts = drafted.sections.flat_map(section => section.items)
+  said = accounts.flat_map(item => item.differences.map(it => it.reason) + [item.note else ""])
+  expect said.count(words => words.contains("Its payment was set by hand")) == count
 }
 
 test "the next claim counts all that this one paid" (edits: List<Edit>, order: Order) {

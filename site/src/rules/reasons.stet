@@ -1,6 +1,6 @@
 // Puts each reduction into words that a claimant can check against the policy.
 import ./entries { Entry, Id, Terms, policy_id }
-import ./money { Percent, dollars, round_dollars }
+import ./money { Cents, Percent, dollars, round_dollars }
 import ./outline { Outline }
 import ./steps { Basis, Ceiling, Step, usual_depreciation }
 import ./worksheet { Pass, Reduction }
@@ -22,7 +22,7 @@ pub fn pass_reason(pass: Pass) -> Text {
   reaching = dollars(pass.reaching)
   match pass.step.rule {
     :unfiled => "Nothing is paid until it has been placed under a category of the policy."
-    :adjustment(set_payment) => "Its payment was set by hand at {dollars(set_payment)}."
+    :adjustment(set_payment) => set_payment_words(set_payment, none)
     :depreciation(percent, basis, _) => {
       usual = usual_depreciation(percent, pass.reaching)
       working = "{percent}% of {reaching}, {basis_phrase(percent, basis)}"
@@ -39,6 +39,11 @@ pub fn pass_reason(pass: Pass) -> Text {
   }
 }
 
+pub fn set_payment_words(amount: Cents, reason: Text?) -> Text {
+  words = "Its payment was set by hand at {dollars(amount)}."
+  if reason is some(given) { "{words} Reason: {given}" } else { words }
+}
+
 // What a cap or a limit did to the set payments that reached it, if any did.
 fn set_remark(pass: Pass) -> Text {
   if pass.set_by_hand == 0 { return "" }
@@ -49,6 +54,7 @@ fn set_remark(pass: Pass) -> Text {
 // Why one item lost what it did.
 pub fn reduction_reason(reduction: Reduction, item: Entry) -> Text {
   pass = reduction.pass
+  if pass.step.rule is :adjustment(amount) { return set_payment_words(amount, item.reason()) }
   if reduction.before == pass.reaching { return pass_reason(pass) }
 
   is_set = item.is_set_by_hand()

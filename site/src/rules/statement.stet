@@ -8,7 +8,7 @@ import ./order { Order, Stage }
 import ./outline { Outline }
 import ./payments { Balance, Payment, paid_title }
 import ./policy { follows_policy }
-import ./reasons { place_name, recovery_note, reduction_reason, step_title }
+import ./reasons { place_name, recovery_note, reduction_reason, set_payment_words, step_title }
 import ./steps { Cause }
 import ./totals { Totals }
 import ./worksheet { Line, Pass, Worksheet, names_each_once }
@@ -59,6 +59,8 @@ pub const title = "Statement of settlement"
 pub const payments_title = "Payments on this claim"
 
 const sharing_note = "A deductible or a limit that covers several items is shared among them in proportion to what each stood at by then. Odd cents go to the largest remainders."
+
+const set_payment_terms = "A payment that's set by hand has no depreciation, and bears no share of a deductible. Caps and limits still hold, but a limit takes its excess from the other items first."
 
 const recovery_terms = "That's how much more the policy would pay if each item that awaits replacement were replaced for its claimed amount."
 
@@ -130,6 +132,7 @@ pub fn draft(file: ClaimFile, sheet: Worksheet, added: Payment? = none) -> State
   }
 
   opening.push("{order_sentence(file.order)} {sharing_note}")
+  if file.outline.has_set_payments() { opening.push(set_payment_terms) }
   Statement {
     subject: subject(file),
     opening,
@@ -156,12 +159,19 @@ pub fn item_account(outline: Outline, passes: [Pass], line: Line) -> Account {
     })
   }
 
+  // With no adjustment to say that its payment was set, the note does.
+  var note = recovery_note(passes, line.item.id)
+  if line.item.set_payment() is some(amount) and differences.all(it => it.cause != :adjustment) {
+    words = set_payment_words(amount, line.item.reason())
+    note = if note is some(first) { "{first} {words}" } else { words }
+  }
+
   Account {
     name: line.item.name,
     claimed: line.item.claimed(),
     differences,
     paid: line.payment,
-    note: recovery_note(passes, line.item.id),
+    note,
   }
 }
 

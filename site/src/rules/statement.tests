@@ -1,7 +1,7 @@
 import ./entries { Loss, Terms, policy_id }
 import ./fixtures {
-  laptop, paid_claim, recoverable_claim, repayment_of, replace_item, small_outline, sofa,
-  television,
+  bicycle, laptop, paid_claim, recoverable_claim, repayment_of, replace_item, set_by_hand,
+  small_outline, sofa, television,
 }
 
 test "a statement reads as a letter" {
@@ -136,4 +136,68 @@ test "a statement lists its payments, and opens with what's due or overpaid" {
   first = file.ledger.statements[0].as_text()
   expect first.contains("\n$2,000.00 has been paid so far, and $2,300.00 is due now.\n")
   expect first.contains("check 1041\n  Paid so far: $2,000.00\n  Due now: $2,300.00\n")
+}
+
+test "a statement says which payment was set by hand, and why" {
+  var file = recoverable_claim()
+  set_by_hand(edit file, sofa, 3500, reason: "Agreed by phone on January 6")
+  expect text_of(file) == """
+    Statement of settlement
+    Policy
+
+    You claimed $6,500.00 for 2 items. The policy pays $5,000.00, and the difference of $1,500.00 is explained below.
+
+    $500.00 is still recoverable. {recovery_terms}
+
+    Your policy applies depreciation first, then deductibles, and then limits. {sharing_note}
+
+    {set_payment_terms}
+
+    The whole claim
+      Claimed: $6,500.00
+      Adjustment: −$500.00
+        Payment was set by hand for 1 item.
+      Depreciation: −$500.00
+        Taken from 1 item, for age and wear.
+      Claim deductible: −$500.00
+        $500.00 is taken once, from the $2,000.00 that reached it.
+      To be paid: $5,000.00
+
+    == Policy ==
+
+    Sofa
+      Claimed: $4,000.00
+      Adjustment: −$500.00
+        Its payment was set by hand at $3,500.00. Reason: Agreed by phone on January 6
+      To be paid: $3,500.00
+
+    Television
+      Claimed: $2,500.00
+      Depreciation: −$500.00
+        20% of $2,500.00, for 2 years at 10% a year.
+      Claim deductible: −$500.00
+        $500.00 is taken once, from the $2,000.00 that reached it.
+      To be paid: $1,500.00
+        Its depreciation is recoverable, within the limits, once it's replaced.
+
+    """
+}
+
+test "an item that's approved in full still says so, replaced or not" {
+  var file = recoverable_claim()
+  set_by_hand(edit file, sofa, 4000, reason: "Approved in full")
+  figures = "Sofa\n  Claimed: $4,000.00\n  To be paid: $4,000.00\n    "
+  words = "Its payment was set by hand at $4,000.00. Reason: Approved in full\n"
+  expect text_of(file).contains("{figures}{words}")
+  expect text_of(file).contains("  Adjustment: $0.00\n    Payment was set by hand for 1 item.\n")
+  replace_item(edit file, sofa, 3600)
+  expect text_of(file)
+    .contains("{figures}Replaced for $3,600.00, which lifted $0.00 of depreciation. {words}")
+}
+
+test "a reason with no amount, or a set payment that isn't filed, changes no word" {
+  var file = ClaimFile(small_outline())
+  set_by_hand(edit file, laptop, none, reason: "Agreed")
+  set_by_hand(edit file, bicycle, 250, reason: "Agreed")
+  expect text_of(file) == text_of(ClaimFile(small_outline()))
 }

@@ -41,3 +41,10 @@ pub fn enter(tab: BrowserTab, field: Str, text: Str) {
   tab.type(field, text)
   tab.press("enter")
 }
+
+// Reads what the page has just said, and dismisses it.
+pub fn take_message(tab: BrowserTab) -> Text {
+  message = tab.texts(css(".toast")).join("\n")
+  if not message.is_empty() { tab.click(css(".toast button")) }
+  message
+}

@@ -1,7 +1,8 @@
+import unicode
 import ../rules/entries { Loss, Recovery, Terms }
-import ../rules/money { Amount }
+import ../rules/money { Amount, dollars }
 import ../rules/notation { amounts, percentages, ages }
-import ./number_field { NumberField }
+import ./number_field { Bound, NumberField }
 
 pub view LevelFields(terms: Terms, is_policy: Bool, on.revise: Terms) {
   live deductible: Amount? = if terms.deductible > 0 { terms.deductible } else { none }
@@ -62,6 +63,7 @@ pub view ItemFields(loss: Loss, on.revise: Loss) {
       notation={amounts}
       is_required
       number={loss.claimed}
+      least={loss.set_payment.map(least_claimed)}
       on.enter={if value is some(claimed) { on.revise(Loss { ..loss, claimed }) }}
     />
     <NumberField
@@ -87,6 +89,38 @@ pub view ItemFields(loss: Loss, on.revise: Loss) {
     number={loss.replaced_for}
     on.enter={on.revise(Loss { ..loss, replaced_for: value })}
   />
+  <NumberField
+    class="whole-row"
+    title="Set payment ($)"
+    notation={amounts}
+    placeholder="Settled as usual"
+    number={loss.set_payment}
+    most={most_set_payment(loss.claimed)}
+    on.enter={on.revise(Loss { ..loss, set_payment: value })}
+  />
+  <label class="whole-row">
+    "Reason"
+    <input
+      placeholder="Why its payment is set"
+      value={loss.reason else ""}
+      on.change={on.revise(Loss { ..loss, reason: unless_blank(value) })}
+    />
+  </label>
+}
+
+fn least_claimed(set_payment: Amount) -> Bound<Amount> {
+  sum = dollars(set_payment.units)
+  Bound { number: set_payment, refusal: "That's less than the set payment of {sum}." }
+}
+
+fn most_set_payment(claimed: Amount) -> Bound<Amount> {
+  sum = dollars(claimed.units)
+  Bound { number: claimed, refusal: "That's more than the {sum} that's claimed." }
+}
+
+fn unless_blank(typed: Str) -> Text? {
+  words = unicode.trim(typed)
+  if words.is_empty() { none } else { words }
 }
 
 pub view PaymentFields(amount: Amount, on.revise: Amount) {

@@ -1,5 +1,7 @@
 import test_tabs { BrowserTab, css, open_blank_tab }
-import ../helpers { enter, open_claim, open_small_claim, row, saved_claim, to_be_paid }
+import ../helpers {
+  enter, open_claim, open_small_claim, row, saved_claim, take_message, to_be_paid,
+}
 import ../rules/claim_file { ClaimFile }
 import ../rules/entries { Id, policy_id }
 import ../rules/fixtures { brooch, laptop, watches }
@@ -64,13 +66,6 @@ const amount_advice = "Enter an amount such as 1,250.50, up to 999,999,999.99."
 const percent_advice = "Enter a percentage from 0 to 100 with up to two decimals, such as 12.5."
 const age_advice = "Enter whole years, from 0 to 999."
 
-// Reads what the page has just said, and dismisses it.
-fn take_message(tab: BrowserTab) -> Text {
-  message = tab.texts(css(".toast")).join("\n")
-  if not message.is_empty() { tab.click(css(".toast button")) }
-  message
-}
-
 test "an amount may have its dollar sign, and what's refused changes nothing and says why" {
   set_time_limit(120s)
   tab = open_with_item("$3,000", age: "1")
@@ -101,7 +96,7 @@ fn fields_of(entry: Id) -> List<(Text, Takes)> {
   if entry == laptop {
     return [
       ("Claimed ($)", :amount), ("Age (years)", :age), ("Depreciation (%)", :percent),
-      ("Replaced for ($)", :amount),
+      ("Replaced for ($)", :amount), ("Set payment ($)", :amount),
     ]
   }
 
@@ -126,7 +121,8 @@ test "every number in the details panel is read as it's written, or says what it
   entry = each(policy_id, watches, laptop, brooch)
   tab = open_small_claim()
   tab.click(row(entry))
-  expect tab.count(css(".inspector input:not(#entry-name)")) == fields_of(entry).size
+  inputs = tab.count(css(".inspector input:not(#entry-name)"))
+  expect inputs - tab.count("Reason") == fields_of(entry).size
   for (field, takes) in fields_of(entry) {
     enter(tab, field, takes.written)
     expect take_message(tab) == ""

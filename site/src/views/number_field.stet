@@ -7,15 +7,20 @@ import ../rules/notation { DecimalMark, Notation }
 
 var decimal_mark = mark_of_browser()
 
-// Gives a number when it's entered, or none for a blank. Other text is refused, and stays to be
-// mended until the field is left.
-pub view NumberField<T: Shown + Copy + Equal + Owned>(
+// How far another field lets a number go, and what to tell someone who goes past that.
+pub data Bound<T> { number: T, refusal: Text }
+
+// Gives a number when it's entered, or none for a blank. Other text is refused, as is a number
+// that's out of bounds, and stays to be mended until the field is left.
+pub view NumberField<T: Shown + Copy + Equal + Ordered + Owned>(
   title: Str,
   notation: Notation<T>,
   number: T?,
   on.enter: T?,
   placeholder: Str? = none,
   is_required: Bool = false,
+  least: Bound<T>? = none,
+  most: Bound<T>? = none,
   ...label,
 ) {
   var refused: Text? = none
@@ -25,6 +30,9 @@ pub view NumberField<T: Shown + Copy + Equal + Owned>(
     if is_refused(text, notation) or (is_required and entered is none) {
       @refused = text
       advise(title, notation)
+    } else if entered is some(it) and refusal_of(it, least, most) is some(refusal) {
+      @refused = text
+      tell(title, refusal)
     } else {
       @refused = none
       on.enter(entered)
@@ -71,10 +79,16 @@ pub fn is_refused<T: Owned>(text: Str, notation: Notation<T>) -> Bool {
   number_in(text, notation) is none and not unicode.trim(text).is_empty()
 }
 
-// A toast outlasts its field, which may be gone by the click that left it.
-fn advise<T>(title: Str, notation: Notation<T>) {
-  toasts.show("{title}: {notation.advice_for(@decimal_mark)}", kind: :error, duration: 10s)
+fn refusal_of<T: Ordered>(number: T, least: Bound<T>?, most: Bound<T>?) -> Text? {
+  if least is some(bound) and number < bound.number { return bound.refusal }
+  if most is some(bound) and number > bound.number { return bound.refusal }
+  none
 }
+
+fn advise<T>(title: Str, notation: Notation<T>) { tell(title, notation.advice_for(@decimal_mark)) }
+
+// A toast outlasts its field, which may be gone by the click that left it.
+fn tell(title: Str, words: Str) { toasts.show("{title}: {words}", kind: :error, duration: 10s) }
 
 fn mark_of_browser() -> DecimalMark {
   // Some systems give a language that isn't a valid tag.

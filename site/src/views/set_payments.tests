@@ -1,0 +1,131 @@
+// Payments that are set by hand, as they're entered and shown on the page.
+import test_tabs { BrowserTab, css }
+import ../helpers {
+  enter, open_claim, payments, row, saved_claim, standing, summary, take_message, to_be_paid,
+}
+import ../rules/claim_file { ClaimFile }
+import ../rules/entries { Id }
+import ../rules/fixtures { payment_of, recoverable_claim, sofa, television }
+import ../rules/order { Order }
+
+with test_tabs
+
+fn open_at(item: Id, file: ClaimFile = recoverable_claim()) -> BrowserTab {
+  tab = open_claim(file)
+  tab.click(row(item))
+  tab
+}
+
+// The selected entry's account, in the details panel.
+fn account(tab: BrowserTab) -> Text { tab.texts(css(".inspector :is(dt, dd)")).join(" | ") }
+
+fn letter(tab: BrowserTab) -> Text {
+  tab.click("Statement")
+  tab.click("Copy as text")
+  tab.click("Outline")
+  tab.copied() else panic("nothing was copied")
+}
+
+test "an agreed payment outlasts a reload and a file, until its amount is cleared" {
+  set_time_limit(120s)
+  tab = open_at(sofa)
+  usual = letter(tab)
+  enter(tab, "Set payment ($)", "$3,500")
+  enter(tab, "Reason", " Agreed by phone on January 6 ")
+  expect account(tab)
+    == "Claimed | $4,000.00 | Adjustment | −$500.00 | Its payment was set by hand at $3,500.00. Reason: Agreed by phone on January 6 | To be paid | $3,500.00"
+  expect payments(tab) == "$5,000.00 $3,500.00 $1,500.00"
+  expect standing(tab) == "Still recoverable $500.00"
+  agreed = letter(tab)
+
+  tab.reload()
+  expect letter(tab) == agreed
+  tab.click("Save to a file")
+  tab.click(row(sofa))
+  enter(tab, "Set payment ($)", "")
+  expect to_be_paid(tab) == "$4,300.00" and letter(tab) == usual
+  expect tab.value("Reason") == "Agreed by phone on January 6"
+
+  tab.add_file("claim.json", "application/json", tab.downloads()[0].text().bytes)
+  tab.type(css("input[type=file]"), "claim.json")
+  tab.click("Replace")
+  expect letter(tab) == agreed
+}
+
+test "Undo and Redo cover both fields of an item that's denied" {
+  set_time_limit(120s)
+  tab = open_at(television)
+  enter(tab, "Reason", "Belongs to a lodger")
+  enter(tab, "Set payment ($)", "0")
+  denied = saved_claim(tab)
+  expect account(tab)
+    == "Claimed | $2,500.00 | Adjustment | −$2,500.00 | Its payment was set by hand at $0.00. Reason: Belongs to a lodger | To be paid | $0.00"
+  expect payments(tab) == "$2,300.00 $2,300.00 $0.00"
+  expect standing(tab) == "Still recoverable $1,200.00"
+  expect tab.texts(css(".words:has(.awaited) b")) == ["Sofa"]
+
+  tab.click("Undo")
+  expect tab.value("Set payment ($)") == "" and tab.value("Reason") == "Belongs to a lodger"
+  tab.click("Undo")
+  expect tab.value("Reason") == "" and saved_claim(tab) == recoverable_claim()
+  for _ in 0..2 { tab.click("Redo") }
+  expect saved_claim(tab) == denied
+  enter(tab, "Reason", "  ")
+  expect account(tab).contains("set by hand at $0.00. | To be paid")
+}
+
+test "a set payment may be all that's claimed, and no more" {
+  set_time_limit(120s)
+  tab = open_at(sofa)
+  enter(tab, "Set payment ($)", "4,000")
+  enter(tab, "Reason", "Approved in full")
+  expect account(tab)
+    == "Claimed | $4,000.00 | To be paid | $4,000.00 | Its payment was set by hand at $4,000.00. Reason: Approved in full"
+  expect to_be_paid(tab) == "$5,500.00"
+
+  before = saved_claim(tab)
+  for (field, wrong, reason) in [
+    ("Set payment ($)", "4,000.01", "That's more than the $4,000.00 that's claimed."),
+    ("Claimed ($)", "3,999.99", "That's less than the set payment of $4,000.00."),
+  ] {
+    enter(tab, field, wrong)
+    expect tab.value(field) == wrong and tab.attribute(field, "aria-invalid") == "true"
+    expect take_message(tab).contains("{field}: {reason}")
+    expect tab.value(field) == "4000.00" and saved_claim(tab) == before
+  }
+
+  amounts = summary(tab)
+  enter(tab, "Replaced for ($)", "$3,600")
+  expect summary(tab) == amounts and payments(tab) == "$5,500.00 $4,000.00 $1,500.00"
+
+  // The claimed amount may come down as far as the set payment.
+  enter(tab, "Set payment ($)", "3000")
+  enter(tab, "Claimed ($)", "3000")
+  expect take_message(tab) == "" and account(tab).starts_with("Claimed | $3,000.00 | To be paid")
+}
+
+test "a set payment with no reason says that it was set, in another order of stages" {
+  order = Order { first: :deductibles, second: :limits, third: :depreciation }
+  tab = open_at(sofa, ClaimFile { ..recoverable_claim(), order })
+  enter(tab, "Set payment ($)", "3500")
+  expect payments(tab) == "$5,100.00 $3,500.00 $1,600.00"
+  expect tab.texts(css(".reason")) == ["Its payment was set by hand at $3,500.00."]
+}
+
+test "a set payment changes what's due, and no statement that a payment keeps" {
+  set_time_limit(120s)
+  var file = recoverable_claim()
+  file.record(payment_of(4300))
+  tab = open_at(sofa, file)
+  enter(tab, "Set payment ($)", "3500")
+  expect standing(tab).ends_with("Due now $700.00") and saved_claim(tab).ledger == file.ledger
+  enter(tab, "Set payment ($)", "2000")
+  expect to_be_paid(tab) == "$3,500.00" and standing(tab).ends_with("Overpaid $800.00")
+  expect saved_claim(tab).ledger == file.ledger
+  tab.click("Undo")
+  expect standing(tab).ends_with("Due now $700.00")
+  tab.click("Statement")
+  tab.click("Open the statement of Payment 1")
+  tab.click(css("dialog button", text: "Copy as text"))
+  expect tab.copied() == file.ledger.statements[0].as_text()
+}

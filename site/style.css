@@ -9,6 +9,7 @@
   --paper: light-dark(#f6f3ec, #151412);
   --sheet: light-dark(#fffefb, #1f1d1a);
   --paid: light-dark(#0f7564, #56c7b0);
+  --adjustment: light-dark(#1f66b3, #7db7f5);
   --depreciation: light-dark(#9c6408, #e5b04f);
   --deductibles: light-dark(#6552c0, #ab9df5);
   --limits: light-dark(#bf3f2c, #f58c78);
@@ -16,6 +17,7 @@
 }
 
 .tone-paid { --tone-color: var(--paid); }
+.tone-adjustment { --tone-color: var(--adjustment); }
 .tone-depreciation { --tone-color: var(--depreciation); }
 .tone-deductibles { --tone-color: var(--deductibles); }
 .tone-limits { --tone-color: var(--limits); }

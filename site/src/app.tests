@@ -3,7 +3,7 @@ import test_tabs { BrowserTab, css, open_blank_tab, open_tab, role }
 import ./helpers { enter, names, open_small_claim, row, open_claim, saved_claim, standing, summary }
 import ./rules/entries { Loss, policy_id }
 import ./rules/fixtures {
-  omega, paid_claim, payment_of, recoverable_claim, seiko, sofa, unusual_file,
+  omega, paid_claim, payment_of, recoverable_claim, seiko, set_by_hand, sofa, unusual_file,
 }
 import ./sample
 
@@ -39,6 +39,21 @@ test "large sums, a long note and a payment's statement fit a phone" {
   tab.click("Open the statement of Payment 1")
   expect tab.bounding_box(css("dialog")).width <= 360.0
     and not tab.overflows_horizontally(css("dialog"))
+}
+
+test "adjustments and a long reason fit a phone" {
+  set_time_limit(120s)
+  var file = sample.burglary()
+  for item in file.outline.items() {
+    set_by_hand(edit file, item.id, 100, reason: "0123456789".repeat(20))
+  }
+
+  tab = open_claim(file)
+  tab.resize(360, 740)
+  for screen in Screen.all {
+    tab.click(role(:tab, screen.title))
+    expect not tab.overflows_horizontally(css("html"))
+  }
 }
 
 test "once there's a payment, every screen has its sums and says what the policy pays" {

@@ -39,6 +39,7 @@ pub live totals = Totals.of(@sheet.lines)
 pub live balance = @file.balance(@sheet)
 pub live paid_title = payments.paid_title(@file.ledger.payments)
 pub live still_recoverable = @file.still_recoverable(@totals.paid)
+pub live has_set_payments = @outline.has_set_payments()
 pub live can_undo = @history.can_undo()
 pub live can_redo = @history.can_redo()
 

@@ -15,6 +15,7 @@ pub data Row {
   level: Text,
   claimed: Dollars,
   unfiled: Dollars,
+  adjustments: Dollars,
   depreciation: Dollars,
   deductibles: Dollars,
   limits: Dollars,
@@ -33,6 +34,7 @@ pub fn Row.of(outline: Outline, line: Line) -> Row {
     level: place_name(outline, line.item.above),
     claimed: Dollars.units(totals.claimed),
     unfiled: Dollars.units(totals.unfiled),
+    adjustments: Dollars.units(totals.adjustments),
     depreciation: Dollars.units(totals.depreciation),
     deductibles: Dollars.units(totals.deductibles),
     limits: Dollars.units(totals.limits),
@@ -42,25 +44,20 @@ pub fn Row.of(outline: Outline, line: Line) -> Row {
   }
 }
 
-pub fn as_csv(rows: [Row], paid_title: Str) -> Text {
+pub fn as_csv(rows: [Row], paid_title: Str, has_set_payments: Bool) -> Text {
   var sheet = csv.Writer.for_people(',', [:words, :words])
-  var headings: List<Text> = [
-    "Item",
-    "Filed under",
-    "Claimed",
-    "Not yet filed",
-    "Depreciation",
-    "Deductibles",
-    "Limits",
-    paid_title,
-  ]
+  var headings: List<Text> = ["Item", "Filed under", "Claimed", "Not yet filed"]
+  if has_set_payments { headings.push("Adjustments") }
+  headings.extend(["Depreciation", "Deductibles", "Limits", paid_title])
   has_replacements = rows.any(row => not row.replacement.is_empty())
   if has_replacements { headings.extend(["Replacement", "Replaced for"]) }
   sheet.write_row(headings)
   for row in rows {
     sheet.write_cell(row.item)
     sheet.write_cell(row.level)
-    amounts = [row.claimed, row.unfiled, row.depreciation, row.deductibles, row.limits, row.paid]
+    var amounts: List<Dollars> = [row.claimed, row.unfiled]
+    if has_set_payments { amounts.push(row.adjustments) }
+    amounts.extend([row.depreciation, row.deductibles, row.limits, row.paid])
     for amount in amounts { sheet.write_cell("{amount}") }
     if has_replacements {
       sheet.write_cell(row.replacement)

@@ -2,7 +2,7 @@ import ../desk
 import ../rules/money { Cents, dollars }
 import ../rules/totals { Totals, Usage }
 
-// What became of a claimed amount. The stage that came first took the piece at the far end.
+// What became of a claimed amount. The reduction that came first took the piece at the far end.
 pub view ShareBar(totals: Totals) {
   <span class="bar" aria-hidden="true">
     <span class="tone-paid" style.width="{percentage(totals.paid, totals.claimed)}%"></span>
@@ -12,6 +12,10 @@ pub view ShareBar(totals: Totals) {
         style.width="{percentage(totals.taken_by(stage), totals.claimed)}%"
       ></span>
     }
+    <span
+      class="tone-adjustment"
+      style.width="{percentage(totals.adjustments, totals.claimed)}%"
+    ></span>
   </span>
 }
 

@@ -82,7 +82,6 @@ pub view ItemFields(loss: Loss, on.revise: Loss) {
     />
   </div>
   <NumberField
-    class="whole-row"
     title="Replaced for ($)"
     notation={amounts}
     placeholder="Not replaced"
@@ -90,10 +89,9 @@ pub view ItemFields(loss: Loss, on.revise: Loss) {
     on.enter={on.revise(Loss { ..loss, replaced_for: value })}
   />
   <NumberField
-    class="whole-row"
     title="Set payment ($)"
     notation={amounts}
-    placeholder="Settled as usual"
+    placeholder="Not set"
     number={loss.set_payment}
     most={most_set_payment(loss.claimed)}
     on.enter={on.revise(Loss { ..loss, set_payment: value })}

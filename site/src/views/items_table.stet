@@ -4,21 +4,25 @@ import widgets/menus
 import ../desk
 import ../rules/entries { Id }
 import ../rules/money { Dollars, dollars, minus_dollars }
-import ../rules/order { Stage }
 import ../rules/reasons { place_name }
 import ../rules/schedule { Row }
+import ../rules/steps { Cause }
 
 // Every item in one table, to sort and search, and to file several at once.
 pub view ItemsTable() {
   live rows = desk.lines.map(line => Row.of(desk.outline, line))
+
+  // The names give up what room they can to the adjustments.
+  live name_width: data_table.Width = if desk.has_set_payments { 230 } else { 260 }
   live columns = [
-    column("item", "Item", width: 260, also_shows: ["level", "replacement"]),
+    column("item", "Item", width: @name_width, also_shows: ["level", "replacement"]),
     column("claimed", "Claimed"),
+    column("adjustments", "Adjustments"),
     column("depreciation", "Depreciation"),
     column("deductibles", "Deductibles"),
     column("limits", "Limits"),
     column("paid", desk.paid_title),
-  ]
+  ].filter(it => it.field != "adjustments" or desk.has_set_payments)
   live table =
     data_table.table(@rows, row => "{row.id}", @columns, is_paged: false, selectable: true)
 
@@ -33,16 +37,16 @@ pub view ItemsTable() {
     @table.clear_selection()
   }
 
+  fn download() {
+    sheet = schedule.as_csv(@rows, desk.paid_title, desk.has_set_payments)
+    Files.download(File([sheet], "items.csv"))
+  }
+
   <section class="panel items" aria-label="Items">
     <header class="row">
       <data_table.Search table={@table} label="Search the items"/>
       <LevelMenu is_disabled={@table.selected.is_empty()} on.choose={file_ticked(value)}/>
-      <button
-        class="ghost end"
-        on.click={Files.download(File([schedule.as_csv(@rows, desk.paid_title)], "items.csv"))}
-      >
-        "Download all as CSV"
-      </button>
+      <button class="ghost end" on.click={download()}>"Download all as CSV"</button>
     </header>
     <data_table.Table
       table={@table}
@@ -85,17 +89,18 @@ view Cell(row: Row, field: Str) {
       }
     }
     "claimed" => <span class="sum">{dollars(row.claimed.units)}</span>
-    "depreciation" => <Taken stage={:depreciation} amount={row.depreciation}/>
-    "deductibles" => <Taken stage={:deductibles} amount={row.deductibles}/>
-    "limits" => <Taken stage={:limits} amount={row.limits}/>
+    "adjustments" => <Taken cause={:adjustment} amount={row.adjustments}/>
+    "depreciation" => <Taken cause={:depreciation} amount={row.depreciation}/>
+    "deductibles" => <Taken cause={:deductibles} amount={row.deductibles}/>
+    "limits" => <Taken cause={:limits} amount={row.limits}/>
     else => <b class="sum">{dollars(row.paid.units)}</b>
   }
 }
 
-view Taken(stage: Stage, amount: Dollars) {
+view Taken(cause: Cause, amount: Dollars) {
   if amount == 0 {
     <span class="sum muted">"–"</span>
   } else {
-    <span class="sum taken tone-{stage.name}">{minus_dollars(amount.units)}</span>
+    <span class="sum taken tone-{cause.name}">{minus_dollars(amount.units)}</span>
   }
 }

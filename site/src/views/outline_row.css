@@ -7,6 +7,7 @@
 .level b, .level .paid { font-weight: 600; }
 
 .words .replacement { flex: none; color: var(--paid); }
+.words .set-by-hand { flex: none; color: var(--adjustment); }
 .words .awaited { color: var(--depreciation); }
 
 .earlier { align-items: center; gap: .4rem; color: var(--earlier); }
@@ -17,8 +18,10 @@
 .claimed { color: var(--muted-foreground); }
 
 @container (max-width: 45rem) {
-  .level .words, .words:has(.replacement) { display: grid; gap: 0; }
-  .level .words > *, .words:has(.replacement) > * { line-height: 1.15; }
+  .level .words, .words:has(.replacement, .set-by-hand) { display: grid; gap: 0; }
+  .level .words > *, .words:has(.replacement, .set-by-hand) > * { line-height: 1.15; }
+  .words:has(.set-by-hand + .replacement) { grid-template-columns: auto 1fr; column-gap: .4rem; }
+  .words:has(.set-by-hand + .replacement) b { grid-column: 1 / -1; }
   .words small { font-size: .7rem; }
   .earlier small { flex: none; }
 }

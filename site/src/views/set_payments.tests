@@ -1,11 +1,11 @@
 // Payments that are set by hand, as they're entered and shown on the page.
-import test_tabs { BrowserTab, css }
+import test_tabs { BrowserTab, css, role }
 import ../helpers {
   enter, open_claim, payments, row, saved_claim, standing, summary, take_message, to_be_paid,
 }
 import ../rules/claim_file { ClaimFile }
-import ../rules/entries { Id }
-import ../rules/fixtures { payment_of, recoverable_claim, sofa, television }
+import ../rules/entries { Id, Loss, policy_id }
+import ../rules/fixtures { payment_of, recoverable_claim, set_by_hand, sofa, television }
 import ../rules/order { Order }
 
 with test_tabs
@@ -128,4 +128,95 @@ test "a set payment changes what's due, and no statement that a payment keeps" {
   tab.click("Open the statement of Payment 1")
   tab.click(css("dialog button", text: "Copy as text"))
   expect tab.copied() == file.ledger.statements[0].as_text()
+}
+
+fn download(tab: BrowserTab) -> List<Text> {
+  tab.click("Download all as CSV")
+  sheet = (tab.downloads().last() else panic("nothing was downloaded")).text()
+  sheet.lines().map(line => copy line)
+}
+
+test "every view shows adjustments beside the other reductions" {
+  set_time_limit(120s)
+  var file = recoverable_claim()
+  set_by_hand(edit file, sofa, 3500)
+  tab = open_at(policy_id, file)
+  expect tab.texts(css(".words:has(.set-by-hand) > *")) == ["Sofa", "Set by hand"]
+  expect summary(tab) == "$6,500.00 $0.00 −$500.00 −$500.00 −$500.00 $0.00 $5,000.00 $500.00"
+  expect account(tab).contains("$6,500.00 | Adjustments | −$500.00 | Depreciation | −$500.00")
+
+  // The others differ from here on, so that no figure can pass for the adjustment.
+  tab.click(row(sofa))
+  enter(tab, "Set payment ($)", "3000")
+  expect tab.texts(css(".summary .tone-adjustment > *")) == ["Adjustments", "−$1,000.00"]
+  expect tab.attribute(css("[data-entry='{sofa}'] .tone-adjustment"), "style") == "width: 25%;"
+  tab.click("Flow")
+  expect tab.texts(css(".caption :is(b, span)")).join(" ")
+    == "To be paid $4,500.00 Claim deductible −$500.00 Depreciation −$500.00 Adjustment −$1,000.00 Claimed and filed $6,500.00"
+  expect tab.attribute(css(".tone-adjustment .cut"), "data-tip") == "Sofa: $3,000.00"
+
+  tab.click(role(:tab, "Items"))
+  expect tab.texts(css(".schedule .sum")).join(" ")
+    == "$4,000.00 −$1,000.00 – – – $3,000.00 $2,500.00 – −$500.00 −$500.00 – $1,500.00"
+  lines = download(tab)
+  expect lines[0].contains(",Claimed,Not yet filed,Adjustments,Depreciation,")
+  expect lines[1..] == [
+    "Sofa,Policy,4000.00,0.00,1000.00,0.00,0.00,0.00,3000.00,,",
+    "Television,Policy,2500.00,0.00,0.00,500.00,500.00,0.00,1500.00,Awaits replacement,",
+  ]
+
+  tab.click("Statement")
+  expect tab.texts(css(".overall .tone-adjustment .sum")) == ["−$1,000.00"]
+}
+
+// The views that say anything of an adjustment or a set payment, outside the details panel.
+fn views_with_adjustments(tab: BrowserTab) -> Text {
+  var found = List<Text>()
+  if tab.has_text(css(".summary"), "Adjustments") { found.push("summary") }
+  if tab.is_visible("Set by hand") { found.push("outline") }
+  tab.click("Flow")
+  if tab.has_text(css(".river"), "Adjustment") { found.push("flow") }
+  tab.click(role(:tab, "Items"))
+  if tab.has_text(css(".schedule"), "Adjustments") { found.push("table") }
+  if download(tab)[0].contains("Adjustments") { found.push("download") }
+  tab.click("Statement")
+  if tab.has_text(css(".letter"), "Adjustment") { found.push("statement") }
+  tab.click("Outline")
+  found.join(" ")
+}
+
+const all_views = "summary outline flow table download statement"
+
+test "a set payment shows nowhere until its item is filed" {
+  set_time_limit(120s)
+  var file = recoverable_claim()
+  _ = file.outline.add(none, "Lamp", :item(Loss { claimed: 300 }))
+  tab = open_claim(file)
+  tab.click(css(".slip"))
+  enter(tab, "Set payment ($)", "$250")
+  expect summary(tab) == "$6,800.00 −$300.00 −$1,700.00 −$500.00 $0.00 $4,300.00 $1,700.00"
+  expect views_with_adjustments(tab) == "" and account(tab).ends_with("To be paid | $0.00")
+
+  tab.type("Filed under", "Policy")
+  expect tab.texts(css(".inspector .tone-adjustment .sum")) == ["−$50.00"]
+  expect payments(tab) == "$4,550.00 $2,508.33 $1,791.67 $250.00"
+  expect views_with_adjustments(tab) == all_views
+}
+
+test "adjustments show even if they come to nothing" {
+  set_time_limit(120s)
+  var file = recoverable_claim()
+  set_by_hand(edit file, sofa, 4000)
+  expect views_with_adjustments(open_claim(file)) == all_views
+}
+
+test "a table that's sorted by adjustments keeps its rows when the last one is cleared" {
+  var file = recoverable_claim()
+  set_by_hand(edit file, sofa, 3500)
+  tab = open_at(sofa, file)
+  tab.click(role(:tab, "Items"))
+  tab.click(role(:button, "Adjustments"))
+  expect tab.texts(css(".row-link")) == ["Television", "Sofa"]
+  enter(tab, "Set payment ($)", "")
+  expect tab.texts(css(".row-link")) == ["Sofa", "Television"] and not tab.is_visible("Adjustments")
 }

@@ -11,7 +11,7 @@ pub view Summary() {
     desk.set_order(Order.from_stages(stages) else panic("a move never drops or repeats a row"))
   }
 
-  <section class="summary" aria-label="Summary">
+  <section class="summary" class.adjusted={desk.has_set_payments} aria-label="Summary">
     <div class="figure claimed">
       <span>"Claimed"</span>
       <strong>{dollars(desk.totals.claimed)}</strong>
@@ -20,6 +20,12 @@ pub view Summary() {
       <span>"Not yet filed"</span>
       <strong>{minus_dollars(desk.totals.unfiled)}</strong>
     </div>
+    if desk.has_set_payments {
+      <div class="figure tone-adjustment">
+        <span>"Adjustments"</span>
+        <strong>{minus_dollars(desk.totals.adjustments)}</strong>
+      </div>
+    }
     <div class="stages">
       <Sortable
         items={desk.file.order.stages()}

@@ -41,12 +41,12 @@ pub spec fn paid_within(lines: [Line], scope: Id) -> Int {
   lines.sum(line => line.payment_within(scope))
 }
 
-fn Line.payment_reaching(self, step: Step) -> Cents {
+spec fn Line.payment_reaching(self, step: Step) -> Cents {
   if step.reaches(@item) { @payment } else { 0 }
 }
 
 fn Line.payment_among(self, is_set: Bool, step: Step) -> Cents {
-  if @item.is_set_by_hand() == is_set { @payment_reaching(step) } else { 0 }
+  if step.reaches(@item) and @item.is_set_by_hand() == is_set { @payment } else { 0 }
 }
 
 spec fn total_reaching(lines: [Line], step: Step) -> Int {
@@ -167,8 +167,7 @@ pub fn Worksheet.apply(edit self, step: Step) {
     and total_reaching(@lines, step) == last.reaching - last.taken
   claim every i, line in old @lines { step.reaches(line.item) or @lines[i].payment == line.payment }
 
-  others = @lines.map(line => line.payment_among(false, step))
-  set_by_hand: Cents = @lines.sum(line => line.payment_among(true, step))
+  (others, set_by_hand) = amounts_reaching(@lines, step)
   reaching: Cents = others.sum() + set_by_hand
   pass = Pass { number: @passes.size, step, reaching, set_by_hand, taken: step.rule.due(reaching) }
   if pass.taken > 0 {
@@ -182,7 +181,21 @@ pub fn Worksheet.apply(edit self, step: Step) {
   @passes.push(pass)
 }
 
-// `others` has what each item without a set payment brings to the pass.
+// What each item without a set payment brings to a step, and what those with one bring in all. It
+// takes one walk for both, since a large claim has thousands of steps.
+fn amounts_reaching(lines: [Line], step: Step) -> (List<Cents>, Cents) {
+  claim result.0 == lines.map(line => line.payment_among(false, step))
+  claim result.1 == lines.sum(line => line.payment_among(true, step))
+
+  var others = List.filled(lines.size, Cents(0)), set_by_hand: Cents = 0
+  for at, line in lines {
+    if not step.reaches(line.item) { continue }
+    if line.item.is_set_by_hand() { set_by_hand += line.payment } else { others[at] = line.payment }
+  }
+
+  (others, set_by_hand)
+}
+
 fn shares_of(pass: Pass, lines: [Line], others: [Cents]) -> List<Int> {
   if pass.taken_from(true) == 0 { return share(pass.taken, others) }
   cuts = share(pass.taken_from(true), lines.map(line => line.payment_among(true, pass.step)))

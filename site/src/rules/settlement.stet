@@ -1,10 +1,11 @@
 import ./entries { Entry, Id }
+import ./money { Cents }
 import ./steps { Step }
 import ./order { Order }
-import ./outline { Outline }
+import ./outline { Outline, only_payments_are_in_items }
 import ./plan { applies_cap, applies_limit, deducts_once, holds_to, plan, room_left }
 import ./policy { calls_for, follows_policy }
-import ./worksheet { Line, Pass, Worksheet, deducted, paid_within }
+import ./worksheet { Line, Pass, Worksheet, deducted, is_shared_fairly, paid_within }
 
 part lemmas/settlement
 
@@ -31,6 +32,49 @@ spec fn takes_deductible_once(sheet: Worksheet, level: Entry) -> Bool {
   }
 }
 
+// A filed item with a set payment has one adjustment, down to that amount, and only a cap or a
+// limit takes any more. No other item has an adjustment.
+spec fn is_paid_as_set(line: Line) -> Bool {
+  set = set_amount(line.item) else return line.lost_in(:adjustment) == 0
+  line.lost_in(:adjustment) == line.item.claimed() - set
+    and line.payment + line.lost_in(:limits) == set
+    and line.reductions.all(
+      it => it.pass.step.rule.cause() == :limits
+        or (it.pass.step.rule is :adjustment(_) and it.amount == line.item.claimed() - set)
+    )
+}
+
+spec fn set_amount(item: Entry) -> Int? {
+  :item(loss) = item.kind else return none
+  if item.is_filed() { loss.set_payment?.units } else { none }
+}
+
+spec fn set_within(lines: [Line], scope: Id) -> Int {
+  lines.sum(line => if line.item.is_within(scope) { set_amount(line.item) else 0 } else { 0 })
+}
+
+// Nobody gets more than was agreed. Nor do they get less, unless a cap or a limit above the item
+// has no room for the set payments under it, even with every other item paid nothing.
+spec fn honors_set_payment(sheet: Worksheet, line: Line) -> Bool {
+  set = set_amount(line.item) else return true
+  line.payment <= set
+    and (line.payment == set or any pass in sheet.passes {
+      line.item.is_within(pass.step.scope)
+        and pass.step.rule.room() is some(room)
+        and set_within(sheet.lines, pass.step.scope) > room
+    })
+}
+
+// A pass makes no adjustment, spares no item, and shares among them all alike.
+spec fn is_as_usual(pass: Pass, lines: [Line]) -> Bool {
+  pass.step.rule is not :adjustment(_)
+    and (pass.brought_by(false), pass.taken_from(false)) == (pass.reaching, pass.taken)
+    and every line in lines {
+      not line.item.is_set_by_hand()
+        and pass.step.reaches(line.item) == line.item.is_within(pass.step.scope)
+    }
+}
+
 // Works out what each item is paid, and why.
 pub fn settle(outline: Outline, order: Order) -> Worksheet {
   // Every item has one line.
@@ -52,6 +96,12 @@ pub fn settle(outline: Outline, order: Order) -> Worksheet {
   }
 
   claim every line in result.lines { line.item.is_filed() or line.payment == 0 }
+
+  // A set payment is paid as far as the caps and limits allow, and without one nothing differs.
+  claim every line in result.lines { is_paid_as_set(line) and honors_set_payment(result, line) }
+  claim if outline.entries.all(entry => set_amount(entry) is none) {
+    every pass in result.passes { is_as_usual(pass, result.lines) }
+  }
 
   steps = plan(outline, order)
   var sheet = Worksheet(outline.items())
@@ -77,6 +127,17 @@ pub fn settle(outline: Outline, order: Order) -> Worksheet {
   prove every line in sheet.lines { line.item.is_filed() or line.payment == 0 } by {
     prove calls_for(outline, Step { scope: line.item.id, rule: :unfiled })
     unfiled_is_unpaid(sheet, steps, line)
+  }
+
+  prove every line in sheet.lines { is_paid_as_set(line) and honors_set_payment(sheet, line) } by {
+    set_payment_is_paid(sheet, outline, order, line)
+    set_payment_is_honored(sheet, outline, order, line)
+  }
+
+  proof if outline.entries.all(entry => set_amount(entry) is none) {
+    prove every pass in sheet.passes { is_as_usual(pass, sheet.lines) } by {
+      nothing_set_is_usual(sheet, outline, order, pass)
+    }
   }
 
   sheet

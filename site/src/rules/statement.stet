@@ -1,7 +1,7 @@
 // Drafts the statement that explains every difference between what was claimed and what's paid.
 import json { Json }
 import ./claim_file { ClaimFile, Heading }
-import ./entries { Id }
+import ./entries { Entry, Id }
 import ./gates { Gate, gates_of, narrowing_in }
 import ./money { Cents, dollars, minus_dollars }
 import ./order { Order, Stage }
@@ -103,6 +103,25 @@ spec fn Account.sums_up(self, lines: [Line]) -> Bool {
     }
 }
 
+// If a filed item's payment was set by hand, its account says so, with any reason.
+spec fn Account.discloses(self, item: Entry) -> Bool {
+  :item(loss) = item.kind else return true
+  if loss.set_payment is none or not item.is_filed() { return true }
+  (@note is some(note) and tells_of_set_payment(note, loss.reason))
+    or @differences.any(it => tells_of_set_payment(it.reason, loss.reason))
+}
+
+spec fn tells_of_set_payment(words: Str, reason: Text?) -> Bool {
+  words.contains("Its payment was set by hand")
+    and if reason is some(given) { words.ends_with(given) }
+}
+
+spec fn is_disclosed_in(items: [Account], line: Line) -> Bool {
+  any account in items {
+    account.figures() == figures_of(line) and account.discloses(line.item)
+  }
+}
+
 // With `added`, it's the statement as it will read once that payment is recorded.
 pub fn draft(file: ClaimFile, sheet: Worksheet, added: Payment? = none) -> Statement {
   // The page has to prove that the sheet is this file's, settled in this file's order.
@@ -113,6 +132,10 @@ pub fn draft(file: ClaimFile, sheet: Worksheet, added: Payment? = none) -> State
 
   // Each item is listed once, with its own payment and reductions.
   claim is_permutation(listed(result.sections), sheet.lines.map(figures_of))
+  claim every line in sheet.lines {
+    any section in result.sections { is_disclosed_in(section.items, line) }
+  }
+
   claim result.overall.sums_up(sheet.lines)
   claim result.payments == file.ledger.payments + (if added is some(it) { [it] } else { [] })
 
@@ -146,7 +169,7 @@ pub fn item_account(outline: Outline, passes: [Pass], line: Line) -> Account {
   // The payment and the reductions that are explained add up to the claimed amount.
   claim result.claimed == line.item.claimed() and result.paid == line.payment
   claim result.paid + result.differences.sum(it => it.amount) == result.claimed
-  claim result.figures() == figures_of(line)
+  claim result.figures() == figures_of(line) and result.discloses(line.item)
 
   var differences = List<Difference>()
   for reduction in line.reductions {
@@ -205,12 +228,19 @@ fn overall_account(outline: Outline, sheet: Worksheet) -> Account {
 
 fn sections(outline: Outline, passes: [Pass], lines: [Line]) -> List<Section> {
   claim is_permutation(listed(result), lines.map(figures_of))
+  claim every line in lines {
+    any section in result { is_disclosed_in(section.items, line) }
+  }
 
   var groups = Map<List<Id>, List<Account>>()
   for at, line in lines {
     invariant every figures: Figures {
       groups.values().sum(items => times_listed(items, figures))
         == lines[..at].count(done => figures_of(done) == figures)
+    }
+
+    invariant every done in lines[..at] {
+      groups.get(done.item.above) is some(items) and is_disclosed_in(items, done)
     }
 
     groups.get_or_insert(line.item.above, []).push(item_account(outline, passes, line))

@@ -97,6 +97,11 @@ pub fn Rule.stage(self) -> Stage? { @cause().stage }
 
 // A payment that's set by hand has no depreciation, and bears no share of any deductible.
 pub fn Step.reaches(self, item: Entry) -> Bool {
+  // No other item is spared.
+  claim if item.kind is :item(loss) and loss.set_payment is none {
+    result == item.is_within(@scope)
+  }
+
   item.is_within(@scope)
     and not (@rule is :depreciation(_, _, _) | :deductible(_) and item.is_set_by_hand())
 }

@@ -10,6 +10,7 @@ part lemmas/worksheet
 // A step that has been applied, with the total that reached it and the total that it held back.
 // `number` counts the passes before it, and `set_by_hand` is the set payments' part of `reaching`.
 pub data Pass { number: Size, step: Step, reaching: Cents, set_by_hand: Cents, taken: Cents }
+  where set_by_hand <= reaching and taken <= reaching
 
 // What the items with a set payment brought to a pass, or else what the others did.
 pub fn Pass.brought_by(self, is_set: Bool) -> Int {
@@ -106,7 +107,8 @@ pub spec fn is_shared_fairly(pass: Pass, lines: [Line]) -> Bool {
 pub spec fn Line.loses_only_to(self, passes: [Pass]) -> Bool {
   every it in @reductions {
     passes.get(it.pass.number) == it.pass
-      and 0 < it.amount <= it.pass.taken
+      and it.pass.step.reaches(@item)
+      and 0 < it.amount <= it.pass.taken_from(@item.is_set_by_hand())
       and it.amount == @share_of(it.pass)
       and it.before == @brought_to(it.pass)
   }
@@ -197,8 +199,16 @@ fn amounts_reaching(lines: [Line], step: Step) -> (List<Cents>, Cents) {
 }
 
 fn shares_of(pass: Pass, lines: [Line], others: [Cents]) -> List<Int> {
+  proved require is_measured_on(pass, lines) and 0 < pass.taken <= pass.reaching
+  proved require others == lines.map(line => line.payment_among(false, pass.step))
+  claim are_fair_shares(result, pass, lines)
+
+  prove others.sum() == pass.brought_by(false)
   if pass.taken_from(true) == 0 { return share(pass.taken, others) }
-  cuts = share(pass.taken_from(true), lines.map(line => line.payment_among(true, pass.step)))
+
+  set = lines.map(line => line.payment_among(true, pass.step))
+  prove set.sum() == pass.brought_by(true)
+  cuts = share(pass.taken_from(true), set)
   List.filled_by(lines.size, at => others[at] + cuts[at])
 }
 

@@ -32,7 +32,11 @@ pub view LevelBreakdown(level: Entry) {
   <dl class="breakdown">
     <Figure title="Claimed and filed here" amount={dollars(@totals.claimed)}/>
     if desk.has_set_payments {
-      <Figure class="tone-adjustment" title="Adjustments" amount={minus_dollars(@totals.adjustments)}/>
+      <Figure
+        class="tone-adjustment"
+        title="Adjustments"
+        amount={minus_dollars(@totals.adjustments)}
+      />
     }
     for stage in desk.file.order.stages() {
       <Figure

@@ -45,3 +45,178 @@ proof fn unfiled_is_unpaid(sheet: Worksheet, steps: [Step], line: Line) {
     prove line.brought_to(pass) - line.share_of(pass) == 0
   }
 }
+
+spec fn is_settled(sheet: Worksheet, outline: Outline, order: Order) -> Bool {
+  follows_policy(sheet.passes.map(pass => pass.step), outline, order)
+    and sheet.lines.map(line => line.item)
+      == outline.entries.filter(entry => entry.kind is :item(_))
+}
+
+spec fn opening_step(item: Entry) -> Step? {
+  if not item.is_filed() { return Step { scope: item.id, rule: :unfiled } }
+  Step { scope: item.id, rule: :adjustment(try item.set_payment()) }
+}
+
+// Before any stage, an item is only reached by a step of its own.
+proof fn opening_step_is_its_own(outline: Outline, step: Step, item: Entry) {
+  require calls_for(outline, step) and step.rule.stage() is none
+  require outline.entries.has(item) and item.kind is :item(_) and item.is_within(step.scope)
+  claim opening_step(item) == step
+
+  if outline.get(step.scope) is some(owner) { only_payments_are_in_items(outline, owner, item) }
+}
+
+spec fn is_adjusted_first(line: Line, pass: Pass) -> Bool {
+  every it in line.reductions {
+    it.pass == pass or (it.pass.step.rule.cause() == :limits and it.pass.number > pass.number)
+  }
+}
+
+// An item with a set payment loses its adjustment first, and then only to caps and limits.
+proof fn adjustment_comes_first(
+  sheet: Worksheet,
+  outline: Outline,
+  order: Order,
+  line: Line,
+  pass: Pass,
+) {
+  require is_settled(sheet, outline, order) and sheet.lines.has(line) and sheet.passes.has(pass)
+  require line.item.is_set_by_hand() and opening_step(line.item) == pass.step
+  claim is_adjusted_first(line, pass)
+
+  steps = sheet.passes.map(it => it.step)
+  prove outline.entries.has(line.item) and line.item.kind is :item(_)
+  prove every it in line.reductions {
+    it.pass == pass or (it.pass.step.rule.cause() == :limits and it.pass.number > pass.number)
+  } by {
+    prove steps[it.pass.number] == it.pass.step and steps[pass.number] == pass.step
+    prove calls_for(outline, it.pass.step)
+    if it.pass.step.rule.stage() is none {
+      opening_step_is_its_own(outline, it.pass.step, line.item)
+    }
+
+    opening_steps_come_first(steps, outline, order, pass.number, it.pass.number)
+  }
+}
+
+proof fn opening_steps_come_first(
+  steps: [Step],
+  outline: Outline,
+  order: Order,
+  at: Int,
+  other: Int,
+) {
+  require follows_policy(steps, outline, order) and 0 <= at < steps.size and 0 <= other < steps.size
+  require steps[at].rule.stage() is none
+  claim if steps[other] == steps[at] { other == at }
+  claim if steps[other].rule.stage() is not none { other > at }
+}
+
+proof fn item_is_alone_in_its_scope(outline: Outline, lines: [Line], line: Line) {
+  require lines.map(it => it.item) == outline.entries.filter(entry => entry.kind is :item(_))
+  require lines.has(line)
+  claim lines.all_distinct(it => it.item.id) by {
+    prove outline.entries.all_distinct(entry => entry.id)
+  }
+
+  claim every other in lines { other == line or not other.item.is_within(line.item.id) } by {
+    prove outline.entries.has(line.item) and outline.entries.has(other.item)
+    only_payments_are_in_items(outline, line.item, other.item)
+  }
+}
+
+proof fn adjusting_leaves_set_amount(line: Line, pass: Pass, passes: [Pass], set: Cents) {
+  require line.loses_only_to(passes) and is_adjusted_first(line, pass)
+  require pass.step.rule == :adjustment(set) and line.share_of(pass) == line.item.claimed() - set
+  require set_amount(line.item) == set
+  claim is_paid_as_set(line)
+  claim every later: Pass {
+    if later.number > pass.number { line.brought_to(later) <= set }
+  }
+}
+
+proof fn only_line_bears_all(lines: [Line], pass: Pass, line: Line) {
+  require is_shared_fairly(pass, lines) and lines.has(line) and lines.all_distinct(it => it.item.id)
+  require every other in lines { other == line or not other.item.is_within(pass.step.scope) }
+  require is_adjusted_first(line, pass) and pass.step.reaches(line.item)
+  claim pass.reaching == line.item.claimed() and pass.taken == line.share_of(pass)
+
+  prove line.brought_to(pass) == line.item.claimed()
+}
+
+proof fn set_payment_is_paid(sheet: Worksheet, outline: Outline, order: Order, line: Line) {
+  require is_settled(sheet, outline, order) and sheet.lines.has(line)
+  claim is_paid_as_set(line)
+
+  // It brings no more than its set amount to a cap or a limit.
+  claim every pass in sheet.passes {
+    if set_amount(line.item) is some(set) and pass.step.rule.cause() == :limits {
+      line.brought_to(pass) <= set
+    }
+  }
+
+  prove outline.entries.has(line.item) and line.item.kind is :item(_)
+
+  if line.item.set_payment() is some(set) {
+    step = Step { scope: line.item.id, rule: :adjustment(set) }
+    steps = sheet.passes.map(pass => pass.step)
+    prove calls_for(outline, step)
+    if steps.find(step) is some(at) {
+      adjustment_comes_first(sheet, outline, order, line, sheet.passes[at])
+      item_is_alone_in_its_scope(outline, sheet.lines, line)
+      only_line_bears_all(sheet.lines, sheet.passes[at], line)
+      adjusting_leaves_set_amount(line, sheet.passes[at], sheet.passes, set)
+      prove every pass in sheet.passes {
+        pass.step.rule.cause() != :limits or pass.number > at
+      } by {
+        opening_steps_come_first(steps, outline, order, at, pass.number)
+      }
+    }
+  } else {
+    prove every it in line.reductions { it.pass.step.rule is not :adjustment(_) } by {
+      prove calls_for(outline, it.pass.step)
+      if it.pass.step.rule.stage() is none {
+        opening_step_is_its_own(outline, it.pass.step, line.item)
+      }
+    }
+  }
+}
+
+proof fn set_payment_is_honored(sheet: Worksheet, outline: Outline, order: Order, line: Line) {
+  require is_settled(sheet, outline, order) and sheet.lines.has(line)
+  claim honors_set_payment(sheet, line)
+
+  set_payment_is_paid(sheet, outline, order, line)
+  if line.item.is_set_by_hand()
+      and line.reductions.first_where(it => it.pass.step.rule.cause() == :limits) is some(cut) {
+    pass = cut.pass
+    prove sheet.passes.has(pass)
+    prove pass.step.rule.room() is some(room) and pass.set_by_hand > room
+    prove every other in sheet.lines {
+      if set_amount(other.item) is some(set) { other.brought_to(pass) <= set }
+    } by {
+      set_payment_is_paid(sheet, outline, order, other)
+    }
+
+    set_amounts_bound_pass(sheet.lines, pass)
+  }
+}
+
+proof fn set_amounts_bound_pass(lines: [Line], pass: Pass) {
+  require is_shared_fairly(pass, lines)
+  require every line in lines {
+    if set_amount(line.item) is some(set) { line.brought_to(pass) <= set }
+  }
+
+  claim pass.set_by_hand <= set_within(lines, pass.step.scope)
+}
+
+proof fn nothing_set_is_usual(sheet: Worksheet, outline: Outline, order: Order, pass: Pass) {
+  require is_settled(sheet, outline, order) and sheet.passes.has(pass)
+  require outline.entries.all(entry => set_amount(entry) is none)
+  claim is_as_usual(pass, sheet.lines)
+
+  prove calls_for(outline, pass.step)
+  prove every line in sheet.lines { not line.item.is_set_by_hand() }
+  prove pass.set_by_hand == 0
+}

@@ -10,10 +10,22 @@ spec fn is_reduced(was: Line, now: Line, pass: Pass, amount: Int) -> Bool {
     and last.amount == amount
 }
 
+spec fn is_measured_on(pass: Pass, lines: [Line]) -> Bool {
+  pass.reaching == total_reaching(lines, pass.step)
+    and pass.set_by_hand == lines.sum(line => line.payment_among(true, pass.step))
+}
+
+spec fn are_fair_shares(shares: [Int], pass: Pass, lines: [Line]) -> Bool {
+  shares.size == lines.size and shares.sum() == pass.taken and every i, line in lines {
+    is_fair_part(pass, line.item.is_set_by_hand(), line.payment_reaching(pass.step), shares[i])
+  }
+}
+
 proof fn reducing_one(was: Line, now: Line, passes: [Pass], pass: Pass, amount: Int) {
   require was.loses_only_to(passes) and pass.number == passes.size
   require is_reduced(was, now, pass, amount)
-  require 0 <= amount <= pass.taken and amount <= was.payment_reaching(pass.step)
+  require 0 <= amount <= pass.taken_from(was.item.is_set_by_hand())
+  require amount <= was.payment_reaching(pass.step)
   claim now.share_of(pass) == amount and now.brought_to(pass) == was.payment_reaching(pass.step)
 
   claim every earlier: Pass {
@@ -38,15 +50,9 @@ proof fn reducing_is_fair(
   }
 
   require every line in before { line.loses_only_to(passes) }
-  require pass.number == passes.size and pass.reaching == total_reaching(before, pass.step)
-  require after.size == before.size and shares.size == before.size and shares.sum() == pass.taken
+  require pass.number == passes.size and is_measured_on(pass, before)
+  require after.size == before.size and are_fair_shares(shares, pass, before)
   require every i, line in before { is_reduced(line, after[i], pass, shares[i]) }
-  require every i, line in before { 0 <= shares[i] <= line.payment_reaching(pass.step) }
-  require every i, line in before {
-    error = pass.taken * line.payment_reaching(pass.step) - shares[i] * pass.reaching
-    error == 0 or -pass.reaching < error < pass.reaching
-  }
-
   claim every earlier in passes { is_shared_fairly(earlier, after) }
   claim is_shared_fairly(pass, after)
   claim every line in after { line.loses_only_to(passes + [pass]) }
@@ -72,9 +78,7 @@ proof fn reducing_is_fair(
 
 proof fn taking_nothing_is_fair(lines: [Line], passes: [Pass], pass: Pass) {
   require every line in lines { line.loses_only_to(passes) }
-  require pass.number == passes.size
-    and pass.reaching == total_reaching(lines, pass.step)
-    and pass.taken == 0
+  require pass.number == passes.size and is_measured_on(pass, lines) and pass.taken == 0
   claim is_shared_fairly(pass, lines)
   claim every line in lines { line.loses_only_to(passes + [pass]) }
 

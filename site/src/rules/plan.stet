@@ -82,9 +82,7 @@ fn opening_steps(outline: Outline) -> List<Step> {
   claim is_whole_stage(result, outline, none)
 
   var steps = List<Step>()
-  for at, entry in outline.entries {
-    invariant has_scopes_from(steps, outline.entries, at)
-
+  for entry in outline.entries {
     if not entry.is_filed() {
       steps.push(Step { scope: entry.id, rule: :unfiled })
     } else if entry.set_payment() is some(amount) {

@@ -221,7 +221,6 @@ fn overall_account(outline: Outline, sheet: Worksheet) -> Account {
     })
   }
 
-  prove every cause: Cause { explained_in(differences, cause) == totals.lost_in(cause) }
   proof causes_explain_all(differences)
   Account { name: "The whole claim", claimed: totals.claimed, differences, paid: totals.paid }
 }

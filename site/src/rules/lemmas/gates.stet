@@ -54,10 +54,5 @@ proof fn passing_all(lines: [Line], passed: [Clause]) {
   claim every cause: Cause {
     lost_to_any(lines, passed, cause)
       == (if cause == :unfiled { 0 } else { lines.sum(line => line.lost_in(cause)) })
-  } by {
-    prove every line in lines {
-      share_under_any(line, passed, cause)
-        == (if cause == :unfiled { 0 } else { line.lost_in(cause) })
-    }
   }
 }

@@ -85,12 +85,10 @@ proof fn adjustment_comes_first(
   claim is_adjusted_first(line, pass)
 
   steps = sheet.passes.map(it => it.step)
-  prove outline.entries.has(line.item) and line.item.kind is :item(_)
   prove every it in line.reductions {
     it.pass == pass or (it.pass.step.rule.cause() == :limits and it.pass.number > pass.number)
   } by {
     prove steps[it.pass.number] == it.pass.step and steps[pass.number] == pass.step
-    prove calls_for(outline, it.pass.step)
     if it.pass.step.rule.stage() is none {
       opening_step_is_its_own(outline, it.pass.step, line.item)
     }
@@ -115,12 +113,9 @@ proof fn opening_steps_come_first(
 proof fn item_is_alone_in_its_scope(outline: Outline, lines: [Line], line: Line) {
   require lines.map(it => it.item) == outline.entries.filter(entry => entry.kind is :item(_))
   require lines.has(line)
-  claim lines.all_distinct(it => it.item.id) by {
-    prove outline.entries.all_distinct(entry => entry.id)
-  }
+  claim lines.all_distinct(it => it.item.id)
 
   claim every other in lines { other == line or not other.item.is_within(line.item.id) } by {
-    prove outline.entries.has(line.item) and outline.entries.has(other.item)
     only_payments_are_in_items(outline, line.item, other.item)
   }
 }
@@ -174,7 +169,6 @@ proof fn set_payment_is_paid(sheet: Worksheet, outline: Outline, order: Order, l
     }
   } else {
     prove every it in line.reductions { it.pass.step.rule is not :adjustment(_) } by {
-      prove calls_for(outline, it.pass.step)
       if it.pass.step.rule.stage() is none {
         opening_step_is_its_own(outline, it.pass.step, line.item)
       }
@@ -216,7 +210,5 @@ proof fn nothing_set_is_usual(sheet: Worksheet, outline: Outline, order: Order, 
   require outline.entries.all(entry => set_amount(entry) is none)
   claim is_as_usual(pass, sheet.lines)
 
-  prove calls_for(outline, pass.step)
   prove every line in sheet.lines { not line.item.is_set_by_hand() }
-  prove pass.set_by_hand == 0
 }

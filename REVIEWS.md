@@ -45,3 +45,40 @@ Each of these follows README.md, and was seen.
 4. **Should clearing a set payment clear its reason?** Set the sofa to $0, "Belongs to a lodger", clear the amount, and later set it to $4,000. Unless the reason is changed too, its account reads "set by hand at $4,000.00. Reason: Belongs to a lodger".
 5. **Should more names count as totals?** Paste `Sofa⇥1200` and `Total claimed⇥1200`, or `Total ($)`. The page offers "2 items, for $2,400.00". That's the owner's own rule, but these are likely names for a total.
 6. **Should "Next claim" reserve what's still recoverable?** A $4,000 sofa under a $5,000 limit is paid $2,000, with $2,000 recoverable. The next claim has $3,000 of the limit, so the two could come to $7,000. The confirmation does say that nothing is reserved, as the owner asked.
+
+## January 8, 2027, at bbb4fc2
+
+A second look at the same code, where the review above didn't go. There's one more bug, and a list of three lines shows it. The two above are still open.
+
+### What was tried
+
+All of it was in Chromium, on the site that `stet build` makes.
+
+- Some 60 more pasted lists, written as a claimant might write them: missing or mixed separators, semicolons, quotes, cells of two lines and swapped columns.
+- 900 random clicks, drags, keys and entries, in six runs. Nothing panicked. After each run every account added up, a new tab showed the same statement, and Undo and Redo went all the way back and forward.
+- Double clicks and a held Enter on buttons that remove or record, moves by keyboard, and scrolling, dragging and a canceled drag by touch.
+- Two tabs that record the same payment, a frozen tab, one brought back by Back, two crashes in a row, blocked storage, and a saved claim from a later version.
+- Today's date in six time zones and languages, printing the statement and a payment's own to PDF, also in dark mode, formulas as names in the download, and sorting and searching Items.
+- 300 levels, and levels 12 deep. Flow is the slowest view: with 1,000 items in 60 levels, an edit takes 13 seconds there and under one in Outline or Items.
+
+### Bugs
+
+**1. A pasted line with no comma after its name is split at the comma in its amount, and loses its thousands without warning.**
+
+- *Input:* on a blank policy, paste these lines, add them, and file them under the policy.
+
+      Lamp, $300
+      Engagement ring $3,800
+      Television $2,000
+
+- *Right answer:* line 2 is reported and nothing is added, or else it's three items for $6,100.00. README.md says that a line that isn't an item is reported, and the page does report both `Lamp $300` and `Sofa, 1,200`. Nobody who writes `$3,800` means $800.
+- *What it did:* it offered "3 items, for $1,100.00", and added "Engagement ring $3" at $800.00 and "Television $2" at $0.00. The statement read "You claimed $1,100.00 for 3 items. The policy pays $1,100.00, which is all of it." That's $5,000 short.
+- *Also seen:* `Television - $1,599.99` is read as $599.99, `Laptop: 2,499, 2` as $499.00, and `Sofa;1200,50` as $50.00. In a list with no commas after its names, the lines under $1,000 are reported and the larger ones aren't. So someone who mends each line that the page names is left with just the dearest items wrong.
+
+### For the owner to decide
+
+Each of these was seen, and README.md doesn't rule it out.
+
+1. **Should another claim clear the payment form's note and date?** In the sample, type the note "Check 1041 to Marta Okafor" and the date December 1, 2026, and don't record it. Start a blank policy, enter another claim, and record its payment. Both are still in the form, so unless they're changed, the new claimant's statement has that date and names Marta Okafor.
+2. **Should filing say when it skips a ticked item?** In the sample's Items, search for "Cartier" and tick it, search for "Sapphire" and tick that, and file the ticked items under Valuables. Only the pendant is filed, and nothing says so. A test asks for this, but README.md says only "Tick several items to file them at once."
+3. **Should an age have a believable limit?** Paste `Sofa⇥2⇥450`, a quantity and a price with no headings. It's offered as one item for $2.00, since any age up to 999 years is taken.

@@ -162,3 +162,17 @@ test "an empty cell hides nothing that comes after it" {
   line = each("Sofa,1200,3,,oak", ",,,oak", "\t\t3\t")
   expect items_in(line) == ["Line 1 needs a name, an amount and perhaps an age."]
 }
+
+const split_advice = `has a comma between two digits. Put a comma and a space after the name, and no comma in the amount, as in "Ring, 3800".`
+
+test "a line whose name would end at a comma between two digits is reported" {
+  line = each("Television - $1,599.99", "Laptop: 2,499, 2", "Sofa;1200,50", "iPhone 13,800")
+  expect items_in(line) == ["Line 1 {split_advice}"]
+}
+
+test "a space, quotes or a tab set a name apart from its amount" {
+  line = each("iPhone 13, 800", `"iPhone 13",800`, "iPhone 13\t800")
+  expect items_in(line) == ["iPhone 13|800.00|0"]
+  expect items_in("Sofa,450,2\nRing,\"$3,800\"\nRing $3, 800")
+    == ["Sofa|450.00|2", "Ring|3800.00|0", "Ring $3|800.00|0"]
+}

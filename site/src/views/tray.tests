@@ -158,3 +158,22 @@ test "a list may have the accounting format, empty cells and empty rows" {
   expect saved_claim(tab).outline.items().map(item => item.kind)
     == [:item(Loss { claimed: 1200, age: 3 }), :item(Loss { claimed: 300, age: 1 })]
 }
+
+test "a list isn't added while an amount would lose its thousands" {
+  tab = open_claim(ClaimFile.blank())
+  tab.click("Paste a list")
+  for (list, number) in [
+    ("Lamp, $300\nEngagement ring $3,800\nTelevision $2,000", 2),
+    ("Lamp, $300\nEngagement ring, $3800\nTelevision $2,000", 3),
+  ] {
+    tab.type("List of items", list)
+    expect tab.has_text(
+      css("dialog [role=status]"),
+      "Line {number} has a comma between two digits.",
+    )
+    expect tab.is_disabled("Add these items")
+  }
+
+  tab.type("List of items", "Lamp, $300\nEngagement ring, $3800\nTelevision, $2000")
+  expect tab.is_visible("3 items, for $6,100.00") and tab.is_enabled("Add these items")
+}

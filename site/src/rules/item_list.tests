@@ -176,3 +176,49 @@ test "a space, quotes or a tab set a name apart from its amount" {
   expect items_in("Sofa,450,2\nRing,\"$3,800\"\nRing $3, 800")
     == ["Sofa|450.00|2", "Ring|3800.00|0", "Ring $3|800.00|0"]
 }
+
+table Written | text: Str        | cell: Str      | ends_in_digit: Bool {
+  plain       | "Sofa"           | "Sofa"         | false
+  numbered    | "iPhone 13"      | "iPhone 13"    | true
+  inches      | `65" TV 4`       | `65" TV 4`     | true
+  wide_digit  | "Ring ３"        | "Ring ３"      | true
+  spaced      | "iPhone 13 "     | "iPhone 13"    | false
+  quoted      | `"iPhone 13"`    | "iPhone 13"    | false
+  with_commas | `"1,000 CDs, 2"` | "1,000 CDs, 2" | false
+}
+
+table Opening | before: Str | after: Str {
+  bare        | ""          | ""
+  spaced      | " "         | ""
+  sign        | "$"         | ""
+  quoted      | `"`         | `"`
+}
+
+test "a name and its amount are read as they're meant, unless only a comma parts two digits" (
+  amount: Amount,
+) {
+  for name in Written.all {
+    for opening in Opening.all {
+      for separator in [",", "\t"] {
+        is_unclear = separator == "," and name.ends_in_digit and opening == :bare
+        expect items_in("{name.text}{separator}{opening.before}{amount}{opening.after}")
+          == [if is_unclear { "Line 1 {split_advice}" } else { "{name.cell}|{amount}|0" }]
+      }
+    }
+  }
+}
+
+test "no part of an amount is taken into a name, whatever stands between them" (
+  amount: Amount,
+  age: Years,
+) {
+  digits = "{amount}".with_commas()
+  for name in Written.all {
+    for between in ["", " ", " $", ": ", " - $", ";"] {
+      line = "{name.text}{between}{digits}"
+      expect read_item_list(line).items.is_empty()
+      expect read_item_list("\u{feff}{line}").items.is_empty()
+      if amount >= 1000 { expect read_item_list("{line}, {age}").items.is_empty() }
+    }
+  }
+}

@@ -13,6 +13,7 @@ table Problem | message: Str {
   amount      | "needs an amount such as 1250.50"
   age         | "needs its age in whole years"
   thousands   | "seems to have a comma in its amount, so take that out"
+  split       | `has a comma between two digits. Put a comma and a space after the name, and no comma in the amount, as in "Ring, 3800"`
   heading     | "heads its third column with something other than Age"
   total       | "looks like a total, so take it out or rename it"
 }
@@ -51,6 +52,7 @@ fn read_line(line: Str, may_be_headings: Bool) -> ListedItem? {
 
   amount = cells.get(1) else fail Problem.shape
   age = cells.get(2) else ""
+  if not line.has('\t') and ends_between_digits(cells[0], line) { fail Problem.split }
   if not line.has('\t') and read_amount("{amount},{age}") is not none { fail Problem.thousands }
   if cells.size > 3 and not cells[3..].all(is_empty) { fail Problem.shape }
 
@@ -71,6 +73,16 @@ fn is_total(name: Str) -> Bool {
   trimmed = unicode.trim(name)
   words = unicode.trim(trimmed.strip_suffix(":") else trimmed).lower_ascii()
   words.ends_with("total") or words.ends_with("totals")
+}
+
+// Whether the comma after a line's first cell has a digit directly on each side, as in Ring $3,800.
+// It's the first comma that the cell doesn't hold, since a cell in quotes may have its own.
+fn ends_between_digits(first_cell: Str, line: Str) -> Bool {
+  parts = line.split(',').list()
+  at = first_cell.count(",")
+  (_, digits_before) = unicode.split_suffix_where(parts[at], unicode.is_digit)
+  (digits_after, _) = unicode.split_prefix_where(parts[at + 1], unicode.is_digit)
+  not digits_before.is_empty() and not digits_after.is_empty()
 }
 
 fn is_blank(line: Str) -> Bool {

@@ -1,5 +1,5 @@
 import json
-import test_tabs { BrowserTab, css, open_blank_tab }
+import test_tabs { BrowserTab, css, open_blank_tab, wait }
 import ./rules/claim_file { ClaimFile }
 import ./rules/entries { Id }
 import ./rules/fixtures { small_outline }
@@ -40,6 +40,18 @@ pub fn payments(tab: BrowserTab) -> Text { tab.texts(css(".entry .paid")).join("
 pub fn enter(tab: BrowserTab, field: Str, text: Str) {
   tab.type(field, text)
   tab.press("enter")
+}
+
+pub fn start_new(tab: BrowserTab, choice: Str, answer: Str = "Replace") {
+  tab.click("New")
+  tab.click(choice)
+  wait(1s)
+  tab.click(answer)
+}
+
+pub fn choose_file(tab: BrowserTab, text: Str) {
+  tab.add_file("claim.json", "application/json", text.bytes)
+  tab.type(css("input[type=file]"), "claim.json")
 }
 
 // Reads what the page has just said, and dismisses it.

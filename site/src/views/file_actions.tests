@@ -1,7 +1,7 @@
 import json
 import test_tabs { BrowserTab, css, wait }
 import ../helpers {
-  enter, names, open_claim, open_small_claim, row, saved_claim, standing, to_be_paid,
+  choose_file, enter, names, open_claim, open_small_claim, row, saved_claim, standing, start_new, to_be_paid,
 }
 import ../rules/claim_file { ClaimFile }
 import ../rules/entries { Terms, policy_id }
@@ -10,18 +10,6 @@ import ../rules/fixtures {
 }
 
 with test_tabs
-
-fn start_new(tab: BrowserTab, choice: Str, answer: Str = "Replace") {
-  tab.click("New")
-  tab.click(choice)
-  wait(1s)
-  tab.click(answer)
-}
-
-fn choose_file(tab: BrowserTab, text: Str) {
-  tab.add_file("claim.json", "application/json", text.bytes)
-  tab.type(css("input[type=file]"), "claim.json")
-}
 
 test "a claim is only replaced after a yes, and that can be undone" {
   tab = open_small_claim()

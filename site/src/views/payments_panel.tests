@@ -1,8 +1,9 @@
 import json
 import test_tabs { BrowserTab, css, open_blank_tab, open_tab, role, wait }
-import ../helpers { enter, open_claim, row, saved_claim, standing, to_be_paid }
+import ../helpers { choose_file, enter, open_claim, row, saved_claim, standing, to_be_paid }
 import ../rules/claim_file { ClaimFile }
 import ../rules/fixtures { paid_claim, recoverable_claim, sofa, television }
+import ../sample
 
 with test_tabs
 
@@ -118,6 +119,28 @@ test "a payment that's being typed outlasts a new heading and a look at another 
   tab.click("Flow")
   tab.click("Statement")
   for (field, text) in typed { expect tab.value(field) == text }
+}
+
+fn form(tab: BrowserTab) -> List<Text> {
+  ["Payment ($)", "Date", "Note"].map(field => tab.value(field))
+}
+
+test "a note and a date outlast an edit, and don't reach another claim's statement" {
+  set_time_limit(120s)
+  tab = open_payments(sample.burglary())
+  tab.type("Note", "Check 1041 to Marta Okafor")
+  tab.type("Date", "2026-12-01")
+  tab.click("Outline")
+  enter(tab, "Claim deductible ($)", "750")
+  tab.click("Statement")
+  expect form(tab)[1..] == ["2026-12-01", "Check 1041 to Marta Okafor"]
+
+  choose_file(tab, json.encode(recoverable_claim()))
+  tab.click("Replace")
+  expect form(tab) == ["4300.00", "2027-03-01", ""]
+  tab.click("Record payment")
+  kept = saved_claim(tab).ledger.statements[0].as_text()
+  expect kept.contains("March 1, 2027") and not kept.contains("Marta Okafor")
 }
 
 test "the date is today where the person is, even after midnight, and can't be left out" {

@@ -1,6 +1,6 @@
 import json
-import test_tabs { BrowserTab, css, open_blank_tab, open_tab, role }
-import ./helpers { enter, names, open_small_claim, row, open_claim, saved_claim, standing, summary }
+import test_tabs { css, open_tab, role }
+import ./helpers { enter, names, open_after_upgrade, open_small_claim, row, open_claim, saved_claim, standing, summary }
 import ./rules/entries { Loss, policy_id }
 import ./rules/fixtures {
   omega, paid_claim, payment_of, recoverable_claim, seiko, set_by_hand, sofa, unusual_file,
@@ -101,13 +101,6 @@ test "the page says so if what was saved can't be read" {
   tab.store(:unsent, "claim", "damaged")
   tab.reload()
   expect tab.is_visible(css("main > .alert"))
-}
-
-fn open_after_upgrade(saved: Str) -> BrowserTab {
-  tab = open_blank_tab()
-  tab.store(:local, "claim", saved)
-  tab.visit("/")
-  tab
 }
 
 test "a claim that an earlier version of the page saved is opened, and then keeps its changes" {

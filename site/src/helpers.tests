@@ -16,6 +16,14 @@ pub fn open_claim(file: ClaimFile, has_touch_screen: Bool = false) -> BrowserTab
   tab
 }
 
+// Opens what the first version of the page saved, which used another area.
+pub fn open_after_upgrade(saved: Str) -> BrowserTab {
+  tab = open_blank_tab()
+  tab.store(:local, "claim", saved)
+  tab.visit("/")
+  tab
+}
+
 // Opens the claim that's worked out by hand in rules/fixtures.tests.
 pub fn open_small_claim() -> BrowserTab { open_claim(ClaimFile(small_outline())) }
 

@@ -1,7 +1,10 @@
 import json
 import test_tabs { BrowserTab, css, open_blank_tab, open_tab, role, wait }
-import ../helpers { choose_file, enter, open_claim, row, saved_claim, standing, to_be_paid }
-import ../rules/claim_file { ClaimFile }
+import ../helpers {
+  choose_file, enter, open_after_upgrade, open_claim, row, saved_claim, standing, start_new,
+  to_be_paid,
+}
+import ../rules/claim_file { ClaimFile, Heading }
 import ../rules/fixtures { paid_claim, recoverable_claim, sofa, television }
 import ../sample
 
@@ -141,6 +144,65 @@ test "a note and a date outlast an edit, and don't reach another claim's stateme
   tab.click("Record payment")
   kept = saved_claim(tab).ledger.statements[0].as_text()
   expect kept.contains("March 1, 2027") and not kept.contains("Marta Okafor")
+}
+
+// The other claim has the same sums wherever it can, so that no change in them resets the form.
+table Replacement | due: Str {
+  blank           | "0.00"
+  burglary        | "19667.15"
+  next            | "0.00"
+  file            | "4300.00"
+  undo            | "4300.00"
+  redo            | "4300.00"
+  other_tab       | "4300.00"
+  first_version   | "4300.00"
+}
+
+test "nothing in the payment form outlasts its claim, however that's replaced" {
+  set_time_limit(120s)
+  way = each(Replacement.all)
+  other = json.encode(ClaimFile { ..recoverable_claim(), heading: Heading { claimant: "Bo" } })
+
+  // The page shows what its first version saved, and follows that, until it saves a change itself.
+  tab = open_after_upgrade(json.encode(recoverable_claim()))
+  tab.click("Statement")
+  if way is :undo | :redo { enter(tab, "Claimant", "Bo") }
+  if way == :redo { tab.click("Undo") }
+  tab.type("Payment ($)", "9999")
+  tab.type("Date", "2026-12-01")
+  enter(tab, "Note", "Check 1041")
+  expect refusal(tab) == "That's more than the $4,300.00 that's due."
+  expect tab.count(css("form input")) == form(tab).size
+
+  match way {
+    :blank => start_new(tab, "Blank policy")
+    :burglary => start_new(tab, "Sample burglary")
+    :next => start_new(tab, "Next claim on this policy")
+    :file => {
+      choose_file(tab, other)
+      tab.click("Replace")
+    }
+    :undo => tab.click("Undo")
+    :redo => tab.click("Redo")
+    :other_tab => tab.store(:unsent, "claim", other)
+    :first_version => tab.store(:local, "claim", other)
+  }
+
+  expect form(tab) == [way.due, "2027-03-01", ""] and refusal(tab) == ""
+}
+
+test "the form is reset while another view is shown, to that day's date and what's overpaid" {
+  var overpaid = paid_claim()
+  expect overpaid.remove(television)
+  tab = open_payments(recoverable_claim())
+  tab.type("Date", "2026-12-01")
+  tab.type("Note", "Check 1041")
+  tab.click("Outline")
+  wait(24h)
+  tab.store(:unsent, "claim", json.encode(overpaid))
+  tab.click("Statement")
+  expect ["Repayment ($)", "Date", "Note"].map(field => tab.value(field))
+    == ["2000.00", "2027-03-02", ""]
 }
 
 test "the date is today where the person is, even after midnight, and can't be left out" {

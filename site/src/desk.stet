@@ -20,7 +20,7 @@ var selected_id = policy_id
 pub var replacements = 0
 
 // Earlier versions of the page kept the claim here. It's only read, and only until the next save.
-live saved_before = storage.slot("claim", sample.burglary())
+live saved_before = storage.slot("claim", sample.burglary(), on.outside_change: follow_earlier_version())
 
 // This area outlasts a browser that's killed.
 live saved =
@@ -167,6 +167,10 @@ fn restore(version: ClaimFile) {
 fn follow_other_tab() {
   @history.clear()
   @replacements += 1
+}
+
+fn follow_earlier_version() {
+  if @saved.found is none { follow_other_tab() }
 }
 
 fn save(changed: ClaimFile) {

@@ -24,6 +24,13 @@ task offer_what_is_outstanding {
   (@amount, @problem) = (@offer, none)
 }
 
+// Nothing that was typed for one claim is meant for another, even if their sums are the same.
+task reset_for_another_claim {
+  restart on desk.replacements
+
+  (@amount, @date, @note, @problem) = (@offer, @today, "", none)
+}
+
 // Records a payment, or a repayment while the claim is overpaid.
 pub view PaymentForm(on.record) {
   live direction = if desk.balance.overpaid > 0 { Direction.repayment } else { Direction.payment }

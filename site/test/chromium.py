@@ -4,6 +4,9 @@ import tempfile, threading, time
 
 CHROMIUM = os.environ.get("CHROME_PATH") or shutil.which("chromium")
 
+# Where Stet keeps the page's "claim" in localStorage.
+CLAIM_KEY = "stet-account/:unsent/claim"
+
 
 class Page:
     """The page in a new Chromium, which is driven over its debugging pipe."""
@@ -54,6 +57,46 @@ class Page:
           button?.click()
           !!button
         }}""", True)
+
+    def enter(self, label, text):
+        self.expect(f"""{{
+          const field = [...document.querySelectorAll('input, textarea')].find(it =>
+            (it.ariaLabel ?? it.labels[0]?.textContent) == {json.dumps(label)})
+          field.value = {json.dumps(text)}
+          for (const kind of ['input', 'change']) field.dispatchEvent(new Event(kind, {{bubbles: true}}))
+        }}""", True)
+
+    def expect_texts(self, selector, expected):
+        matches = f"[...document.querySelectorAll({json.dumps(selector)})]"
+        self.expect(f"{matches}.map(it => it.textContent).join(' ')", expected)
+
+    def reload(self):
+        self.run("window.is_old = true")
+        self.call("Page.reload")
+        self.expect("!window.is_old && !!document.querySelector('.summary')", True)
+
+    def saved_claim(self):
+        return self.run(f"localStorage['{CLAIM_KEY}']")
+
+    def load(self, claim, copy=None):
+        """Reloads the page with this text as its saved claim, and perhaps one that it replaced."""
+        self.expect("!!document.querySelector('.summary')", True)
+        self.run(f"localStorage['{CLAIM_KEY}'] = {json.dumps(claim)}")
+        if copy:
+            self.run(f"localStorage['{CLAIM_KEY}.replaced'] = {json.dumps(copy)}")
+        self.reload()
+
+
+def entry(id, above, name, **kind):
+    """A row of an outline, such as entry(1, [0], "Sofa", item={"claimed": 100})."""
+    return {"id": id, "above": above, "name": name, "kind": {
+        sort: value if sort == "earlier_payment" else {"stet_version": 2, **value}
+        for sort, value in kind.items()}}
+
+
+def claim_of(entries):
+    order = {"first": "depreciation", "second": "deductibles", "third": "limits"}
+    return json.dumps({"stet_version": 3, "heading": {}, "order": order, "outline": {"entries": entries}})
 
 
 @contextlib.contextmanager

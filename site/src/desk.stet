@@ -20,7 +20,8 @@ var selected_id = policy_id
 pub var replacements = 0
 
 // Earlier versions of the page kept the claim here. It's only read, and only until the next save.
-live saved_before = storage.slot("claim", sample.burglary(), on.outside_change: follow_earlier_version())
+live saved_before =
+  storage.slot("claim", sample.burglary(), on.outside_change: follow_earlier_version())
 
 // This area outlasts a browser that's killed.
 live saved =

@@ -1,5 +1,5 @@
 // Each way to change a claim saves that change, and leaves the rest of the file as it was.
-import test_tabs { css, in_row, role, wait }
+import test_tabs { BrowserTab, TabStorageArea, css, in_row, open_tab, role, wait }
 import ./helpers { enter, open_claim, row, saved_claim }
 import ./rules/entries { Loss, Terms }
 import ./rules/fixtures { bicycle, contents, omega, ring, seiko, unusual_file, watches }
@@ -71,4 +71,74 @@ test "the next claim is saved whole, and so is what Undo and Redo bring back" {
   expect saved_claim(tab) == unusual_file()
   tab.click("Redo")
   expect saved_claim(tab) == next_claim(unusual_file())
+}
+
+// What a place in the browser's storage may hold.
+type Held = nothing | older_claim | damaged | later_version
+
+const older_claim: Str = embed "earlier_version/paid_claim.json"
+
+// Each place has a text of its own, so that one can't pass for another.
+fn Held.text(self, place: Str) -> Text? {
+  claim_text = older_claim.replace(`"claimant":""`, "\"claimant\":\"{place}\"")
+  match self {
+    :nothing => none
+    :older_claim => claim_text
+    :damaged => claim_text.first_bytes(100)
+    :later_version =>
+      claim_text.replace(`{"stet_version":2,"heading"`, `{"stet_version":99,"heading"`)
+  }
+}
+
+fn all_stored(tab: BrowserTab) -> List<Text> {
+  [TabStorageArea.local, :unsent]
+    .flat_map(area => tab.stored_keys(area).filter_map(key => tab.stored(area, key)))
+    .sorted()
+}
+
+test "a save leaves the claim, any that can't be read and nothing else, and a failed one loses neither" (
+  held: (Held, Held, Held, Held),
+  is_full: Bool,
+) {
+  set_time_limit(120s)
+  tab = open_tab("/")
+  var unreadable = List<Text>()
+  places: List<(TabStorageArea, Text, Held)> = [
+    (:unsent, "claim", held.0),
+    (:unsent, "claim.replaced", held.1),
+    (:local, "claim", held.2),
+    (:local, "claim.replaced", held.3),
+  ]
+
+  for (area, key, it) in places {
+    text = it.text("{area.name} {key}") else continue
+    tab.store(area, key, text, is_heard: false)
+    if it != :older_claim { unreadable.push(text) }
+  }
+
+  tab.reload()
+  opened = download(tab)
+  tab.set_storage_full(is_full)
+  tab.click("Add level")
+  if is_full {
+    tab.reload()
+    expect download(tab) == opened and unreadable.all(text => all_stored(tab).has(text))
+  } else {
+    expect all_stored(tab) == (unreadable + [download(tab)]).sorted()
+    tab.click("Undo")
+    expect all_stored(tab) == (unreadable + [opened]).sorted()
+  }
+}
+
+// The open claim, whether or not the browser has saved it.
+fn download(tab: BrowserTab) -> Text {
+  tab.click("Save to a file")
+  (tab.downloads().last() else panic("nothing was downloaded")).text()
+}
+
+test "a claim that an earlier version couldn't read, and put aside, is kept" {
+  tab = open_claim(unusual_file())
+  tab.store(:unsent, "claim.unread", older_claim)
+  tab.click("Add level")
+  expect tab.stored(:unsent, "claim.unread") == older_claim
 }

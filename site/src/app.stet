@@ -21,7 +21,13 @@ claim never uses desk.replace_file except [
   desk.open,
 ]
 
-claim never uses Storage.set except [desk.replace_file, desk.undo_change, desk.redo_change]
+// `drop_old_copies` claims that it writes nothing, and leaves the saved claim alone.
+claim never uses Storage.set except [
+  desk.replace_file,
+  desk.undo_change,
+  desk.redo_change,
+  desk.drop_old_copies,
+]
 
 table Screen | title: Str {
   outline    | "Outline"

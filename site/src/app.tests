@@ -1,6 +1,9 @@
 import json
 import test_tabs { css, open_tab, role }
-import ./helpers { enter, names, open_after_upgrade, open_small_claim, row, open_claim, saved_claim, standing, summary }
+import ./helpers {
+  enter, names, open_after_upgrade, open_small_claim, row, open_claim, saved_claim, standing,
+  summary,
+}
 import ./rules/entries { Loss, policy_id }
 import ./rules/fixtures {
   omega, paid_claim, payment_of, recoverable_claim, seiko, set_by_hand, sofa, unusual_file,

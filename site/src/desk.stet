@@ -1,4 +1,6 @@
 // The page's state: the claim that's open, what's selected, and every way to change them.
+import json
+import page { StorageArea }
 import storage
 import unicode
 import extra/undo
@@ -19,7 +21,7 @@ var selected_id = policy_id
 // Counts the times that the claim may have become another, whose ids stand for other entries.
 pub var replacements = 0
 
-// Earlier versions of the page kept the claim here. It's only read, and only until the next save.
+// Earlier versions of the page kept the claim here. It's only shown until the next save.
 live saved_before =
   storage.slot("claim", sample.burglary(), on.outside_change: follow_earlier_version())
 
@@ -160,7 +162,7 @@ pub fn redo_change() {
 }
 
 fn restore(version: ClaimFile) {
-  @saved.set(version)
+  store(version)
   @replacements += 1
 }
 
@@ -186,5 +188,45 @@ fn save(changed: ClaimFile) {
 fn replace_file(changed: ClaimFile) {
   if changed == @file { return }
   @history.record(@file)
-  @saved.set(changed)
+  store(changed)
+}
+
+// Old copies would take the room that the claim needs, and saving it may leave another.
+fn store(version: ClaimFile) {
+  drop_old_copies()
+  @saved.set(version)
+  drop_old_copies()
+}
+
+// A crash can bring an old copy back, and leave no room to put back the changes that it took.
+task make_room { drop_old_copies() }
+
+fn drop_old_copies() {
+  claim never uses Storage.set except [drop_old_copy]
+
+  // A slot that saves over an earlier version's text keeps that under "claim.replaced". What's
+  // under "claim.unread" isn't an old copy, but a claim that some version of the page couldn't
+  // open.
+  drop_old_copy(:unsent, "claim.replaced")
+  drop_old_copy(:local, "claim.replaced")
+  drop_old_copy(:local, "claim")
+}
+
+fn drop_old_copy(area: StorageArea, key: Str) {
+  proved require area != :unsent or key != "claim"
+
+  // Nothing goes that the page can't read, nor anything at all until the claim has been saved.
+  claim before Storage.set(its_area, its_key, text) {
+    its_area == area
+      and its_key == key
+      and text is none
+      and holds_claim(area, key) returned true
+      and holds_claim(:unsent, "claim") returned true
+  }
+
+  if holds_claim(area, key) and holds_claim(:unsent, "claim") { _ = Storage.set(area, key, none) }
+}
+
+fn holds_claim(area: StorageArea, key: Str) -> Bool {
+  json.try_decode<ClaimFile>(Storage.get(area, key) else return false) is not none
 }

@@ -96,38 +96,43 @@ fn all_stored(tab: BrowserTab) -> List<Text> {
     .sorted()
 }
 
-test "a save leaves the claim, any that can't be read and nothing else, and a failed one loses neither" (
-  held: (Held, Held, Held, Held),
-  is_full: Bool,
-) {
+test "a save leaves only the claim and any that can't be read, and a failed one loses neither" {
   set_time_limit(120s)
-  tab = open_tab("/")
-  var unreadable = List<Text>()
+
+  // Whatever the claim's own place holds, each other place holds each thing in turn.
+  (own, turn) = (each(Held.all), each(0..Held.all.size))
   places: List<(TabStorageArea, Text, Held)> = [
-    (:unsent, "claim", held.0),
-    (:unsent, "claim.replaced", held.1),
-    (:local, "claim", held.2),
-    (:local, "claim.replaced", held.3),
+    (:unsent, "claim", own),
+    (:unsent, "claim.replaced", Held.all[turn]),
+    (:local, "claim", Held.all[(turn + 1) % Held.all.size]),
+    (:local, "claim.replaced", Held.all[(turn + 2) % Held.all.size]),
   ]
 
-  for (area, key, it) in places {
-    text = it.text("{area.name} {key}") else continue
+  tab = open_tab("/")
+  var unreadable = List<Text>()
+  for (area, key, held) in places {
+    text = held.text("{area.name} {key}") else continue
     tab.store(area, key, text, is_heard: false)
-    if it != :older_claim { unreadable.push(text) }
+    if held != :older_claim { unreadable.push(text) }
   }
 
   tab.reload()
   opened = download(tab)
-  tab.set_storage_full(is_full)
+  tab.set_storage_full(true)
   tab.click("Add level")
-  if is_full {
-    tab.reload()
-    expect download(tab) == opened and unreadable.all(text => all_stored(tab).has(text))
-  } else {
-    expect all_stored(tab) == (unreadable + [download(tab)]).sorted()
-    tab.click("Undo")
-    expect all_stored(tab) == (unreadable + [opened]).sorted()
+  tab.set_storage_full(false)
+  tab.reload()
+  expect download(tab) == opened and unreadable.all(text => all_stored(tab).has(text))
+
+  // Stet's slot writes over this key whenever it saves over an older claim.
+  if own == :older_claim {
+    unreadable.retain(text => not text.contains("unsent claim.replaced"))
   }
+
+  tab.click("Add level")
+  expect all_stored(tab) == (unreadable + [download(tab)]).sorted()
+  tab.click("Undo")
+  expect all_stored(tab) == (unreadable + [opened]).sorted()
 }
 
 // The open claim, whether or not the browser has saved it.

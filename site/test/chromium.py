@@ -4,8 +4,8 @@ import tempfile, threading, time
 
 CHROMIUM = os.environ.get("CHROME_PATH") or shutil.which("chromium")
 
-# Where Stet keeps the page's "claim" in localStorage.
-CLAIM_KEY = "stet-account/:unsent/claim"
+# What Stet puts before a key of the area :unsent, in localStorage.
+UNSENT = "stet-account/:unsent/"
 
 
 class Page:
@@ -76,14 +76,14 @@ class Page:
         self.expect("!window.is_old && !!document.querySelector('.summary')", True)
 
     def saved_claim(self):
-        return self.run(f"localStorage['{CLAIM_KEY}']")
+        return self.run(f"localStorage['{UNSENT}claim']")
 
-    def load(self, claim, copy=None):
-        """Reloads the page with this text as its saved claim, and perhaps one that it replaced."""
+    def put(self, key, text):
         self.expect("!!document.querySelector('.summary')", True)
-        self.run(f"localStorage['{CLAIM_KEY}'] = {json.dumps(claim)}")
-        if copy:
-            self.run(f"localStorage['{CLAIM_KEY}.replaced'] = {json.dumps(copy)}")
+        self.run(f"localStorage['{UNSENT}{key}'] = {json.dumps(text)}")
+
+    def load(self, claim):
+        self.put("claim", claim)
         self.reload()
 
 

@@ -1,7 +1,7 @@
 #!/usr/bin/env python3
 """A browser that held an older claim has room for seven payments on 1,000 items, as a fresh one
 does. Only a real browser runs out of room."""
-import json
+import json, time
 from chromium import claim_of, entry, new_profile, page_until_killed, serve_site
 
 TERMS = {"deductible": 500, "limit": 50000, "yearly_depreciation": 10, "recovery": "recoverable"}
@@ -35,15 +35,32 @@ with new_profile() as profile, page_until_killed(profile, url) as page:
 
 older = as_before_set_payments(paid)
 
-# The second browser has since saved the claim in a page that kept a copy of the older one.
-for claim, copy in [(older, None), (paid, older)]:
-    with new_profile() as profile, page_until_killed(profile, url) as page:
-        page.load(claim, copy)
-        if not copy:
-            page.click("Statement")
-            page.enter("Claimant", "Ann Lee")
 
+def expect_seven_payments(page):
+    page.expect_texts(".standing .figure:not(.recoverable) strong", "$700.00 $49,300.00")
+    assert statements(page.saved_claim())[:4] == statements(paid)
+
+
+with new_profile() as profile, page_until_killed(profile, url) as page:
+    page.load(older)
+    page.click("Statement")
+    page.enter("Claimant", "Ann Lee")
+    pay(page, [5, 6, 7])
+    page.reload()
+    expect_seven_payments(page)
+
+# This browser has since saved the claim, in a page that kept a copy of the older one. It's killed
+# while that copy is still on its disk, since Chromium holds all but its first change for a minute.
+with new_profile() as profile:
+    with page_until_killed(profile, url) as page:
+        page.put("claim", paid)
+        page.put("claim.replaced", older)
+        time.sleep(7)
+        page.reload()
         pay(page, [5, 6, 7])
         page.reload()
-        page.expect_texts(".standing .figure:not(.recoverable) strong", "$700.00 $49,300.00")
-        assert statements(page.saved_claim())[:4] == statements(paid)
+        expect_seven_payments(page)
+        time.sleep(3)
+
+    with page_until_killed(profile, url) as page:
+        expect_seven_payments(page)

@@ -124,11 +124,6 @@ test "a save leaves only the claim and any that can't be read, and a failed one 
   tab.reload()
   expect download(tab) == opened and unreadable.all(text => all_stored(tab).has(text))
 
-  // Stet's slot writes over this key whenever it saves over an older claim.
-  if own == :older_claim {
-    unreadable.retain(text => not text.contains("unsent claim.replaced"))
-  }
-
   tab.click("Add level")
   expect all_stored(tab) == (unreadable + [download(tab)]).sorted()
   tab.click("Undo")
@@ -146,4 +141,14 @@ test "a claim that an earlier version couldn't read, and put aside, is kept" {
   tab.store(:unsent, "claim.unread", older_claim)
   tab.click("Add level")
   expect tab.stored(:unsent, "claim.unread") == older_claim
+}
+
+test "the first edit of an older claim is an ordinary one, which keeps a payment's note" {
+  tab = open_tab("/")
+  tab.store(:unsent, "claim", older_claim)
+  tab.click("Statement")
+  tab.type("Note", "Advance")
+  enter(tab, "Claimant", "Ann Lee")
+  wait(1s)
+  expect tab.value("Note") == "Advance" and tab.is_enabled("Undo")
 }

@@ -41,13 +41,16 @@ def expect_seven_payments(page):
     assert statements(page.saved_claim())[:4] == statements(paid)
 
 
-with new_profile() as profile, page_until_killed(profile, url) as page:
-    page.load(older)
-    page.click("Statement")
-    page.enter("Claimant", "Ann Lee")
-    pay(page, [5, 6, 7])
-    page.reload()
-    expect_seven_payments(page)
+for is_renamed in [True, False]:
+    with new_profile() as profile, page_until_killed(profile, url) as page:
+        page.load(older)
+        if is_renamed:
+            page.click("Statement")
+            page.enter("Claimant", "Ann Lee")
+
+        pay(page, [5, 6, 7])
+        page.reload()
+        expect_seven_payments(page)
 
 # This browser has since saved the claim, in a page that kept a copy of the older one. It's killed
 # while that copy is still on its disk, since Chromium holds all but its first change for a minute.

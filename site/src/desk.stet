@@ -191,11 +191,25 @@ fn replace_file(changed: ClaimFile) {
   store(changed)
 }
 
-// Old copies would take the room that the claim needs, and saving it may leave another.
 fn store(version: ClaimFile) {
   drop_old_copies()
+  bring_up_to_date()
   @saved.set(version)
+
+  // What the first version of the page saved has only now become an old copy.
   drop_old_copies()
+}
+
+// A claim's text begins with its version.
+const current_version: Text = json.encode(ClaimFile.blank()).cut(',').0
+
+// Before a slot saves over an earlier version's text, it copies that to "claim.replaced", which can
+// take the room that the save needs. So this first writes the same claim in today's form.
+fn bring_up_to_date() {
+  text = Storage.get(:unsent, "claim") else return
+  if text.starts_with(current_version) { return }
+  same = json.try_decode<ClaimFile>(text) else return
+  _ = Storage.set_if_unchanged(:unsent, "claim", text, json.encode(same))
 }
 
 // A crash can bring an old copy back, and leave no room to put back the changes that it took.
@@ -204,9 +218,7 @@ task make_room { drop_old_copies() }
 fn drop_old_copies() {
   claim never uses Storage.set except [drop_old_copy]
 
-  // A slot that saves over an earlier version's text keeps that under "claim.replaced". What's
-  // under "claim.unread" isn't an old copy, but a claim that some version of the page couldn't
-  // open.
+  // What's under "claim.unread" stays, since it's a claim that some version couldn't open.
   drop_old_copy(:unsent, "claim.replaced")
   drop_old_copy(:local, "claim.replaced")
   drop_old_copy(:local, "claim")

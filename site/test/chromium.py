@@ -20,6 +20,7 @@ class Page:
             ["sh", "-c", 'exec "$@" 3<&0 4>&1 >/dev/null 2>&1', "sh", CHROMIUM, *flags],
             stdin=subprocess.PIPE, stdout=subprocess.PIPE, start_new_session=True)
         self.session = {}
+        self.unread = b""
 
     def open(self, url):
         target = self.call("Target.createTarget", url=url, newWindow=True, width=1440, height=900)
@@ -30,12 +31,15 @@ class Page:
         self.process.stdin.write(json.dumps(request).encode() + b"\0")
         self.process.stdin.flush()
         while True:
-            reply = json.loads(b"".join(iter(self.read_byte, b"\0")))
+            reply = self.read_message()
             if "id" in reply:
                 return reply.get("result", {})
 
-    def read_byte(self):
-        return self.process.stdout.read(1) or sys.exit("Chromium has gone.")
+    def read_message(self):
+        while b"\0" not in self.unread:
+            self.unread += self.process.stdout.read1() or sys.exit("Chromium has gone.")
+        message, self.unread = self.unread.split(b"\0", 1)
+        return json.loads(message)
 
     def run(self, script):
         return self.call("Runtime.evaluate", expression=script).get("result", {}).get("value")

@@ -10,6 +10,7 @@ import ./rules/claim_file { ClaimFile, Heading, is_recorded }
 import ./rules/item_list { ListedItem }
 import ./rules/ledger { lacks_only_latest }
 import ./rules/order { Order }
+import ./rules/outline { Outline }
 import ./rules/payments { Payment }
 import ./rules/totals { Totals }
 import ./sample
@@ -108,6 +109,9 @@ pub fn move(id: Id, holder: Id?, before: Id? = none) {
 }
 
 pub fn file_all(items: [Id], level: Id) {
+  // Checking the outline takes as long as an edit, so it isn't done for each item.
+  claim Outline.accept.calls.size <= 2
+
   var changed = copy @file
   for item in items { _ = changed.move(item, level) }
   save(changed)

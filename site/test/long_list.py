@@ -51,3 +51,18 @@ with new_profile() as profile, page_until_killed(profile, url) as page:
     start_next_claim(page, 5, left="$50,000.00")
     page.click("Undo")
     expect_paid(page, "$200,000.00")
+
+# Every item is depreciated and capped, so each has steps and an earlier payment of its own to work
+# out. Every tenth already holds one, and they're all in other levels to begin with.
+terms = {"deductible": 500, "yearly_depreciation": 10, "recovery": "recoverable"}
+entries = [entry(0, [], "Policy", level=terms)]
+entries += [entry(id, [0], f"Room {id}", level={}) for id in range(1, 21)]
+items = [entry(id, [0, id % 20 + 1], f"Thing {id}", item={"claimed": 100, "age": 2})
+         for id in range(21, 5021)]
+entries += items + [entry(item["id"] + 5000, item["above"] + [item["id"]], "Repair", earlier_payment=10)
+                    for item in items[::10]]
+entries.append(entry(20_000, [0], "Contents", level={"limit": 400_000, "item_cap": 60}))
+with new_profile() as profile, page_until_killed(profile, url) as page:
+    page.load(claim_of(entries))
+    file_all(page, 10, paid="$295,000.00")
+    start_next_claim(page, 10, left="$100,000.00")

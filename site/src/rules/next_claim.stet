@@ -36,6 +36,9 @@ pub fn next_claim(file: ClaimFile) -> ClaimFile {
     }
   }
 
+  // Checking the outline takes as long as an edit, so it isn't done for each item.
+  claim Outline.accept.calls.size <= 2
+
   lines = file.settled().lines
   reference = file.heading.reference
   name = if reference.is_blank() { "Earlier claim" } else { "Claim {reference}" }

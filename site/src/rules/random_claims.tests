@@ -1,12 +1,12 @@
 // Builds claims at random, and checks the brief's rules on them.
 import json
-import ./claim_file { ClaimFile }
+import ./claim_file { ClaimFile, Heading }
 import ./entries { Id, Kind, Loss, Recovery, Terms, policy_id }
 import ./fixtures { payment_of, replace_item, set_by_hand }
 import ./model {
   Cause, Outcome, earlier_under, has_set_payment, is_recoverable, is_under, modeled_outcomes,
 }
-import ./money { Amount, Dollars, Percent, dollars }
+import ./money { Amount, Dollars, Percent, dollars, largest_amount }
 import ./next_claim { next_claim }
 import ./order { Order }
 import ./outline { Outline }
@@ -288,6 +288,50 @@ test "the next claim names all that has been paid for each item with a cap" (
     expect named.sum(payment => earlier_under(next, payment.id))
       == earlier_under(file.outline, line.item.id) + line.payment
   }
+}
+
+// The next claim, as the outline's own edits would make it one at a time.
+fn next_claim_by_hand(file: ClaimFile) -> ClaimFile {
+  var next = ClaimFile { ..file, heading: Heading { claimant: file.heading.claimant } }
+  for item in file.outline.items() {
+    for payment in file.outline.entries.filter(entry => entry.holder() == item.id) {
+      expect next.outline.revise(payment.id, "{item.name}: {payment.name}", payment.kind)
+    }
+
+    expect next.remove(item.id)
+  }
+
+  all_lines = file.settled().lines
+  capped = file.outline.entries.filter(level => level.terms().item_cap is not none)
+  for level in file.outline.entries {
+    lines = all_lines.filter(line => line.item.holder() == level.id)
+    sums: List<(Text, Int)> = if capped.any(outer => level.is_within(outer.id)) {
+      lines.map(line => ("{line.item.name}: Earlier claim", Int(line.payment)))
+    } else {
+      [("Earlier claim", lines.sum(line => line.payment))]
+    }
+
+    for (name, sum) in sums {
+      for done in 0..sum by largest_amount.units {
+        part = Dollars.units(min(sum - done, largest_amount.units))
+        expect next.outline.add(level.id, name, :earlier_payment(part)) is not none
+      }
+    }
+  }
+
+  next
+}
+
+test "the next claim is what clearing and adding one entry at a time would give" (
+  edits: List<Edit>,
+  order: Order,
+) {
+  var file = built(edits, order)
+  for entry in copy file.outline.entries {
+    expect file.outline.revise(entry.id, "<{entry.id}>", entry.kind)
+  }
+
+  expect next_claim(file) == next_claim_by_hand(file)
 }
 
 // An amount is drawn near the gap between what's paid and what the policy pays, or near nothing.

@@ -110,11 +110,10 @@ pub fn move(id: Id, holder: Id?, before: Id? = none) {
 
 pub fn file_all(items: [Id], level: Id) {
   // Checking the outline takes as long as an edit, so it isn't done for each item.
-  claim Outline.accept.calls.size <= 2
+  claim Outline.accept.calls.size <= 1
 
   var changed = copy @file
-  for item in items { _ = changed.move(item, level) }
-  save(changed)
+  if changed.file_all(items, level) { save(changed) }
 }
 
 pub fn set_order(order: Order) {

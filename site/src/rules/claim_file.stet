@@ -4,7 +4,7 @@ import ./entries { Entry, Id, Kind, Recovery, Terms, policy_id }
 import ./ledger { Ledger }
 import ./money { Cents }
 import ./order { Order, usual_order }
-import ./outline { Outline, is_moved, is_removed, is_replaced_in_full }
+import ./outline { Outline, are_moved, is_moved, is_removed, is_replaced_in_full }
 import ./payments { Balance, Payment, may_follow, net_of }
 import ./settlement { settle }
 import ./statement
@@ -162,6 +162,24 @@ pub fn ClaimFile.move(edit self, id: Id, holder: Id?, before: Id? = none) -> Boo
   var ids = @arranged().map(entry => entry.id).filter(other => other != id)
   ids.insert(ids.find_where(other => before == other) else ids.size, id)
   @arrangement = ids
+  true
+}
+
+// Puts these items last in a level, in this order.
+pub fn ClaimFile.file_all(edit self, items: [Id], level: Id) -> Bool {
+  claim result or identical(self, old self)
+  claim @heading == old @heading and @order == old @order and @ledger == old @ledger
+  claim if result { are_moved(old @outline, @outline, items, level) }
+  claim if (old @outline).are_items_and_level(items, level) { result }
+
+  last = items.last() else return true
+  if not @outline.move_items(items, level) { return false }
+  filed = Set.of(items)
+  @arrangement = @arranged().map(entry => entry.id).filter(id => not filed.has(id)) + items
+
+  // Like any move, it leaves the others listed as they're shown, so that they keep their place if
+  // their level is removed.
+  @arrangement = @arranged().map(entry => entry.id).filter(id => id != last) + [last]
   true
 }
 

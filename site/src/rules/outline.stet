@@ -220,6 +220,43 @@ pub fn Outline.move(edit self, id: Id, holder: Id?) -> Bool {
   @accept(proposed)
 }
 
+// These entries have a new holder, and every other has the one that it had. None is lost, renamed
+// or given another amount, and one that isn't inside a moved entry doesn't change at all.
+pub spec fn are_moved(before: Outline, after: Outline, ids: [Id], holder: Id) -> Bool {
+  after.entries.size == before.entries.size and every i, was in before.entries {
+    now = after.entries[i]
+    now == Entry { ..was, above: now.above }
+      and now.holder() == (if ids.has(was.id) { some(holder) } else { was.holder() })
+      and (ids.any(id => was.is_within(id)) or now == was)
+  }
+}
+
+pub spec fn Outline.are_items_and_level(self, items: [Id], level: Id) -> Bool {
+  @get(level)?.kind is some(:level(_)) and every entry in @entries {
+    if items.has(entry.id) { entry.kind is :item(_) }
+  }
+}
+
+// Moves several items at once, each with its earlier payments.
+pub fn Outline.move_items(edit self, items: [Id], level: Id) -> Bool {
+  claim result or identical(self, old self)
+  claim if result { are_moved(old self, self, items, level) }
+  claim if (old self).are_items_and_level(items, level) { result }
+
+  path = @path_into(level) else return false
+  moved = Set.of(items)
+  var proposed = copy @entries
+  for edit entry in proposed {
+    if moved.has(entry.id) {
+      entry.above = path
+    } else if entry.holder() is some(holder) and moved.has(holder) {
+      entry.above = path + [holder]
+    }
+  }
+
+  @accept(proposed)
+}
+
 pub spec fn lifted_out_of(entry: Entry, id: Id) -> Entry {
   Entry { ..entry, above: entry.above.filter(other => other != id) }
 }

@@ -8,7 +8,7 @@ import ./model {
 }
 import ./money { Amount, Dollars, Percent, dollars, largest_amount }
 import ./next_claim { next_claim }
-import ./order { Order }
+import ./order { Order, usual_order }
 import ./outline { Outline }
 import ./payments { Direction, Payment }
 import ./statement
@@ -288,6 +288,27 @@ test "the next claim names all that has been paid for each item with a cap" (
     expect named.sum(payment => earlier_under(next, payment.id))
       == earlier_under(file.outline, line.item.id) + line.payment
   }
+}
+
+test "filing items at once is the same as moving them one at a time" (
+  edits: List<Edit>,
+  choices: List<u8>,
+  choice_of_level: Pick,
+) {
+  var file = built(edits + [Edit.add_unfiled(1, 0, none)], usual_order)
+  (items, levels) = (file.outline.items(), file.outline.entries.filter(it => it.kind is :level(_)))
+  level = levels[choice_of_level % levels.size].id
+  var ticked = List<Id>(), by_hand = copy file
+  for id in choices.map(choice => items[choice % items.size].id) {
+    if not ticked.has(id) { ticked.push(id) }
+  }
+
+  for id in ticked { expect by_hand.move(id, level) }
+  expect file.file_all(ticked, level)
+  expect file.outline == by_hand.outline and file.arranged() == by_hand.arranged()
+
+  // What a removed level held keeps its order only if the arrangement behind it is the same too.
+  expect file.remove(level) == by_hand.remove(level) and file.arranged() == by_hand.arranged()
 }
 
 // The next claim, as the outline's own edits would make it one at a time.

@@ -2,21 +2,13 @@ import ./claim_file { ClaimFile, Heading }
 import ./entries { Entry, Id }
 import ./ledger { Ledger }
 import ./money { Cents, Dollars, largest_amount }
-import ./outline { Outline, earlier_within, is_removed, lifted_out_of, only_payments_are_in_items }
+import ./outline {
+  NewPayment, Outline, earlier_within, has_no_items, keeps_levels, named_after, new_within,
+}
 import ./payments { net_of }
 import ./worksheet { Line, paid_within }
 
 part lemmas/next_claim
-
-spec fn keeps_levels(before: Outline, after: Outline) -> Bool {
-  every level in before.entries {
-    if level.kind is :level(_) { after.entries.has(level) }
-  }
-}
-
-spec fn has_no_items(outline: Outline) -> Bool {
-  every entry in outline.entries { entry.kind is not :item(_) }
-}
 
 // Starts another claim on the same policy. The items go, and what they're paid stays behind in
 // their levels as earlier payments. Those that count against an item's cap are named after it, so
@@ -39,79 +31,48 @@ pub fn next_claim(file: ClaimFile) -> ClaimFile {
   // Checking the outline takes as long as an edit, so it isn't done for each item.
   claim Outline.accept.calls.size <= 2
 
-  lines = file.settled().lines
   reference = file.heading.reference
   name = if reference.is_blank() { "Earlier claim" } else { "Claim {reference}" }
+  payments = carried_forward(file.outline, file.settled().lines, name)
 
-  var next = ClaimFile {
-    ..without_items(file),
+  var outline = copy file.outline
+  outline.remove_items()
+  if not outline.add_payments(payments) { panic("only a level holds items") }
+
+  items = Set.of(file.outline.items().map(item => item.id))
+  ClaimFile {
+    ..file,
     heading: Heading { claimant: file.heading.claimant },
+    outline,
+    arrangement: file.arrangement.filter(id => not items.has(id)),
     ledger: Ledger(),
   }
+}
 
-  for at, level in file.outline.entries {
-    invariant keeps_levels(file.outline, next.outline) and has_no_items(next.outline)
-    invariant every outer in file.outline.entries {
-      if outer.kind is :level(_) {
-        earlier_within(next.outline, outer.id)
-          == earlier_within(file.outline, outer.id)
-            + paid_through(file.outline.entries[..at], lines, outer.id)
-      }
+fn carried_forward(outline: Outline, lines: [Line], name: Str) -> List<NewPayment> {
+  proved require are_items_of(outline, lines)
+  claim every level in outline.entries {
+    if level.kind is :level(_) { new_within(result, level.id) == paid_within(lines, level.id) }
+  }
+
+  var payments = List<NewPayment>()
+  for at, level in outline.entries {
+    invariant every scope: Id {
+      new_within(payments, scope) == paid_through(outline.entries[..at], lines, scope)
     }
 
-    proof only_levels_pay(file.outline, lines, level)
-    if is_capped(file.outline, level) {
-      record_each_payment(edit next.outline, level, name, lines)
+    proof only_levels_pay(outline, lines, level)
+    if level.kind is not :level(_) { continue }
+    if is_capped(outline, level) {
+      record_each_payment(edit payments, level, name, lines)
     } else {
       paid = lines.sum(line => payment_directly_in(line, level.id))
-      record_payment(edit next.outline, level, name, paid)
+      record_payment(edit payments, level, name, paid)
     }
   }
 
-  proof holders_pay_all(file.outline, lines)
-  next
-}
-
-fn without_items(file: ClaimFile) -> ClaimFile {
-  claim result.order == file.order
-  claim keeps_levels(file.outline, result.outline) and has_no_items(result.outline)
-  claim keeps_totals(file.outline, result.outline)
-
-  var next = ClaimFile { ..file, outline: with_payments_named(file.outline) }
-  for at, entry in file.outline.entries {
-    // The items so far have gone, and no level or earlier payment has gone with them.
-    invariant is_cleared_up_to(file.outline, next.outline, at)
-      and keeps_levels(file.outline, next.outline)
-      and keeps_totals(file.outline, next.outline)
-
-    spec before = next.outline
-    if entry.kind is :item(_) { _ = next.remove(entry.id) }
-    proof clears_one_more(file.outline, before, next.outline, at)
-  }
-
-  next
-}
-
-// A payment that's filed under an item takes that item's name, since it's about to lose its place.
-fn with_payments_named(outline: Outline) -> Outline {
-  claim is_renaming(outline, result)
-
-  var named = copy outline
-  for entry in outline.entries {
-    invariant is_renaming(outline, named)
-
-    holder = outline.get(entry.holder() else continue) else panic("every holder is in the outline")
-    if holder.kind is :item(_) {
-      _ = named.revise(entry.id, named_after(holder, entry.name), entry.kind)
-    }
-  }
-
-  named
-}
-
-fn named_after(item: Entry, name: Str) -> Text {
-  prefix = "{item.name}: "
-  if name.starts_with(prefix) { name } else { "{prefix}{name}" }
+  proof holders_pay_all(outline, lines)
+  payments
 }
 
 fn is_capped(outline: Outline, level: Entry) -> Bool {
@@ -122,32 +83,27 @@ fn payment_directly_in(line: Line, holder: Id) -> Cents {
   if line.item.holder() == holder { line.payment } else { 0 }
 }
 
-fn record_each_payment(edit outline: Outline, level: Entry, name: Str, lines: [Line]) {
-  proved require paid_directly(lines, level.id) == 0 or outline.entries.has(level)
-  claim gains_payments(old outline, outline, level, paid_directly(lines, level.id))
+fn record_each_payment(edit payments: List<NewPayment>, level: Entry, name: Str, lines: [Line]) {
+  claim gains_payments(old payments, payments, level, paid_directly(lines, level.id))
 
   for at, line in lines {
-    invariant gains_payments(old outline, outline, level, paid_directly(lines[..at], level.id))
+    invariant gains_payments(old payments, payments, level, paid_directly(lines[..at], level.id))
 
     paid = payment_directly_in(line, level.id)
-    record_payment(edit outline, level, named_after(line.item, name), paid)
+    record_payment(edit payments, level, named_after(line.item, name), paid)
   }
 }
 
 // A sum that's too large for one entry takes several.
-fn record_payment(edit outline: Outline, level: Entry, name: Str, paid: Cents) {
-  proved require paid == 0 or outline.entries.has(level)
-  claim gains_payments(old outline, outline, level, paid)
+fn record_payment(edit payments: List<NewPayment>, level: Entry, name: Str, paid: Cents) {
+  claim gains_payments(old payments, payments, level, paid)
 
   var left = paid
   while left > 0 {
-    invariant left <= paid and gains_payments(old outline, outline, level, paid - left)
+    invariant left <= paid and gains_payments(old payments, payments, level, paid - left)
 
-    spec before = outline
     part = min(left, largest_amount.units)
-    _ = outline.add(level.id, name, :earlier_payment(Dollars.units(part)))
-      else panic("only a level holds items")
-    proof adding_gains_payment(before, outline, level, part)
+    payments.push(NewPayment { above: level.above + [level.id], name, amount: Dollars.units(part) })
     left -= part
   }
 }

@@ -1,7 +1,7 @@
 import json { Json }
 import ./entries { Entry, Id, Kind, Loss, Terms, policy_id }
 import ./item_list { ListedItem }
-import ./money { Cents }
+import ./money { Amount, Cents }
 
 part lemmas/outline
 
@@ -118,6 +118,41 @@ pub fn Outline.add_unfiled(edit self, items: [ListedItem]) {
   }
 
   if not @accept(proposed) { panic("an item needs no holder") }
+}
+
+// An earlier payment that's yet to be added, with all that it's to be inside.
+pub data NewPayment { above: List<Id>, name: Text, amount: Amount }
+
+pub spec fn new_within(payments: [NewPayment], scope: Id) -> Int {
+  payments.sum(payment => if payment.above.has(scope) { payment.amount.units } else { 0 })
+}
+
+pub fn Outline.add_payments(edit self, payments: [NewPayment]) -> Bool {
+  spec count = old @entries.size
+  claim result or identical(self, old self)
+  claim if result {
+    @entries.size == count + payments.size
+      and @entries[..count] == old @entries
+      and every added in @entries[count..] { added.kind is :earlier_payment(_) }
+  }
+
+  claim if result {
+    every entry in old @entries {
+      earlier_within(self, entry.id) == earlier_within(old self, entry.id) + new_within(payments, entry.id)
+    }
+  }
+
+  var proposed = copy @entries
+  for payment in payments {
+    proposed.push(Entry {
+      id: next_id(proposed),
+      above: payment.above,
+      name: payment.name,
+      kind: :earlier_payment(payment.amount),
+    })
+  }
+
+  @accept(proposed)
 }
 
 spec fn is_same_sort(a: Kind, b: Kind) -> Bool {
@@ -288,6 +323,38 @@ pub fn Outline.remove(edit self, id: Id) -> Bool {
   proof if id != policy_id { removing_is_sound(self, proposed, id) }
   proof removing_keeps_payments(self, proposed, id)
   @accept(proposed)
+}
+
+pub spec fn keeps_levels(before: Outline, after: Outline) -> Bool {
+  every level in before.entries {
+    if level.kind is :level(_) { after.entries.has(level) }
+  }
+}
+
+pub spec fn has_no_items(outline: Outline) -> Bool {
+  every entry in outline.entries { entry.kind is not :item(_) }
+}
+
+// Removes every item. The earlier payments that one held move up, and take its name.
+pub fn Outline.remove_items(edit self) {
+  claim keeps_levels(old self, self) and has_no_items(self)
+  claim every level in old @entries {
+    if level.kind is :level(_) { earlier_within(self, level.id) == earlier_within(old self, level.id) }
+  }
+
+  proposed = @entries.filter(entry => entry.kind is not :item(_)).map(entry => @lifted_out_of_item(entry))
+  if not @accept(proposed) { panic("an item's level can hold all that the item did") }
+}
+
+fn Outline.lifted_out_of_item(self, entry: Entry) -> Entry {
+  holder = @get(entry.holder() else return entry) else panic("every holder is in the outline")
+  if holder.kind is not :item(_) { return entry }
+  Entry { ..entry, above: holder.above, name: named_after(holder, entry.name) }
+}
+
+pub fn named_after(item: Entry, name: Str) -> Text {
+  prefix = "{item.name}: "
+  if name.starts_with(prefix) { name } else { "{prefix}{name}" }
 }
 
 // Every change comes through here, and is refused if it would leave anything out of place.

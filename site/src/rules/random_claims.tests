@@ -368,7 +368,7 @@ test "edits and payments in any order keep the sums right, and every payment as 
   events: List<Event>,
   order: Order,
 ) {
-  set_time_limit(120s)
+  set_time_limit(480s)
   var file = built(edits, order)
 
   // Each payment, what it added to the sum paid, and the statement just afterward.

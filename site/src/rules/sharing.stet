@@ -14,7 +14,15 @@ pub fn share(amount: Cents, weights: [Cents]) -> List<Int> {
     -weights.sum() < amount * weight - result[i] * weights.sum() < weights.sum()
   }
 
-  whole = i128(weights.sum())
+  // A long list has thousands of steps that reach just one item, so those take a shorter way.
+  total = weights.sum()
+  if weights.find_where(weight => weight == total) is some(only) {
+    var undivided = List.filled(weights.size, 0)
+    undivided[only] = amount
+    return undivided
+  }
+
+  whole = i128(total)
   var shares = List<Int>(), shortfalls = List<i128>()
   for at, weight in weights {
     invariant shares.size == at and shortfalls.size == at

@@ -59,14 +59,14 @@ action start(choice: Start) {
 fn start_next_claim() {
   loop {
     file = copy desk.file
-    balance = file.balance(file.settled())
+    balance = copy desk.balance
     if balance.overpaid > 0 {
       reason =
         "{dollars(balance.overpaid)} is overpaid. Record its repayment before the next claim."
       return toasts.show(reason, kind: :error, duration: 10s)
     }
 
-    warnings = loose_ends(balance.due, file.still_recoverable(balance.pays) else 0)
+    warnings = loose_ends(balance.due, desk.still_recoverable else 0)
     if not await may_replace("{warnings}{Start.next.effect}") { return }
     if desk.file == file { return desk.open(next_claim(file)) }
   }

@@ -1,7 +1,8 @@
 import json
 import test_tabs { BrowserTab, css, wait }
 import ../helpers {
-  choose_file, enter, names, open_claim, open_small_claim, row, saved_claim, standing, start_new, to_be_paid,
+  choose_file, enter, names, open_claim, open_small_claim, row, saved_claim, standing, start_new,
+  to_be_paid,
 }
 import ../rules/claim_file { ClaimFile }
 import ../rules/entries { Terms, policy_id }

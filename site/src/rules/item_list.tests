@@ -222,3 +222,14 @@ test "no part of an amount is taken into a name, whatever stands between them" (
     }
   }
 }
+
+test "an amount with a letter, or a first group that isn't one, is reported" {
+  line = each("Sofa\t,200", "Sofa\t0,200", "Sofa\t1234,567", "Sofa\t1e3", "Sofa, 1E3")
+  expect items_in(line) == ["Line 1 needs an amount such as 1250.50."]
+  expect items_in("Sofa\t$1,234,567.50") == ["Sofa|1234567.50|0"]
+}
+
+test "a comma before three digits is reported, even where the amount would be malformed" {
+  line = each("Sofa,1234,567", "Sofa, 0,200", "Sofa, 1,200")
+  expect items_in(line) == ["Line 1 seems to have a comma in its amount, so take that out."]
+}

@@ -149,6 +149,14 @@ test "a number that's needed can't be cleared" {
   }
 }
 
+test "an amount with a letter in it is refused" {
+  tab = open_small_claim()
+  tab.click(row(laptop))
+  enter(tab, "Claimed ($)", "1e3")
+  expect take_message(tab).contains("Claimed ($): {amount_advice}")
+  expect tab.value("Claimed ($)") == "2000.00" and tab.is_disabled("Undo")
+}
+
 test "a refusal is still told when a click takes the details panel elsewhere" {
   tab = open_small_claim()
   tab.type("Limit ($)", "5%")

@@ -233,3 +233,24 @@ test "a comma before three digits is reported, even where the amount would be ma
   line = each("Sofa,1234,567", "Sofa, 0,200", "Sofa, 1,200")
   expect items_in(line) == ["Line 1 seems to have a comma in its amount, so take that out."]
 }
+
+const groups = ["", "0", "7", "05", "25", "000", "012", "250", "1234", "1e2", "2E1"]
+
+test "a pasted amount is read only if it's plain digits, or has its commas where they'd be put" {
+  (start, cents) = (each("", "$", "+"), each("", ".50", ".5e1"))
+  for first in groups {
+    for rest in [""] + groups.flat_map(second => [",{second}", ",{second},250"]) {
+      written = "{first}{rest}{cents}"
+      plain = written.replace(",", "")
+      is_grouped = written == plain.with_commas() and not plain.starts_with("0")
+      is_number = plain.bytes.all(byte => byte is '0'..='9' | '.')
+      meant = if is_number and (written == plain or is_grouped) {
+        Dollars.read(plain)
+      } else {
+        none
+      }
+
+      expect read_item_list("Sofa\t{start}{written}").items.first()?.loss.claimed == meant
+    }
+  }
+}

@@ -41,10 +41,19 @@ test "a sign makes no difference to what's read or refused" (
   expect read_percent("{text}%", mark) == read_percent(text, mark)
 }
 
+test "no field takes a number that has a letter in it" (amount: Amount, mark: DecimalMark) {
+  for digits in ["{amount}", "{amount}".with_commas(), "{amount.units % 100}"] {
+    for text in ["e0", "E1", "e+1", "e-1", "x"].map(letters => "{digits}{letters}") {
+      expect amounts.read(text, mark) is none and sums.read(text, mark) is none
+      expect percentages.read(text, mark) is none and ages.read(text, mark) is none
+    }
+  }
+}
+
 test "an amount may be written in the rarer ways that a browser's number is" {
-  written = ["+1,000", "-0", "007", ".5", "5.", "1,000.", "1e3", "1,23,456", "１２．５", "٣٫٥"]
+  written = ["+1,000", "-0", "007", ".5", "5.", "1,000.", "1,23,456", "１２．５", "٣٫٥"]
   expect written.map(text => read_amount(text, :point) else panic("{text} is refused"))
-    == [1000, 0, 7, 0.5, 5, 1000, 1000, 123_456, 12.5, 3.5]
+    == [1000, 0, 7, 0.5, 5, 1000, 123_456, 12.5, 3.5]
 }
 
 test "an amount that's malformed, unclear or out of range is refused, with or without a sign" {

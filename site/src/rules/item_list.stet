@@ -2,8 +2,8 @@
 import csv
 import unicode
 import ./entries { Loss, Years }
-import ./money { Amount, Dollars }
-import ./notation { decimals_in, without_dollar_sign }
+import ./money { Amount }
+import ./notation { dollars_in, without_dollar_sign }
 
 pub data ListedItem { name: Text, loss: Loss }
 pub data ItemList { items: List<ListedItem> = [], problems: List<Text> = [] }
@@ -53,7 +53,7 @@ fn read_line(line: Str, may_be_headings: Bool) -> ListedItem? {
   amount = cells.get(1) else fail Problem.shape
   age = cells.get(2) else ""
   if not line.has('\t') and ends_between_digits(cells[0], line) { fail Problem.split }
-  if not line.has('\t') and read_amount("{amount},{age}") is not none { fail Problem.thousands }
+  if not line.has('\t') and may_be_one_amount("{amount},{age}") { fail Problem.thousands }
   if cells.size > 3 and not cells[3..].all(is_empty) { fail Problem.shape }
 
   has_number = line.bytes.any(byte => byte.is_digit())
@@ -106,11 +106,17 @@ fn cells_of(line: Str) -> List<Text> {
 // whatever the browser's language, since the list is someone else's.
 fn read_amount(text: Str) -> Amount? {
   number = without_dollar_sign(text)
+  if has_groups_of_three(number) { Amount.of(try dollars_in(number)) } else { none }
+}
+
+// Even one that starts wrongly, as 0,200 and 1234,567 do, is too like an amount to end in an age.
+fn may_be_one_amount(text: Str) -> Bool {
+  has_groups_of_three(unicode.trim(text)) and read_amount(text.replace(",", "")) is not none
+}
+
+fn has_groups_of_three(number: Str) -> Bool {
   (whole, fraction) = number.cut('.')
-  groups = whole.split(',').list()
-  if groups[1..].any(group => group.size != 3) or (fraction else "").has(',') { return none }
-  if decimals_in(number) > 2 { return none }
-  Amount.of(try Dollars.read(number.replace(",", "")))
+  whole.split(',').list()[1..].all(group => group.size == 3) and not (fraction else "").has(',')
 }
 
 fn read_age(text: Str) -> Years? {

@@ -1,3 +1,5 @@
+import ./money { Dollars }
+
 fn items_in(text: Str) -> List<Text> {
   list = read_item_list(text)
   list.items.map(item => "{item.name}|{item.loss.claimed}|{item.loss.age}") + list.problems

@@ -52,17 +52,18 @@ pub fn without_dollar_sign(text: Str) -> Str {
 fn read_amount(text: Str, mark: DecimalMark) -> Amount? { Amount.of(try read_dollars(text, mark)) }
 
 fn read_dollars(text: Str, mark: DecimalMark) -> Dollars? {
-  number = try without_commas(respelled(without_dollar_sign(text), mark))
-  if decimals_in(number) > 2 { return none }
-  Dollars.read(number)
+  dollars_in(respelled(without_dollar_sign(text), mark))
+}
+
+// Reads a number that has ASCII digits, and perhaps commas and a point.
+pub fn dollars_in(number: Str) -> Dollars? {
+  if has_exponent(number) or decimals_in(number) > 2 { return none }
+  Dollars.read(try without_commas(number))
 }
 
 fn read_percent(text: Str, mark: DecimalMark) -> Percent? {
   number = respelled(unicode.trim(text).strip_suffix("%") else text, mark)
-  if number.ends_with(".") or number.lower_ascii().has('e') or decimals_in(number) > 2 {
-    return none
-  }
-
+  if number.ends_with(".") or has_exponent(number) or decimals_in(number) > 2 { return none }
   Percent.of(try Percentage.read(number))
 }
 
@@ -100,8 +101,11 @@ fn without_commas(number: Str) -> Text? {
   if 1 <= sizes[0] <= 3 and is_even and sizes.last() == 3 { number.replace(",", "") } else { none }
 }
 
+// That's the only letter that a Decimal would read, as in 1e3.
+fn has_exponent(number: Str) -> Bool { number.lower_ascii().has('e') }
+
 // Zeros count, since whoever writes 1.000 may mean a thousand.
-pub fn decimals_in(number: Str) -> Int {
+fn decimals_in(number: Str) -> Int {
   (_, fraction) = number.cut('.')
   unicode.split_prefix_where(fraction else "", unicode.is_digit).0.size
 }

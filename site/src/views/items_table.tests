@@ -1,6 +1,6 @@
 import json
 import test_tabs { BrowserTab, css, in_row, role, wait }
-import ../helpers { names, open_small_claim }
+import ../helpers { enter, names, open_claim, open_small_claim, to_be_paid }
 import ../rules/fixtures { valuables }
 import ../sample
 
@@ -42,6 +42,21 @@ test "ticked items are filed together, but not one that a search has since hidde
   expect tab.texts(css("[data-entry='{valuables}'] .claimed")) == ["$9,000.00"]
   tab.click("Undo")
   expect tab.is_disabled("Undo")
+}
+
+test "what's to be paid shows without scrolling in a window 1,280 pixels wide" {
+  set_time_limit(120s)
+  tab = open_claim(sample.burglary())
+  tab.resize(1280, 800)
+  tab.click(role(:tab, "Items"))
+  tab.click(role(:button, "Omega Seamaster"))
+  enter(tab, "Set payment ($)", "$5,200")
+  expect to_be_paid(tab) == "$19,651.16" and tab.texts(css(".schedule b.sum"))[0] == "$1,500.00"
+  expect not tab.overflows_horizontally(css(".schedule"))
+  expect not tab.overflows_horizontally(css(".schedule td:has(.sum)"))
+
+  tab.click("Undo")
+  expect not tab.overflows_horizontally(css(".schedule"))
 }
 
 test "the spreadsheet has every item" {

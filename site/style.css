@@ -65,6 +65,13 @@ html, body { background: var(--paper); font-variant-numeric: tabular-nums; }
 
 .fields input[aria-invalid="true"] { border-color: var(--limits); }
 
+/* The Items table's sums stand closer than data_table's, so that all six fit a 1,280-pixel window.
+   In a narrow one its rows are cards, whose padding holds their labels. */
+@media (min-width: 75rem) {
+  .schedule table { min-width: 848px; }
+  .schedule .numeric { padding-inline-start: 0; }
+}
+
 .screen, .with-details {
   display: grid;
   flex: 1;

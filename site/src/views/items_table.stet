@@ -13,9 +13,11 @@ pub view ItemsTable() {
   live rows = desk.lines.map(line => Row.of(desk.outline, line))
 
   // The names give up what room they can to the adjustments.
-  live name_width: data_table.Width = if desk.has_set_payments { 230 } else { 260 }
+  live name_width: data_table.Width = if desk.has_set_payments { 180 } else { 260 }
   live columns = [
-    column("item", "Item", width: @name_width, also_shows: ["level", "replacement"]),
+    column("item", "Item", width: @name_width, cell_class: "wrap", also_shows: [
+      "level", "replacement",
+    ]),
     column("claimed", "Claimed"),
     column("adjustments", "Adjustments"),
     column("depreciation", "Depreciation"),

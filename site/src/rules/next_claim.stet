@@ -37,7 +37,7 @@ pub fn next_claim(file: ClaimFile) -> ClaimFile {
 
   var outline = copy file.outline
   outline.remove_items()
-  if not outline.add_payments(payments) { panic("only a level holds items") }
+  outline.add_payments(payments)
 
   items = Set.of(file.outline.items().map(item => item.id))
   ClaimFile {

@@ -127,23 +127,24 @@ pub spec fn new_within(payments: [NewPayment], scope: Id) -> Int {
   payments.sum(payment => if payment.above.has(scope) { payment.amount.units } else { 0 })
 }
 
-pub fn Outline.add_payments(edit self, payments: [NewPayment]) -> Bool {
+pub fn Outline.add_payments(edit self, payments: [NewPayment]) {
   spec count = old @entries.size
-  claim result or identical(self, old self)
-  claim if result {
-    @entries.size == count + payments.size
-      and @entries[..count] == old @entries
-      and every added in @entries[count..] { added.kind is :earlier_payment(_) }
-  }
-
-  claim if result {
-    every entry in old @entries {
-      earlier_within(self, entry.id) == earlier_within(old self, entry.id) + new_within(payments, entry.id)
-    }
+  claim @entries.size == count + payments.size and @entries[..count] == old @entries
+  claim every added in @entries[count..] { added.kind is :earlier_payment(_) }
+  claim every entry in old @entries {
+    earlier_within(self, entry.id)
+      == earlier_within(old self, entry.id) + new_within(payments, entry.id)
   }
 
   var proposed = copy @entries
-  for payment in payments {
+  for at, payment in payments {
+    invariant proposed.size == count + at and proposed[..count] == @entries
+    invariant every entry in @entries {
+      entry.id < next_id(proposed)
+        and proposed.sum(it => it.paid_earlier_within(entry.id))
+          == earlier_within(self, entry.id) + new_within(payments[..at], entry.id)
+    }
+
     proposed.push(Entry {
       id: next_id(proposed),
       above: payment.above,
@@ -152,7 +153,7 @@ pub fn Outline.add_payments(edit self, payments: [NewPayment]) -> Bool {
     })
   }
 
-  @accept(proposed)
+  if not @accept(proposed) { panic("a new payment has to be inside a level or an item") }
 }
 
 spec fn is_same_sort(a: Kind, b: Kind) -> Bool {
@@ -339,17 +340,40 @@ pub spec fn has_no_items(outline: Outline) -> Bool {
 pub fn Outline.remove_items(edit self) {
   claim keeps_levels(old self, self) and has_no_items(self)
   claim every level in old @entries {
-    if level.kind is :level(_) { earlier_within(self, level.id) == earlier_within(old self, level.id) }
+    if level.kind is :level(_) {
+      earlier_within(self, level.id) == earlier_within(old self, level.id)
+    }
   }
 
-  proposed = @entries.filter(entry => entry.kind is not :item(_)).map(entry => @lifted_out_of_item(entry))
+  var proposed = List<Entry>()
+  for at, entry in @entries {
+    invariant every level in @entries {
+      if level.kind is :level(_) {
+        proposed.sum(it => it.paid_earlier_within(level.id))
+          == @entries[..at].sum(it => it.paid_earlier_within(level.id))
+      }
+    }
+
+    if entry.kind is not :item(_) { proposed.push(@lifted_out_of_item(entry)) }
+  }
+
   if not @accept(proposed) { panic("an item's level can hold all that the item did") }
 }
 
 fn Outline.lifted_out_of_item(self, entry: Entry) -> Entry {
-  holder = @get(entry.holder() else return entry) else panic("every holder is in the outline")
-  if holder.kind is not :item(_) { return entry }
-  Entry { ..entry, above: holder.above, name: named_after(holder, entry.name) }
+  proved require @entries.has(entry)
+  claim result.id == entry.id and result.kind == entry.kind
+  claim entry.kind is :earlier_payment(_) or result == entry
+  claim every level in @entries {
+    if level.kind is :level(_) { result.is_within(level.id) == entry.is_within(level.id) }
+  }
+
+  proof if not entry.above.is_empty() { has_holder(self, entry) }
+  if entry.holder() is some(id) and @get(id) is some(holder) and holder.kind is :item(_) {
+    Entry { ..entry, above: holder.above, name: named_after(holder, entry.name) }
+  } else {
+    entry
+  }
 }
 
 pub fn named_after(item: Entry, name: Str) -> Text {

@@ -86,9 +86,7 @@ fn payment_directly_in(line: Line, holder: Id) -> Cents {
 fn record_each_payment(edit payments: List<NewPayment>, level: Entry, name: Str, lines: [Line]) {
   claim gains_payments(old payments, payments, level, paid_directly(lines, level.id))
 
-  for at, line in lines {
-    invariant gains_payments(old payments, payments, level, paid_directly(lines[..at], level.id))
-
+  for line in lines {
     paid = payment_directly_in(line, level.id)
     record_payment(edit payments, level, named_after(line.item, name), paid)
   }

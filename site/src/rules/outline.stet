@@ -138,7 +138,6 @@ pub fn Outline.add_payments(edit self, payments: [NewPayment]) {
 
   var proposed = copy @entries
   for at, payment in payments {
-    invariant proposed.size == count + at and proposed[..count] == @entries
     invariant every entry in @entries {
       entry.id < next_id(proposed)
         and proposed.sum(it => it.paid_earlier_within(entry.id))

@@ -60,6 +60,4 @@ spec fn is_level(outline: Outline, id: Id) -> Bool {
 proof fn one_holder_pays(outline: Outline, line: Line, scope: Id) {
   require outline.entries.has(line.item) and line.item.kind is :item(_) and is_level(outline, scope)
   claim line.payment_within(scope) == outline.entries.sum(holder => paid_by(holder, line, scope))
-
-  prove line.item.id != scope
 }

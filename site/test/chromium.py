@@ -67,7 +67,8 @@ class Page:
           const field = [...document.querySelectorAll('input, textarea')].find(it =>
             (it.ariaLabel ?? it.labels[0]?.textContent) == {json.dumps(label)})
           field.value = {json.dumps(text)}
-          for (const kind of ['input', 'change']) field.dispatchEvent(new Event(kind, {{bubbles: true}}))
+          for (const kind of ['input', 'change'])
+            field.dispatchEvent(new Event(kind, {{bubbles: true}}))
         }}""", True)
 
     def expect_texts(self, selector, expected):
@@ -100,7 +101,8 @@ def entry(id, above, name, **kind):
 
 def claim_of(entries):
     order = {"first": "depreciation", "second": "deductibles", "third": "limits"}
-    return json.dumps({"stet_version": 3, "heading": {}, "order": order, "outline": {"entries": entries}})
+    return json.dumps(
+        {"stet_version": 3, "heading": {}, "order": order, "outline": {"entries": entries}})
 
 
 @contextlib.contextmanager

@@ -1,5 +1,5 @@
 #!/usr/bin/env python3
-"""A long list is filed, and cleared for the next claim, in seconds. A page test has no real clock."""
+"""A long list is filed, and cleared for the next claim, in seconds. A page test can't time it."""
 import contextlib, time
 from chromium import claim_of, entry, new_profile, page_until_killed, serve_site
 
@@ -59,8 +59,9 @@ entries = [entry(0, [], "Policy", level=terms)]
 entries += [entry(id, [0], f"Room {id}", level={}) for id in range(1, 21)]
 items = [entry(id, [0, id % 20 + 1], f"Thing {id}", item={"claimed": 100, "age": 2})
          for id in range(21, 5021)]
-entries += items + [entry(item["id"] + 5000, item["above"] + [item["id"]], "Repair", earlier_payment=10)
-                    for item in items[::10]]
+entries += items
+entries += [entry(item["id"] + 5000, item["above"] + [item["id"]], "Repair", earlier_payment=10)
+            for item in items[::10]]
 entries.append(entry(20_000, [0], "Contents", level={"limit": 400_000, "item_cap": 60}))
 with new_profile() as profile, page_until_killed(profile, url) as page:
     page.load(claim_of(entries))

@@ -1,5 +1,5 @@
 import json
-import test_tabs { css, open_tab, role }
+import test_tabs { BrowserTab, css, open_tab, role }
 import ./helpers {
   enter, names, open_after_upgrade, open_small_claim, row, open_claim, saved_claim, standing,
   summary,
@@ -17,8 +17,8 @@ test "the page opens on a sample of forty items" {
   expect summary(open_tab("/")).starts_with("$43,509.66 −$8,624.99 ")
 }
 
-test "every screen fits a phone" {
-  tab = open_tab("/")
+// Visits every screen, and ends on the statement.
+fn expect_to_fit_a_phone(tab: BrowserTab) {
   tab.resize(360, 740)
   for screen in Screen.all {
     tab.click(role(:tab, screen.title))
@@ -26,18 +26,15 @@ test "every screen fits a phone" {
   }
 }
 
+test "every screen fits a phone" { expect_to_fit_a_phone(open_tab("/")) }
+
 test "large sums, a long note and a payment's statement fit a phone" {
   set_time_limit(120s)
   var file = recoverable_claim()
   _ = file.outline.add(policy_id, "Yacht", :item(Loss { claimed: 9_999_999.99, age: 2 }))
   file.record(payment_of(4_000_000, note: "0123456789".repeat(20)))
   tab = open_claim(file)
-  tab.resize(360, 740)
-  for screen in Screen.all {
-    tab.click(role(:tab, screen.title))
-    expect not tab.overflows_horizontally(css("html"))
-  }
-
+  expect_to_fit_a_phone(tab)
   expect not tab.overflows_horizontally(css("[aria-label=Payments]"))
   tab.click("Open the statement of Payment 1")
   expect tab.bounding_box(css("dialog")).width <= 360.0
@@ -51,12 +48,7 @@ test "adjustments and a long reason fit a phone" {
     set_by_hand(edit file, item.id, 100, reason: "0123456789".repeat(20))
   }
 
-  tab = open_claim(file)
-  tab.resize(360, 740)
-  for screen in Screen.all {
-    tab.click(role(:tab, screen.title))
-    expect not tab.overflows_horizontally(css("html"))
-  }
+  expect_to_fit_a_phone(open_claim(file))
 }
 
 test "once there's a payment, every screen has its sums and says what the policy pays" {

@@ -1,6 +1,6 @@
 // Each way to change a claim saves that change, and leaves the rest of the file as it was.
 import test_tabs { BrowserTab, TabStorageArea, css, in_row, open_tab, role, wait }
-import ./helpers { enter, open_claim, row, saved_claim }
+import ./helpers { download, enter, open_claim, row, saved_claim, start_new }
 import ./rules/entries { Loss, Terms }
 import ./rules/fixtures { bicycle, contents, omega, ring, seiko, unusual_file, watches }
 import ./rules/next_claim { next_claim }
@@ -62,10 +62,7 @@ test "moving, removing and filing change only the outline and its arrangement" {
 
 test "the next claim is saved whole, and so is what Undo and Redo bring back" {
   tab = open_claim(unusual_file())
-  tab.click("New")
-  tab.click("Next claim on this policy")
-  wait(1s)
-  tab.click("Replace")
+  start_new(tab, "Next claim on this policy")
   expect saved_claim(tab) == next_claim(unusual_file())
   tab.click("Undo")
   expect saved_claim(tab) == unusual_file()
@@ -117,23 +114,18 @@ test "a save leaves only the claim and any that can't be read, and a failed one 
   }
 
   tab.reload()
-  opened = download(tab)
+  opened = download(tab, "Save to a file")
   tab.set_storage_full(true)
   tab.click("Add level")
   tab.set_storage_full(false)
   tab.reload()
-  expect download(tab) == opened and unreadable.all(text => all_stored(tab).has(text))
+  expect download(tab, "Save to a file") == opened
+    and unreadable.all(text => all_stored(tab).has(text))
 
   tab.click("Add level")
-  expect all_stored(tab) == (unreadable + [download(tab)]).sorted()
+  expect all_stored(tab) == (unreadable + [download(tab, "Save to a file")]).sorted()
   tab.click("Undo")
   expect all_stored(tab) == (unreadable + [opened]).sorted()
-}
-
-// The open claim, whether or not the browser has saved it.
-fn download(tab: BrowserTab) -> Text {
-  tab.click("Save to a file")
-  (tab.downloads().last() else panic("nothing was downloaded")).text()
 }
 
 test "a claim that an earlier version couldn't read, and put aside, is kept" {

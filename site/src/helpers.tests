@@ -50,16 +50,50 @@ pub fn enter(tab: BrowserTab, field: Str, text: Str) {
   tab.press("enter")
 }
 
-pub fn start_new(tab: BrowserTab, choice: Str, answer: Str = "Replace") {
+// Chooses from the "New" menu, and waits until the question can be answered.
+pub fn ask_to_start(tab: BrowserTab, choice: Str) {
   tab.click("New")
   tab.click(choice)
   wait(1s)
+}
+
+pub fn start_new(tab: BrowserTab, choice: Str, answer: Str = "Replace") {
+  ask_to_start(tab, choice)
   tab.click(answer)
 }
 
 pub fn choose_file(tab: BrowserTab, text: Str) {
   tab.add_file("claim.json", "application/json", text.bytes)
   tab.type(css("input[type=file]"), "claim.json")
+}
+
+pub fn open_file(tab: BrowserTab, text: Str) {
+  choose_file(tab, text)
+  tab.click("Replace")
+}
+
+// Presses a button that downloads a file, and gives that file's text.
+pub fn download(tab: BrowserTab, button: Str) -> Text {
+  tab.click(button)
+  (tab.downloads().last() else panic("nothing was downloaded")).text()
+}
+
+// Every way in which the open claim can become another.
+pub type Switch = blank | burglary | next | file | undo | redo | other_tab | first_version
+
+// `other` is what a file, another tab or the page's first version has. The page only follows that
+// version after `open_after_upgrade`, and until it saves a change itself.
+pub fn switch_claim(tab: BrowserTab, way: Switch, other: ClaimFile) {
+  match way {
+    :blank => start_new(tab, "Blank policy")
+    :burglary => start_new(tab, "Sample burglary")
+    :next => start_new(tab, "Next claim on this policy")
+    :file => open_file(tab, json.encode(other))
+    :undo => tab.click("Undo")
+    :redo => tab.click("Redo")
+    :other_tab => tab.store(:unsent, "claim", json.encode(other))
+    :first_version => tab.store(:local, "claim", json.encode(other))
+  }
 }
 
 // Reads what the page has just said, and dismisses it.

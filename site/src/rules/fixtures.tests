@@ -1,4 +1,5 @@
-// A claim that's small enough to work out by hand, and meets every kind of reduction.
+// What several files' tests share: claims that are small enough to work out by hand, and ways to
+// change them.
 import time { Date }
 import ./claim_file { ClaimFile, Heading }
 import ./entries { Id, Loss, Recovery, Terms, policy_id }
@@ -17,7 +18,7 @@ pub const laptop: Id = 7
 pub const brooch: Id = 8
 pub const bicycle: Id = 9
 
-// In the usual order, it's settled like this:
+// It meets every stage of reduction. In the usual order, it's settled like this:
 //
 //                       Omega   Seiko    Ring  Laptop
 //     Claimed           4,000   1,000   4,000   2,000
@@ -91,4 +92,11 @@ pub fn paid_claim() -> ClaimFile {
   expect file.record(payment_of(2000, note: "Advance, check 1041")) succeeds
   expect file.record(payment_of(2300)) succeeds
   file
+}
+
+// What may stand around a name or a number that someone has written.
+pub table Gap | text: Str {
+  nothing     | ""
+  spaces      | "  "
+  no_break    | "\u{a0}"
 }

@@ -1,3 +1,4 @@
+import ./fixtures { Gap }
 import ./money { Dollars }
 
 fn items_in(text: Str) -> List<Text> {
@@ -105,12 +106,6 @@ table Name | text: Str        | is_total: Bool {
   grand    | "GRAND TOTAL:"   | true
   kitchen  | "Kitchen ToTaLs" | true
   spaced   | "Totals :"       | true
-}
-
-table Gap  | text: Str {
-  nothing  | ""
-  spaces   | "  "
-  no_break | "\u{a0}"
 }
 
 type Few = Int where 0 <= it <= 3

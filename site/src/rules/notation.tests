@@ -1,8 +1,4 @@
-table Gap  | text: Str {
-  nothing  | ""
-  spaces   | "  "
-  no_break | "\u{a0}"
-}
+import ./fixtures { Gap }
 
 test "any amount is read with or without its sign, its commas and spaces" (
   amount: Amount,

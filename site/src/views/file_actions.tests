@@ -1,8 +1,8 @@
 import json
-import test_tabs { BrowserTab, css, wait }
+import test_tabs { BrowserTab, css }
 import ../helpers {
-  choose_file, enter, names, open_claim, open_small_claim, row, saved_claim, standing, start_new,
-  to_be_paid,
+  ask_to_start, choose_file, download, enter, names, open_claim, open_file, open_small_claim, row,
+  saved_claim, standing, start_new, to_be_paid,
 }
 import ../rules/claim_file { ClaimFile }
 import ../rules/entries { Terms, policy_id }
@@ -29,9 +29,7 @@ test "the next claim has only what this one left of each limit" {
 }
 
 fn ask_for_next_claim(tab: BrowserTab) -> Text {
-  tab.click("New")
-  tab.click("Next claim on this policy")
-  wait(1s)
+  ask_to_start(tab, "Next claim on this policy")
   tab.texts(css("dialog")).join("")
 }
 
@@ -84,27 +82,25 @@ test "an overpaid claim has no next claim, even if another tab overpays it durin
 
 test "a saved file opens as it was" {
   tab = open_small_claim()
-  tab.click("Save to a file")
+  saved = download(tab, "Save to a file")
   start_new(tab, "Sample burglary")
   expect names(tab).starts_with("Homeowners policy")
-  choose_file(tab, tab.downloads()[0].text())
-  tab.click("Replace")
+  open_file(tab, saved)
   expect to_be_paid(tab) == "$3,120.00"
 }
 
 test "a saved file keeps its heading, its order of stages and its arrangement" {
   tab = open_claim(unusual_file())
-  tab.click("Save to a file")
+  saved = download(tab, "Save to a file")
   start_new(tab, "Blank policy")
-  choose_file(tab, tab.downloads()[0].text())
-  tab.click("Replace")
+  open_file(tab, saved)
   expect saved_claim(tab) == unusual_file()
 }
 
 test "a file that would take the deductible twice is refused" {
   tab = open_small_claim()
-  tab.click("Save to a file")
-  choose_file(tab, tab.downloads()[0].text().replace(`"third":"limits"`, `"third":"deductibles"`))
+  saved = download(tab, "Save to a file")
+  choose_file(tab, saved.replace(`"third":"limits"`, `"third":"deductibles"`))
   expect tab.is_visible("That isn't a claim that this page saved.") and tab.is_disabled("Undo")
 }
 
@@ -120,8 +116,7 @@ test "a claim that an earlier version saved has the same statement, word for wor
   earlier_claim = each(with_whole_percentages, before_payments, before_set_payments)
   tab = open_claim(ClaimFile.blank())
   if each(true, false) {
-    choose_file(tab, earlier_claim)
-    tab.click("Replace")
+    open_file(tab, earlier_claim)
   } else {
     tab.store(:unsent, "claim", earlier_claim, is_heard: false)
     tab.reload()
@@ -140,8 +135,7 @@ const earlier_kept_statement: Str = embed "../earlier_version/paid_statement.txt
 
 test "a statement that an earlier version kept has the same words and colors" {
   tab = open_claim(ClaimFile.blank())
-  choose_file(tab, earlier_paid_claim)
-  tab.click("Replace")
+  open_file(tab, earlier_paid_claim)
   tab.reload()
   tab.click("Statement")
   tab.click("Open the statement of Payment 1")

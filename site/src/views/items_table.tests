@@ -1,7 +1,11 @@
 import json
-import test_tabs { BrowserTab, css, in_row, role, wait }
-import ../helpers { enter, names, open_claim, open_small_claim, to_be_paid }
-import ../rules/fixtures { valuables }
+import test_tabs { BrowserTab, css, in_row, role }
+import ../helpers {
+  Switch, download, enter, names, open_after_upgrade, open_claim, open_small_claim, start_new,
+  switch_claim, to_be_paid,
+}
+import ../rules/claim_file { ClaimFile }
+import ../rules/fixtures { small_outline, valuables }
 import ../sample
 
 with test_tabs
@@ -60,52 +64,36 @@ test "what's to be paid shows without scrolling in a window 1,280 pixels wide" {
 }
 
 test "the spreadsheet has every item" {
-  tab = open_items()
-  tab.click("Download all as CSV")
-  expect tab.downloads()[0].text().lines()[3..] == [
+  expect download(open_items(), "Download all as CSV").lines()[3..] == [
     "Ring,Contents › Valuables,4000.00,0.00,0.00,400.00,2160.00,1440.00",
     "Laptop,Contents,2000.00,0.00,1000.00,100.00,180.00,720.00",
     "Bicycle,Not yet filed,500.00,500.00,0.00,0.00,0.00,0.00",
   ]
 }
 
-fn open_sample(tab: BrowserTab) {
-  tab.click("New")
-  tab.click("Sample burglary")
-  wait(1s)
-  tab.click("Replace")
-}
-
 test "an item that was ticked in one claim ticks nothing in the next" {
   tab = open_items()
   tab.click(in_row("Laptop", role(:checkbox)))
-  open_sample(tab)
+  start_new(tab, "Sample burglary")
   expect tab.is_visible("Omega Seamaster") and tab.count(css(".schedule input:checked")) == 0
 }
 
-type Replacement = file | undo | redo | other_tab
-
-test "no tick outlasts its claim, however that's replaced" {
+test "no tick outlasts its claim, however that becomes another" {
   set_time_limit(120s)
-  way = each(Replacement.all)
-  tab = open_items()
-  if way is :undo | :redo { open_sample(tab) }
+  way = each(Switch.all)
+  tab = if way == :first_version {
+    open_after_upgrade(json.encode(ClaimFile(small_outline())))
+  } else {
+    open_small_claim()
+  }
+
+  tab.click(role(:tab, "Items"))
+  if way is :undo | :redo { start_new(tab, "Sample burglary") }
   if way == :redo { tab.click("Undo") }
   tab.click(css(".schedule thead input"))
   expect tab.is_enabled("File ticked items under…")
 
-  other = json.encode(sample.burglary())
-  match way {
-    :file => {
-      tab.add_file("claim.json", "application/json", other.bytes)
-      tab.type(css("input[type=file]"), "claim.json")
-      tab.click("Replace")
-    }
-    :undo => tab.click("Undo")
-    :redo => tab.click("Redo")
-    :other_tab => tab.store(:unsent, "claim", other)
-  }
-
+  switch_claim(tab, way, sample.burglary())
   expect tab.count(css(".schedule input:checked")) == 0
   expect tab.is_disabled("File ticked items under…")
 }

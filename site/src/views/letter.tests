@@ -1,6 +1,6 @@
 import json
 import test_tabs { BrowserTab, css, wait }
-import ../helpers { enter, open_claim, open_small_claim, standing, summary }
+import ../helpers { download, enter, open_claim, open_file, open_small_claim, standing, summary }
 import ../rules/claim_file { ClaimFile }
 import ../rules/fixtures { bicycle, brooch, omega, paid_claim, small_outline }
 import ../rules/order { Order }
@@ -111,11 +111,9 @@ test "a payment's statement reads as before after a late item, a new name, a rel
   tab.reload()
   expect kept_statements(tab) == before
 
-  tab.click("Save to a file")
+  saved = download(tab, "Save to a file")
   other = open_claim(ClaimFile.blank())
-  other.add_file("claim.json", "application/json", tab.downloads()[0].body)
-  other.type(css("input[type=file]"), "claim.json")
-  other.click("Replace")
+  open_file(other, saved)
   expect kept_statements(other) == before
 }
 

@@ -1,8 +1,8 @@
 import json
 import test_tabs { BrowserTab, css, open_blank_tab, open_tab, role, wait }
 import ../helpers {
-  choose_file, enter, open_after_upgrade, open_claim, row, saved_claim, standing, start_new,
-  to_be_paid,
+  Switch, download, enter, open_after_upgrade, open_claim, open_file, row, saved_claim, standing,
+  switch_claim, to_be_paid,
 }
 import ../rules/claim_file { ClaimFile, Heading }
 import ../rules/fixtures { paid_claim, recoverable_claim, sofa, television }
@@ -138,8 +138,7 @@ test "a note and a date outlast an edit, and don't reach another claim's stateme
   tab.click("Statement")
   expect form(tab)[1..] == ["2026-12-01", "Check 1041 to Marta Okafor"]
 
-  choose_file(tab, json.encode(recoverable_claim()))
-  tab.click("Replace")
+  open_file(tab, json.encode(recoverable_claim()))
   expect form(tab) == ["4300.00", "2027-03-01", ""]
   tab.click("Record payment")
   kept = saved_claim(tab).ledger.statements[0].as_text()
@@ -147,23 +146,15 @@ test "a note and a date outlast an edit, and don't reach another claim's stateme
 }
 
 // The other claim has the same sums wherever it can, so that no change in them resets the form.
-table Replacement | due: Str {
-  blank           | "0.00"
-  burglary        | "19667.15"
-  next            | "0.00"
-  file            | "4300.00"
-  undo            | "4300.00"
-  redo            | "4300.00"
-  other_tab       | "4300.00"
-  first_version   | "4300.00"
+table due_after(way: Switch) -> Str {
+  :blank or :next => "0.00"
+  :burglary       => "19667.15"
+  else            => "4300.00"
 }
 
-test "nothing in the payment form outlasts its claim, however that's replaced" {
+test "nothing in the payment form outlasts its claim, however that becomes another" {
   set_time_limit(120s)
-  way = each(Replacement.all)
-  other = json.encode(ClaimFile { ..recoverable_claim(), heading: Heading { claimant: "Bo" } })
-
-  // The page shows what its first version saved, and follows that, until it saves a change itself.
+  way = each(Switch.all)
   tab = open_after_upgrade(json.encode(recoverable_claim()))
   tab.click("Statement")
   if way is :undo | :redo { enter(tab, "Claimant", "Bo") }
@@ -174,21 +165,8 @@ test "nothing in the payment form outlasts its claim, however that's replaced" {
   expect refusal(tab) == "That's more than the $4,300.00 that's due."
   expect tab.count(css("form input")) == form(tab).size
 
-  match way {
-    :blank => start_new(tab, "Blank policy")
-    :burglary => start_new(tab, "Sample burglary")
-    :next => start_new(tab, "Next claim on this policy")
-    :file => {
-      choose_file(tab, other)
-      tab.click("Replace")
-    }
-    :undo => tab.click("Undo")
-    :redo => tab.click("Redo")
-    :other_tab => tab.store(:unsent, "claim", other)
-    :first_version => tab.store(:local, "claim", other)
-  }
-
-  expect form(tab) == [way.due, "2027-03-01", ""] and refusal(tab) == ""
+  switch_claim(tab, way, ClaimFile { ..recoverable_claim(), heading: Heading { claimant: "Bo" } })
+  expect form(tab) == [due_after(way), "2027-03-01", ""] and refusal(tab) == ""
 }
 
 test "the form is reset while another view is shown, to that day's date and what's overpaid" {
@@ -236,7 +214,6 @@ test "the page says so if the browser has no room for a payment, which a file st
   tab.set_storage_full(true)
   tab.click("Record payment")
   expect tab.screen().contains("couldn't be saved")
-  tab.click("Save to a file")
-  expect json.decode<ClaimFile>(tab.downloads()[0].text()).ledger.payments.map(it => it.amount)
-    == [4300]
+  file = json.decode<ClaimFile>(download(tab, "Save to a file"))
+  expect file.ledger.payments.map(it => it.amount) == [4300]
 }

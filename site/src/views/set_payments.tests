@@ -1,7 +1,8 @@
 // Payments that are set by hand, as they're entered and shown on the page.
 import test_tabs { BrowserTab, css, role }
 import ../helpers {
-  enter, open_claim, payments, row, saved_claim, standing, summary, take_message, to_be_paid,
+  download, enter, open_claim, open_file, payments, row, saved_claim, standing, summary,
+  take_message, to_be_paid,
 }
 import ../rules/claim_file { ClaimFile }
 import ../rules/entries { Id, Loss, policy_id }
@@ -40,15 +41,13 @@ test "an agreed payment outlasts a reload and a file, until its amount is cleare
 
   tab.reload()
   expect letter(tab) == agreed
-  tab.click("Save to a file")
+  saved = download(tab, "Save to a file")
   tab.click(row(sofa))
   enter(tab, "Set payment ($)", "")
   expect to_be_paid(tab) == "$4,300.00" and letter(tab) == usual
   expect tab.value("Reason") == "Agreed by phone on January 6"
 
-  tab.add_file("claim.json", "application/json", tab.downloads()[0].text().bytes)
-  tab.type(css("input[type=file]"), "claim.json")
-  tab.click("Replace")
+  open_file(tab, saved)
   expect letter(tab) == agreed
 }
 
@@ -130,12 +129,6 @@ test "a set payment changes what's due, and no statement that a payment keeps" {
   expect tab.copied() == file.ledger.statements[0].as_text()
 }
 
-fn download(tab: BrowserTab) -> List<Text> {
-  tab.click("Download all as CSV")
-  sheet = (tab.downloads().last() else panic("nothing was downloaded")).text()
-  sheet.lines().map(line => copy line)
-}
-
 test "every view shows adjustments beside the other reductions" {
   set_time_limit(120s)
   var file = recoverable_claim()
@@ -158,7 +151,8 @@ test "every view shows adjustments beside the other reductions" {
   tab.click(role(:tab, "Items"))
   expect tab.texts(css(".schedule .sum")).join(" ")
     == "$4,000.00 −$1,000.00 – – – $3,000.00 $2,500.00 – −$500.00 −$500.00 – $1,500.00"
-  lines = download(tab)
+  sheet = download(tab, "Download all as CSV")
+  lines = sheet.lines()
   expect lines[0].contains(",Claimed,Not yet filed,Adjustments,Depreciation,")
   expect lines[1..] == [
     "Sofa,Policy,4000.00,0.00,1000.00,0.00,0.00,0.00,3000.00,,",
@@ -178,7 +172,10 @@ fn views_with_adjustments(tab: BrowserTab) -> Text {
   if tab.has_text(css(".river"), "Adjustment") { found.push("flow") }
   tab.click(role(:tab, "Items"))
   if tab.has_text(css(".schedule"), "Adjustments") { found.push("table") }
-  if download(tab)[0].contains("Adjustments") { found.push("download") }
+  if download(tab, "Download all as CSV").lines()[0].contains("Adjustments") {
+    found.push("download")
+  }
+
   tab.click("Statement")
   if tab.has_text(css(".letter"), "Adjustment") { found.push("statement") }
   tab.click("Outline")

@@ -1,8 +1,8 @@
 import json
 import test_tabs { BrowserTab, css, open_tab, role }
 import ./helpers {
-  enter, names, open_after_upgrade, open_small_claim, row, open_claim, saved_claim, standing,
-  summary,
+  download, enter, names, open_after_upgrade, open_small_claim, row, open_claim, saved_claim,
+  standing, summary,
 }
 import ./rules/entries { Loss, policy_id }
 import ./rules/fixtures {
@@ -65,8 +65,7 @@ test "once there's a payment, every screen has its sums and says what the policy
   }
 
   tab.click(role(:tab, "Items"))
-  tab.click("Download all as CSV")
-  expect tab.downloads()[0].text().contains(",Limits,Policy pays,")
+  expect download(tab, "Download all as CSV").contains(",Limits,Policy pays,")
 }
 
 test "every field of an item that isn't added yet outlasts a visit to every screen" {

@@ -1,5 +1,6 @@
 // Each way to change a claim saves that change, and leaves the rest of the file as it was.
 import test_tabs { BrowserTab, TabStorageArea, css, in_row, open_tab, role, wait }
+import ./earlier_version/texts { paid_before_set_payments }
 import ./helpers { download, enter, open_claim, row, saved_claim, start_new }
 import ./rules/entries { Loss, Terms }
 import ./rules/fixtures { bicycle, contents, omega, ring, seiko, unusual_file, watches }
@@ -73,11 +74,9 @@ test "the next claim is saved whole, and so is what Undo and Redo bring back" {
 // What a place in the browser's storage may hold.
 type Held = nothing | older_claim | damaged | later_version
 
-const older_claim: Str = embed "earlier_version/paid_claim.json"
-
 // Each place has a text of its own, so that one can't pass for another.
 fn Held.text(self, place: Str) -> Text? {
-  claim_text = older_claim.replace(`"claimant":""`, "\"claimant\":\"{place}\"")
+  claim_text = paid_before_set_payments.replace(`"claimant":""`, "\"claimant\":\"{place}\"")
   match self {
     :nothing => none
     :older_claim => claim_text
@@ -130,14 +129,14 @@ test "a save leaves only the claim and any that can't be read, and a failed one 
 
 test "a claim that an earlier version couldn't read, and put aside, is kept" {
   tab = open_claim(unusual_file())
-  tab.store(:unsent, "claim.unread", older_claim)
+  tab.store(:unsent, "claim.unread", paid_before_set_payments)
   tab.click("Add level")
-  expect tab.stored(:unsent, "claim.unread") == older_claim
+  expect tab.stored(:unsent, "claim.unread") == paid_before_set_payments
 }
 
 test "the first edit of an older claim is an ordinary one, which keeps a payment's note" {
   tab = open_tab("/")
-  tab.store(:unsent, "claim", older_claim)
+  tab.store(:unsent, "claim", paid_before_set_payments)
   tab.click("Statement")
   tab.type("Note", "Advance")
   enter(tab, "Claimant", "Ann Lee")

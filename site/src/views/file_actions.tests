@@ -1,5 +1,9 @@
 import json
 import test_tabs { BrowserTab, css }
+import ../earlier_version/texts {
+  paid_before_set_payments, paid_statement, sample_before_payments, sample_before_set_payments,
+  sample_statement, sample_with_whole_percentages,
+}
 import ../helpers {
   ask_to_start, choose_file, download, enter, names, open_claim, open_file, open_small_claim, row,
   saved_claim, standing, start_new, to_be_paid,
@@ -104,16 +108,10 @@ test "a file that would take the deductible twice is refused" {
   expect tab.is_visible("That isn't a claim that this page saved.") and tab.is_disabled("Undo")
 }
 
-// The sample burglary as the page saved it when percentages had to be whole, before it had
-// payments, and before a payment could be set by hand. All three pages gave this statement.
-const with_whole_percentages: Str = embed "../earlier_version/claim.json"
-const before_payments: Str = embed "../earlier_version/claim_before_payments.json"
-const before_set_payments: Str = embed "../earlier_version/claim_before_set_payments.json"
-const earlier_statement: Str = embed "../earlier_version/statement.txt"
-
 test "a claim that an earlier version saved has the same statement, word for word" {
   set_time_limit(120s)
-  earlier_claim = each(with_whole_percentages, before_payments, before_set_payments)
+  earlier_claim =
+    each(sample_with_whole_percentages, sample_before_payments, sample_before_set_payments)
   tab = open_claim(ClaimFile.blank())
   if each(true, false) {
     open_file(tab, earlier_claim)
@@ -126,21 +124,17 @@ test "a claim that an earlier version saved has the same statement, word for wor
   expect not tab.is_visible(css("main > .alert"))
   tab.click("Statement")
   tab.click("Copy as text")
-  expect tab.copied() == earlier_statement
+  expect tab.copied() == sample_statement
 }
-
-// A claim with one payment, from before a payment could be set by hand.
-const earlier_paid_claim: Str = embed "../earlier_version/paid_claim.json"
-const earlier_kept_statement: Str = embed "../earlier_version/paid_statement.txt"
 
 test "a statement that an earlier version kept has the same words and colors" {
   tab = open_claim(ClaimFile.blank())
-  open_file(tab, earlier_paid_claim)
+  open_file(tab, paid_before_set_payments)
   tab.reload()
   tab.click("Statement")
   tab.click("Open the statement of Payment 1")
   tab.click(css("dialog button", text: "Copy as text"))
-  expect tab.copied() == earlier_kept_statement
+  expect tab.copied() == paid_statement
   expect tab.texts(css("dialog .overall .tone-unfiled .sum")) == ["−$300.00"]
   expect tab.texts(css("dialog .overall .tone-depreciation .sum")) == ["−$1,700.00"]
 }

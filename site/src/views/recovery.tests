@@ -1,6 +1,7 @@
 // Recoverable depreciation, as it's set and shown on the page.
 import test_tabs { BrowserTab, css, role }
-import ../helpers { enter, open_claim, payments, row, standing, to_be_paid }
+import ../earlier_version/texts { sample_before_payments, sample_before_set_payments }
+import ../helpers { download, enter, open_claim, payments, row, standing, to_be_paid }
 import ../rules/claim_file { ClaimFile }
 import ../rules/entries { Id, Loss, Recovery, Terms, policy_id }
 import ../rules/order { Order }
@@ -75,11 +76,9 @@ test "what's still recoverable follows the order of stages, and shows in every v
   expect standing(tab) == "Still recoverable $0.00"
 }
 
-const saved_sample: Str = embed "../earlier_version/claim_before_payments.json"
-
 test "little of the sample's depreciation can be recovered, since its Contents limit is used up" {
   tab = open_claim(ClaimFile.blank())
-  tab.store(:unsent, "claim", saved_sample)
+  tab.store(:unsent, "claim", sample_before_payments)
   expect standing(tab) == ""
   tab.type("Depreciation is", "Recoverable")
   expect to_be_paid(tab) == "$19,667.15" and standing(tab) == "Still recoverable $13.38"
@@ -102,8 +101,8 @@ test "the outline, the table and its download mark what's replaced and what awai
     == "Sofa, Replaced for $3,600.00, Television, Awaits replacement, Hat, Scarf, Replaced for $0.00"
   tab.type("Search the items", "awaits")
   expect tab.texts(css(".row-link")) == ["Television"]
-  tab.click("Download all as CSV")
-  lines = tab.downloads()[0].text().lines()
+  sheet = download(tab, "Download all as CSV")
+  lines = sheet.lines()
   expect lines[0].ends_with(",Limits,To be paid,Replacement,Replaced for")
   expect lines[1..] == [
     "Sofa,Policy,4000.00,0.00,400.00,321.43,0.00,3278.57,Replaced,3600.00",
@@ -113,17 +112,15 @@ test "the outline, the table and its download mark what's replaced and what awai
   ]
 }
 
-const later_saved_sample: Str = embed "../earlier_version/claim_before_set_payments.json"
-
 test "only the sample's items that lose something to depreciation await replacement" {
   set_time_limit(120s)
   tab = open_claim(ClaimFile.blank())
-  tab.store(:unsent, "claim", later_saved_sample)
+  tab.store(:unsent, "claim", sample_before_set_payments)
   tab.type("Depreciation is", "Recoverable")
   expect to_be_paid(tab) == "$19,667.15" and standing(tab) == "Still recoverable $13.38"
   tab.click(role(:tab, "Items"))
-  tab.click("Download all as CSV")
-  awaited = tab.downloads()[0].text().lines().filter(line => line.contains("Awaits replacement"))
+  sheet = download(tab, "Download all as CSV")
+  awaited = sheet.lines().filter(line => line.contains("Awaits replacement"))
   expect awaited.size == 20
   expect not awaited.any(line => line.contains("Cash") or line.contains("Watches"))
   tab.click("Statement")

@@ -27,6 +27,12 @@ pub fn open_after_upgrade(saved: Str) -> BrowserTab {
 // Opens the claim that's worked out by hand in rules/fixtures.tests.
 pub fn open_small_claim() -> BrowserTab { open_claim(ClaimFile(small_outline())) }
 
+pub fn open_payments(file: ClaimFile) -> BrowserTab {
+  tab = open_claim(file)
+  tab.click("Statement")
+  tab
+}
+
 pub fn saved_claim(tab: BrowserTab) -> ClaimFile {
   json.try_decode<ClaimFile>(tab.stored(:unsent, "claim") else "") else panic("no claim is saved")
 }
@@ -37,6 +43,9 @@ pub fn to_be_paid(tab: BrowserTab) -> Text { tab.texts(css(".summary .payable st
 
 // The sums below the summary, as in "Still recoverable $1,700.00".
 pub fn standing(tab: BrowserTab) -> Text { tab.texts(css(".standing :is(span, strong)")).join(" ") }
+
+// Why the payment form has refused a payment, which is blank if it hasn't.
+pub fn refusal(tab: BrowserTab) -> Text { tab.texts(css("form [role=alert]")).join("") }
 
 pub fn row(id: Id) -> Text { css("[data-entry='{id}']") }
 

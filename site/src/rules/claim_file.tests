@@ -3,6 +3,7 @@ import ./entries { Loss, policy_id }
 import ./fixtures {
   bicycle, contents, laptop, omega, seiko, small_outline, unusual_file, valuables, watches,
 }
+import ./generator { Edit, Pick, built }
 
 fn names(file: ClaimFile) -> Text { file.arranged().map(entry => entry.name).join(", ") }
 
@@ -60,4 +61,25 @@ test "any terms and any loss are read back as they were saved" (terms: Terms, lo
   var file = ClaimFile(Outline("Policy", terms))
   _ = file.outline.add(policy_id, "Sofa", :item(loss))
   expect json.try_decode<ClaimFile>(json.encode(file)) == file
+}
+
+test "filing items at once is the same as moving them one at a time" (
+  edits: List<Edit>,
+  choices: List<u8>,
+  choice_of_level: Pick,
+) {
+  var file = built(edits + [Edit.add_unfiled(1, 0, none)], usual_order)
+  (items, levels) = (file.outline.items(), file.outline.entries.filter(it => it.kind is :level(_)))
+  level = levels[choice_of_level % levels.size].id
+  var ticked = List<Id>(), by_hand = copy file
+  for id in choices.map(choice => items[choice % items.size].id) {
+    if not ticked.has(id) { ticked.push(id) }
+  }
+
+  for id in ticked { expect by_hand.move(id, level) }
+  expect file.file_all(ticked, level)
+  expect file.outline == by_hand.outline and file.arranged() == by_hand.arranged()
+
+  // What a removed level held keeps its order only if the arrangement behind it is the same too.
+  expect file.remove(level) == by_hand.remove(level) and file.arranged() == by_hand.arranged()
 }

@@ -1,7 +1,11 @@
 import ./claim_file { ClaimFile }
 import ./entries { Loss, policy_id }
 import ./fixtures { paid_claim, payment_of, recoverable_claim, repayment_of, television }
-import ./payments { Refusal }
+import ./generator { Edit, Pick, built, make }
+import ./model { modeled_total }
+import ./money { Dollars }
+import ./order { Order }
+import ./payments { Direction, Refusal }
 
 // What's paid so far, due and overpaid.
 fn sums(file: ClaimFile) -> (Int, Int, Int) {
@@ -67,4 +71,53 @@ test "a file is refused if a payment is more than was due, or isn't as its state
   )
   expect json.try_decode<ClaimFile>(saved) == paid_claim()
     and json.try_decode<ClaimFile>(damaged) is none
+}
+
+// An amount is drawn near the gap between what's paid and what the policy pays, or near nothing.
+type Offset = Int where -2 <= it <= 2
+
+type Event =
+  | change(Edit)
+  | record(direction: Direction, halves_of_gap: Pick, offset: Offset)
+  | remove_latest
+
+test "edits and payments in any order keep the sums right, and every payment as it was" (
+  edits: List<Edit>,
+  events: List<Event>,
+  order: Order,
+) {
+  set_time_limit(480s)
+  var file = built(edits, order)
+
+  // Each payment, what it added to the sum paid, and the statement just afterward.
+  var recorded = List<(Payment, Int, Text)>()
+  for event in events {
+    match event {
+      :change(change) => make(edit file, change)
+      :record(direction, halves_of_gap, offset) => {
+        gap = modeled_total(file) - recorded.sum(it => it.1)
+        amount = gap.abs() * (halves_of_gap % 3) / 2 + offset
+        sign = if direction == :payment { 1 } else { -1 }
+        payment = Payment { ..payment_of(Dollars.units(amount)), direction }
+        if 0 < amount <= sign * gap {
+          file.record(payment)
+          recorded.push((payment, sign * amount, statement.draft(file, file.settled()).as_text()))
+        } else {
+          expect file.record(payment) fails _
+        }
+      }
+      :remove_latest => {
+        file.ledger.remove_latest()
+        _ = recorded.pop()
+      }
+    }
+
+    balance = file.balance(file.settled())
+    expect balance.paid_so_far == recorded.sum(it => it.1) and balance.paid_so_far >= 0
+    expect balance.paid_so_far + balance.due - balance.overpaid == modeled_total(file)
+  }
+
+  expect file.ledger.payments == recorded.map(it => it.0)
+  expect file.ledger.statements.map(kept => kept.as_text()) == recorded.map(it => it.2)
+  expect json.try_decode<ClaimFile>(json.encode(file)) == file
 }

@@ -1,8 +1,10 @@
 // A plain model of a settlement, written from the README, which recurses down the outline. It finds
 // what's above an entry by going from holder to holder, which the real code never does.
+import ./claim_file { ClaimFile }
 import ./entries { Entry, Id, Loss, policy_id }
 import ./order { Order, Stage }
 import ./outline { Outline }
+import ./worksheet { Line }
 
 pub fn is_under(outline: Outline, entry: Entry, scope: Id) -> Bool {
   if entry.id == scope { return true }
@@ -19,6 +21,10 @@ pub fn earlier_under(outline: Outline, scope: Id) -> Int {
   }
 
   earlier
+}
+
+pub fn paid_under(outline: Outline, lines: [Line], scope: Id) -> Int {
+  lines.filter(line => is_under(outline, line.item, scope)).sum(line => line.payment)
 }
 
 // Why an item lost something, and under which level's terms.
@@ -46,6 +52,10 @@ pub fn modeled_outcomes(outline: Outline, order: Order) -> Map<Id, Outcome> {
   }
 
   outcomes
+}
+
+pub fn modeled_total(file: ClaimFile) -> Int {
+  modeled_outcomes(file.outline, file.order).values().sum(outcome => outcome.payment)
 }
 
 fn visit_level(outline: Outline, level: Entry, stage: Stage, edit outcomes: Map<Id, Outcome>) {

@@ -1,5 +1,9 @@
 import ./entries { Loss, Terms, policy_id }
 import ./fixtures { brooch, contents, omega, small_outline, unusual_file, valuables, watches }
+import ./generator { Edit, built, built_with_names }
+import ./model { earlier_under, is_under, paid_under }
+import ./next_claim_model { next_claim_by_hand }
+import ./order { Order }
 
 test "this claim's payments count against every limit in the next" {
   var outline = small_outline()
@@ -45,4 +49,38 @@ test "only payments under a cap are listed item by item, and none is named twice
   payments = next_claim(file).outline.entries.filter(entry => entry.kind is :earlier_payment(_))
   expect payments.map(payment => payment.name).join(", ")
     == "Lost brooch, Omega: Claim 6, Claim 7, Claim 7, Omega: Claim 7, Seiko: Claim 7"
+}
+
+test "the next claim counts all that this one paid" (edits: List<Edit>, order: Order) {
+  file = built(edits, order)
+  lines = file.settled().lines
+  next = next_claim(file).outline
+  for level in file.outline.entries.filter(entry => entry.kind is :level(_)) {
+    expect earlier_under(next, level.id)
+      == earlier_under(file.outline, level.id) + paid_under(file.outline, lines, level.id)
+  }
+}
+
+test "the next claim names all that has been paid for each item with a cap" (
+  edits: List<Edit>,
+  order: Order,
+) {
+  file = built_with_names(edits, order)
+  next = next_claim(file).outline
+  capped = file.outline.entries.filter(level => level.terms().item_cap is not none)
+  for line in file.settled().lines {
+    if not capped.any(level => is_under(file.outline, line.item, level.id)) { continue }
+    named = next.entries.filter(entry => entry.name.contains(line.item.name))
+    expect named.all(payment => payment.holder() == line.item.holder())
+    expect named.sum(payment => earlier_under(next, payment.id))
+      == earlier_under(file.outline, line.item.id) + line.payment
+  }
+}
+
+test "the next claim is what clearing and adding one entry at a time would give" (
+  edits: List<Edit>,
+  order: Order,
+) {
+  file = built_with_names(edits, order)
+  expect next_claim(file) == next_claim_by_hand(file)
 }

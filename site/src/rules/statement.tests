@@ -3,6 +3,7 @@ import ./fixtures {
   bicycle, laptop, paid_claim, recoverable_claim, repayment_of, replace_item, set_by_hand,
   small_outline, sofa, television,
 }
+import ./generator { Edit, built }
 
 test "a statement reads as a letter" {
   var outline = Outline("Renters policy", Terms { deductible: 100, limit: 800 })
@@ -200,4 +201,38 @@ test "a reason with no amount, or a set payment that isn't filed, changes no wor
   set_by_hand(edit file, laptop, none, reason: "Agreed")
   set_by_hand(edit file, bicycle, 250, reason: "Agreed")
   expect text_of(file) == text_of(ClaimFile(small_outline()))
+}
+
+test "the statement has every item, and its account of the whole claim adds up" (
+  edits: List<Edit>,
+  order: Order,
+) {
+  file = built(edits, order)
+  drafted = draft(file, file.settled())
+  whole = drafted.overall
+  expect whole.paid + whole.differences.sum(it => it.amount) == whole.claimed
+  items = drafted.sections.flat_map(section => section.items)
+  expect items.size == file.outline.items().size and items.sum(item => item.paid) == whole.paid
+}
+
+test "the statement's text has each filed item's set payment and reason, and no other" (
+  edits: List<Edit>,
+  percents: List<(u8, u8?)>,
+  order: Order,
+) {
+  file = built(edits + percents.map(((item, percent)) => Edit.set_payment(item, percent)), order)
+  drafted = draft(file, file.settled())
+  text = drafted.as_text()
+  var count = 0
+  for item in file.outline.items() {
+    if item.is_filed() and item.kind is :item(loss) and loss.set_payment is some(set) {
+      reason = loss.reason.map(it => " Reason: {it}") else ""
+      expect text.contains("Its payment was set by hand at {dollars(set.units)}.{reason}\n")
+      count += 1
+    }
+  }
+
+  accounts = drafted.sections.flat_map(section => section.items)
+  said = accounts.flat_map(item => item.differences.map(it => it.reason) + [item.note else ""])
+  expect said.count(words => words.contains("Its payment was set by hand")) == count
 }

@@ -71,6 +71,14 @@ test "the next claim is saved whole, and so is what Undo and Redo bring back" {
   expect saved_claim(tab) == next_claim(unusual_file())
 }
 
+test "the last 200 changes can be undone" {
+  set_time_limit(480s)
+  tab = open_claim(ClaimFile.blank())
+  for limit in 1..=201 { enter(tab, "Limit ($)", "${limit}") }
+  for _ in 0..200 { tab.click("Undo") }
+  expect tab.value("Limit ($)") == "1.00" and tab.is_disabled("Undo")
+}
+
 // What a place in the browser's storage may hold.
 type Held = nothing | older_claim | damaged | later_version
 

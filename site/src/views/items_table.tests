@@ -1,11 +1,14 @@
 import json
 import test_tabs { BrowserTab, css, in_row, role }
 import ../helpers {
-  Switch, download, enter, names, open_after_upgrade, open_claim, open_small_claim, start_new,
-  switch_claim, to_be_paid,
+  Switch, download, enter, names, open_after_upgrade, open_claim, open_payments, open_small_claim,
+  standing, start_new, switch_claim, to_be_paid,
 }
 import ../rules/claim_file { ClaimFile }
-import ../rules/fixtures { small_outline, valuables }
+import ../rules/entries { Loss, Terms, policy_id }
+import ../rules/fixtures {
+  recoverable_claim, replace_item, set_by_hand, small_outline, sofa, valuables,
+}
 import ../sample
 
 with test_tabs
@@ -30,6 +33,14 @@ test "each item's row has its reductions by stage, and sorts by its amounts" {
   expect tab.texts(css(".row-link")) == ["Bicycle", "Seiko", "Omega", "Laptop", "Ring"]
   tab.click(role(:button, "Ring"))
   expect tab.value("Name") == "Ring"
+}
+
+test "a reduction's column is sorted by its amounts, which a search finds" {
+  tab = open_items()
+  tab.click(role(:button, "Limits"))
+  expect tab.texts(css(".row-link")) == ["Bicycle", "Laptop", "Seiko", "Ring", "Omega"]
+  tab.type("Search the items", "540")
+  expect tab.texts(css(".row-link")) == ["Seiko"]
 }
 
 test "ticked items are filed together, but not one that a search has since hidden" {
@@ -69,6 +80,28 @@ test "the spreadsheet has every item" {
     "Laptop,Contents,2000.00,0.00,1000.00,100.00,180.00,720.00",
     "Bicycle,Not yet filed,500.00,500.00,0.00,0.00,0.00,0.00",
   ]
+}
+
+test "the spreadsheet may have a column for every reduction, and two for replacement" {
+  var file = recoverable_claim()
+  terms = Terms { ..file.outline.entries[0].terms(), limit: 4000 }
+  expect file.outline.revise(policy_id, "Policy", :level(terms))
+  replace_item(edit file, sofa, 3600)
+  set_by_hand(edit file, sofa, 3000)
+  _ = file.outline.add(none, "Lamp, brass", :item(Loss { claimed: 300 }))
+  tab = open_payments(file)
+  enter(tab, "Payment ($)", "1,000")
+  expect standing(tab).ends_with("Due now $3,000.00")
+  tab.click(role(:tab, "Items"))
+  expect download(tab, "Download all as CSV").lines() == [
+    "Item,Filed under,Claimed,Not yet filed,Adjustments,Depreciation,Deductibles,Limits,Policy pays,Replacement,Replaced for",
+    "Sofa,Policy,4000.00,0.00,1000.00,0.00,0.00,0.00,3000.00,Replaced,3600.00",
+    "Television,Policy,2500.00,0.00,0.00,500.00,500.00,500.00,1000.00,Awaits replacement,",
+    `"Lamp, brass",Not yet filed,300.00,300.00,0.00,0.00,0.00,0.00,0.00,,`,
+  ]
+
+  // Reading the text drops the mark that tells Excel its encoding.
+  expect tab.downloads()[0].body.starts_with("\u{feff}")
 }
 
 test "an item that was ticked in one claim ticks nothing in the next" {

@@ -1,7 +1,8 @@
-import test_tabs { BrowserTab, css }
-import ../helpers { open_claim, open_small_claim, saved_claim }
+import test_tabs { BrowserTab, css, open_blank_tab }
+import ../helpers { enter, open_claim, open_small_claim, saved_claim, take_message }
 import ../rules/claim_file { ClaimFile }
 import ../rules/entries { Loss }
+import ../rules/money { Amount }
 
 with test_tabs
 
@@ -81,4 +82,37 @@ test "a list isn't added while an amount would lose its thousands" {
 
   tab.type("List of items", "Lamp, $300\nEngagement ring, $3800\nTelevision, $2000")
   expect tab.is_visible("3 items, for $6,100.00") and tab.is_enabled("Add these items")
+}
+
+// What the dialog says of this line alone.
+fn verdict_on(tab: BrowserTab, line: Str) -> Text {
+  tab.click("Paste a list")
+  tab.type("List of items", line)
+  verdict = tab.texts(css("dialog [role=status]")).join("")
+  tab.press("escape")
+  verdict
+}
+
+fn limit(tab: BrowserTab) -> Amount? { saved_claim(tab).outline.entries[0].terms().limit }
+
+test "a field takes lakhs and full-width digits, and a list doesn't" {
+  tab = open_claim(ClaimFile.blank())
+  amounts: List<(Text, Amount)> = [("1,23,456", 123_456), ("１２００", 1200)]
+  for (written, meant) in amounts {
+    enter(tab, "Limit ($)", written)
+    expect limit(tab) == meant
+    expect verdict_on(tab, "Sofa\t{written}") == "Line 1 needs an amount such as 1250.50."
+  }
+}
+
+test "in German, a comma marks thousands in a list and decimals in a field" {
+  tab = open_blank_tab()
+  tab.set_language("de-DE")
+  tab.visit("/")
+  expect verdict_on(tab, "Sofa\t1,200") == "1 item, for $1,200.00"
+  expect verdict_on(tab, "Sofa\t12,50") == "Line 1 needs an amount such as 1250.50."
+  enter(tab, "Limit ($)", "12,50")
+  expect limit(tab) == 12.50 and take_message(tab) == ""
+  enter(tab, "Limit ($)", "1,200")
+  expect limit(tab) == 12.50 and take_message(tab).contains("Enter an amount such as 1250,50")
 }

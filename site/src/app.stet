@@ -3,6 +3,7 @@ import widgets/shortcuts
 import widgets/tabs
 import widgets/toasts
 import widgets/tooltips
+import ./browser_storage
 import ./desk
 import ./views/flow { Flow }
 import ./views/inspector { Inspector }
@@ -12,21 +13,24 @@ import ./views/summary { Summary }
 import ./views/top_bar { TopBar }
 import ./views/workbench { Workbench }
 
-// Every other change goes through `save`, which has to keep the order of stages and the payments.
-claim never uses desk.replace_file except [
-  desk.save,
+// A change goes through `apply_edit`, which has to keep the order of stages and the payments,
+// unless its job is to change one of those or to open another claim.
+claim never uses desk.change_undoably except [
+  desk.apply_edit,
   desk.set_order,
   desk.record,
   desk.remove_latest_payment,
   desk.open,
 ]
 
-// `drop_old_copies` claims that it writes nothing, and leaves the saved claim alone.
+// Nothing is written to the browser but a change that can be undone, an Undo or a Redo, so no code
+// can save a claim behind the desk's back. The one exception is `drop_old_copies`, whose own claims
+// say that it only removes old copies.
 claim never uses Storage.set except [
-  desk.replace_file,
+  desk.change_undoably,
   desk.undo_change,
   desk.redo_change,
-  desk.drop_old_copies,
+  browser_storage.drop_old_copies,
 ]
 
 table Screen | title: Str {
@@ -69,7 +73,7 @@ view Page() {
       </tabs.Tabs>
     </TopBar>
     <main>
-      if desk.is_unreadable {
+      if browser_storage.is_unreadable {
         <p class="alert warning" role="alert">
           "The claim that this browser had saved couldn't be read, so this is the sample."
         </p>

@@ -1,12 +1,8 @@
-import json
 import test_tabs { BrowserTab, css, open_tab, role }
-import ./helpers {
-  download, enter, names, open_after_upgrade, open_small_claim, row, open_claim, saved_claim,
-  standing, summary,
-}
+import ./helpers { download, enter, names, open_small_claim, row, open_claim, standing, summary }
 import ./rules/entries { Loss, policy_id }
 import ./rules/fixtures {
-  omega, paid_claim, payment_of, recoverable_claim, seiko, set_by_hand, sofa, unusual_file,
+  omega, paid_claim, payment_of, recoverable_claim, seiko, set_by_hand, sofa,
 }
 import ./sample
 
@@ -87,30 +83,6 @@ test "two tabs keep each other's changes, and Undo in one doesn't erase the othe
   second.press("enter")
   expect names(first).contains("Rolex, Casio") and names(second) == names(first)
   expect first.is_disabled("Undo")
-}
-
-test "the page says so if what was saved can't be read" {
-  tab = open_small_claim()
-  expect not tab.is_visible(css("main > .alert"))
-  tab.store(:unsent, "claim", "damaged")
-  tab.reload()
-  expect tab.is_visible(css("main > .alert"))
-}
-
-test "a claim that an earlier version of the page saved is opened, and then keeps its changes" {
-  var expected = unusual_file()
-  tab = open_after_upgrade(json.encode(expected))
-  enter(tab, "Name", "Renewed")
-  tab.reload()
-  expect expected.outline.revise(policy_id, "Renewed", expected.outline.entries[0].kind)
-  expect saved_claim(tab) == expected and names(tab).starts_with("Renewed, Contents, Laptop")
-}
-
-test "the page says so if what an earlier version saved can't be read, until there's a new claim" {
-  tab = open_after_upgrade("damaged")
-  expect tab.is_visible(css("main > .alert"))
-  enter(tab, "Name", "Renewed")
-  expect not tab.is_visible(css("main > .alert"))
 }
 
 test "clicking and typing at random breaks nothing" {

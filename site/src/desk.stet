@@ -17,7 +17,7 @@ var history = undo.History<ClaimFile>.new(max_steps: 200)
 var selected_id = policy_id
 
 // Counts the times that the claim may have become another, whose ids stand for other entries.
-pub var replacements = 0
+pub var claim_switches = 0
 
 pub live file = browser_storage.file
 pub live outline = @file.outline
@@ -135,7 +135,7 @@ pub fn remove_latest_payment() {
 
 pub fn open(other: ClaimFile) {
   change_undoably(other)
-  @replacements += 1
+  @claim_switches += 1
   select(policy_id)
 }
 
@@ -143,20 +143,20 @@ pub fn undo_change() {
   var earlier = copy @file
   if not @history.undo(edit earlier) { return }
   browser_storage.save(earlier)
-  @replacements += 1
+  @claim_switches += 1
 }
 
 pub fn redo_change() {
   var later = copy @file
   if not @history.redo(edit later) { return }
   browser_storage.save(later)
-  @replacements += 1
+  @claim_switches += 1
 }
 
 // Undo mustn't erase what another tab has done.
 pub fn follow_other_tab() {
   @history.clear()
-  @replacements += 1
+  @claim_switches += 1
 }
 
 fn apply_edit(changed: ClaimFile) {

@@ -20,7 +20,7 @@ pub type Drawn =
     recovery: Recovery?,
   )
   | item(claimed: Sum, age: Pick, own: Percent?, spent: Sum?)
-  | payment(amount: Sum)
+  | earlier_payment(amount: Sum)
 
 pub type Edit =
   | add(holder: Pick, drawn: Drawn)
@@ -52,7 +52,7 @@ fn kind_of(drawn: Drawn) -> Kind {
       depreciation: own,
       replaced_for: spent.map(cents),
     })
-    :payment(amount) => :earlier_payment(cents(amount / 4))
+    :earlier_payment(amount) => :earlier_payment(cents(amount / 4))
   }
 }
 

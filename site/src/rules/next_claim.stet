@@ -3,7 +3,7 @@ import ./entries { Entry, Id }
 import ./ledger { Ledger }
 import ./money { Cents, Dollars, largest_amount }
 import ./outline {
-  NewPayment, Outline, earlier_within, has_no_items, keeps_levels, named_after, new_within,
+  NewEarlierPayment, Outline, earlier_within, has_no_items, keeps_levels, named_after, new_within,
 }
 import ./payments { net_of }
 import ./worksheet { Line, paid_within }
@@ -37,7 +37,7 @@ pub fn next_claim(file: ClaimFile) -> ClaimFile {
 
   var outline = copy file.outline
   outline.remove_items()
-  outline.add_payments(payments)
+  outline.add_earlier_payments(payments)
 
   items = Set.of(file.outline.items().map(item => item.id))
   ClaimFile {
@@ -49,13 +49,13 @@ pub fn next_claim(file: ClaimFile) -> ClaimFile {
   }
 }
 
-fn carried_forward(outline: Outline, lines: [Line], name: Str) -> List<NewPayment> {
+fn carried_forward(outline: Outline, lines: [Line], name: Str) -> List<NewEarlierPayment> {
   proved require are_items_of(outline, lines)
   claim every level in outline.entries {
     if level.kind is :level(_) { new_within(result, level.id) == paid_within(lines, level.id) }
   }
 
-  var payments = List<NewPayment>()
+  var payments = List<NewEarlierPayment>()
   for at, level in outline.entries {
     invariant every scope: Id {
       new_within(payments, scope) == paid_through(outline.entries[..at], lines, scope)
@@ -64,10 +64,10 @@ fn carried_forward(outline: Outline, lines: [Line], name: Str) -> List<NewPaymen
     proof only_levels_pay(outline, lines, level)
     if level.kind is not :level(_) { continue }
     if is_capped(outline, level) {
-      record_each_payment(edit payments, level, name, lines)
+      carry_each_item(edit payments, level, name, lines)
     } else {
       paid = lines.sum(line => payment_directly_in(line, level.id))
-      record_payment(edit payments, level, name, paid)
+      carry_sum(edit payments, level, name, paid)
     }
   }
 
@@ -83,25 +83,30 @@ fn payment_directly_in(line: Line, holder: Id) -> Cents {
   if line.item.holder() == holder { line.payment } else { 0 }
 }
 
-fn record_each_payment(edit payments: List<NewPayment>, level: Entry, name: Str, lines: [Line]) {
-  claim gains_payments(old payments, payments, level, paid_directly(lines, level.id))
+fn carry_each_item(edit payments: List<NewEarlierPayment>, level: Entry, name: Str, lines: [Line]) {
+  claim gains_earlier_payments(old payments, payments, level, paid_directly(lines, level.id))
 
   for line in lines {
     paid = payment_directly_in(line, level.id)
-    record_payment(edit payments, level, named_after(line.item, name), paid)
+    carry_sum(edit payments, level, named_after(line.item, name), paid)
   }
 }
 
 // A sum that's too large for one entry takes several.
-fn record_payment(edit payments: List<NewPayment>, level: Entry, name: Str, paid: Cents) {
-  claim gains_payments(old payments, payments, level, paid)
+fn carry_sum(edit payments: List<NewEarlierPayment>, level: Entry, name: Str, paid: Cents) {
+  claim gains_earlier_payments(old payments, payments, level, paid)
 
   var left = paid
   while left > 0 {
-    invariant left <= paid and gains_payments(old payments, payments, level, paid - left)
+    invariant left <= paid and gains_earlier_payments(old payments, payments, level, paid - left)
 
     part = min(left, largest_amount.units)
-    payments.push(NewPayment { above: level.above + [level.id], name, amount: Dollars.units(part) })
+    payments.push(NewEarlierPayment {
+      above: level.above + [level.id],
+      name,
+      amount: Dollars.units(part),
+    })
+
     left -= part
   }
 }

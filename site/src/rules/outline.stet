@@ -121,13 +121,13 @@ pub fn Outline.add_unfiled(edit self, items: [ListedItem]) {
 }
 
 // An earlier payment that's yet to be added, with all that it's to be inside.
-pub data NewPayment { above: List<Id>, name: Text, amount: Amount }
+pub data NewEarlierPayment { above: List<Id>, name: Text, amount: Amount }
 
-pub spec fn new_within(payments: [NewPayment], scope: Id) -> Int {
+pub spec fn new_within(payments: [NewEarlierPayment], scope: Id) -> Int {
   payments.sum(payment => if payment.above.has(scope) { payment.amount.units } else { 0 })
 }
 
-pub fn Outline.add_payments(edit self, payments: [NewPayment]) {
+pub fn Outline.add_earlier_payments(edit self, payments: [NewEarlierPayment]) {
   spec count = old @entries.size
   claim @entries.size == count + payments.size and @entries[..count] == old @entries
   claim every added in @entries[count..] { added.kind is :earlier_payment(_) }
@@ -152,7 +152,9 @@ pub fn Outline.add_payments(edit self, payments: [NewPayment]) {
     })
   }
 
-  if not @accept(proposed) { panic("a new payment has to be inside a level or an item") }
+  if not @accept(proposed) {
+    panic("an earlier payment has to be inside a level or an item")
+  }
 }
 
 spec fn is_same_sort(a: Kind, b: Kind) -> Bool {
@@ -233,7 +235,7 @@ pub fn Outline.move(edit self, id: Id, holder: Id?) -> Bool {
 
   // No move frees any of the policy's own limit.
   claim earlier_within(self, policy_id) == earlier_within(old self, policy_id) by {
-    policy_counts_every_payment(self, old self)
+    policy_counts_every_earlier_payment(self, old self)
   }
 
   depth = @get(id)?.above.size else return false
@@ -321,7 +323,7 @@ pub fn Outline.remove(edit self, id: Id) -> Bool {
   var proposed = @entries.filter(entry => entry.id != id)
   for edit entry in proposed { entry.above.retain(other => other != id) }
   proof if id != policy_id { removing_is_sound(self, proposed, id) }
-  proof removing_keeps_payments(self, proposed, id)
+  proof removing_keeps_earlier_payments(self, proposed, id)
   @accept(proposed)
 }
 

@@ -31,12 +31,12 @@ pub proof fn lifts_only_what_was_spent(
 ) {
   require is_depreciation_of(outline, above, loss, rule) and reaching <= loss.claimed.units
   claim rule is :depreciation(percent, _, _)
-    and rule.due(reaching) <= usual_depreciation(percent, reaching)
+    and rule.held_back(reaching) <= usual_depreciation(percent, reaching)
   claim if rule is :depreciation(percent, _, _)
-      and rule.due(reaching) < usual_depreciation(percent, reaching) {
+      and rule.held_back(reaching) < usual_depreciation(percent, reaching) {
     nearest_recovery(outline, above) == :recoverable
       and loss.replaced_for is some(cost)
-      and reaching - rule.due(reaching) <= cost.units
+      and reaching - rule.held_back(reaching) <= cost.units
   }
 }
 

@@ -2,7 +2,7 @@ import ./entries { Entry, Id }
 import ./money { Cents }
 import ./steps { Step }
 import ./order { Order }
-import ./outline { Outline, only_payments_are_in_items }
+import ./outline { Outline, items_hold_only_earlier_payments }
 import ./plan { applies_cap, applies_limit, deducts_once, holds_to, plan, room_left }
 import ./policy { calls_for, follows_policy }
 import ./worksheet { Line, Pass, Worksheet, deducted, is_shared_fairly, paid_within }

@@ -39,7 +39,7 @@ pub fn usual_depreciation(percent: Percent, reaching: Cents) -> Cents {
 }
 
 // How much a rule holds back of the amount that reaches it.
-pub fn Rule.due(self, reaching: Cents) -> Cents {
+pub fn Rule.held_back(self, reaching: Cents) -> Cents {
   claim result <= reaching
   claim match self {
     :unfiled => result == reaching

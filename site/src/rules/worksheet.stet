@@ -116,7 +116,7 @@ pub spec fn Line.loses_only_to(self, passes: [Pass]) -> Bool {
 
 pub type Worksheet { pub readonly lines: List<Line>, pub readonly passes: List<Pass> }
   // Each pass took just what its rule asks for.
-  claim every pass in @passes { pass.taken == pass.step.rule.due(pass.reaching) }
+  claim every pass in @passes { pass.taken == pass.step.rule.held_back(pass.reaching) }
   // It was reached by all that the earlier passes left of its items, and shared in proportion.
   claim every number, pass in @passes { pass.number == number and is_shared_fairly(pass, @lines) }
   // Nothing else is held back.
@@ -171,7 +171,14 @@ pub fn Worksheet.apply(edit self, step: Step) {
 
   (others, set_by_hand) = amounts_reaching(@lines, step)
   reaching: Cents = others.sum() + set_by_hand
-  pass = Pass { number: @passes.size, step, reaching, set_by_hand, taken: step.rule.due(reaching) }
+  pass = Pass {
+    number: @passes.size,
+    step,
+    reaching,
+    set_by_hand,
+    taken: step.rule.held_back(reaching),
+  }
+
   if pass.taken > 0 {
     shares = shares_of(pass, @lines, others)
     reduce_each(edit @lines, pass, shares)

@@ -121,7 +121,7 @@ fn unless_blank(typed: Str) -> Text? {
   if words.is_empty() { none } else { words }
 }
 
-pub view PaymentFields(amount: Amount, on.revise: Amount) {
+pub view EarlierPaymentFields(amount: Amount, on.revise: Amount) {
   <NumberField
     class="whole-row"
     title="Paid on an earlier claim ($)"

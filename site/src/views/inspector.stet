@@ -5,7 +5,7 @@ import ../rules/entries { Entry, Id, Kind, policy_id }
 import ../rules/reasons { place_name }
 import ../rules/statement { item_account }
 import ./breakdown { AccountBreakdown, LevelBreakdown }
-import ./entry_fields { ItemFields, LevelFields, PaymentFields }
+import ./entry_fields { ItemFields, LevelFields, EarlierPaymentFields }
 
 // The selected entry's details, each of which is saved as it's left, and how its payment came
 // about.
@@ -46,7 +46,7 @@ pub view Inspector(entry: Entry) {
           on.revise={revise(:level(value))}
         />
         :item(loss) => <ItemFields loss={loss} on.revise={revise(:item(value))}/>
-        :earlier_payment(amount) => <PaymentFields
+        :earlier_payment(amount) => <EarlierPaymentFields
           amount={amount}
           on.revise={revise(:earlier_payment(value))}
         />

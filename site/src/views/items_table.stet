@@ -29,7 +29,7 @@ pub view ItemsTable() {
     data_table.table(@rows, row => "{row.id}", @columns, is_paged: false, selectable: true)
 
   task untick_for_another_claim {
-    restart on desk.replacements
+    restart on desk.claim_switches
 
     @table.clear_selection()
   }

@@ -14,7 +14,7 @@ pub view StatementScreen() {
 
   // Another tab may remove the payment, and give its number to another.
   task close_for_another_claim {
-    restart on desk.replacements
+    restart on desk.claim_switches
 
     @opened = none
   }

@@ -26,7 +26,7 @@ task offer_what_is_outstanding {
 
 // Nothing that was typed for one claim is meant for another, even if their sums are the same.
 task reset_for_another_claim {
-  restart on desk.replacements
+  restart on desk.claim_switches
 
   (@amount, @date, @note, @problem) = (@offer, @today, "", none)
 }

@@ -1,6 +1,11 @@
 part of next_claim
 
-spec fn gains_payments(before: [NewPayment], after: [NewPayment], level: Entry, paid: Int) -> Bool {
+spec fn gains_earlier_payments(
+  before: [NewEarlierPayment],
+  after: [NewEarlierPayment],
+  level: Entry,
+  paid: Int,
+) -> Bool {
   every scope: Id {
     new_within(after, scope)
       == new_within(before, scope) + (if level.is_within(scope) { paid } else { 0 })

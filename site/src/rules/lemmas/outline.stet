@@ -34,7 +34,7 @@ pub proof fn extends_path(outline: Outline, outer: Entry, entry: Entry) {
   }
 }
 
-proof fn policy_counts_every_payment(a: Outline, b: Outline) {
+proof fn policy_counts_every_earlier_payment(a: Outline, b: Outline) {
   require a.entries.size == b.entries.size
   require every i, entry in a.entries { b.entries[i].kind == entry.kind }
   claim earlier_within(a, policy_id) == earlier_within(b, policy_id)
@@ -74,7 +74,7 @@ proof fn has_holder(outline: Outline, entry: Entry) {
   claim any holder in outline.entries { is_held_by(entry, holder) }
 }
 
-pub proof fn only_payments_are_in_items(outline: Outline, item: Entry, entry: Entry) {
+pub proof fn items_hold_only_earlier_payments(outline: Outline, item: Entry, entry: Entry) {
   require outline.entries.has(item) and item.kind is :item(_)
   require outline.entries.has(entry) and entry.kind is not :earlier_payment(_)
   decreases entry.above.size
@@ -82,7 +82,7 @@ pub proof fn only_payments_are_in_items(outline: Outline, item: Entry, entry: En
 
   if entry.above.is_empty() { return }
   if outline.entries.first_where(it => is_held_by(entry, it)) is some(holder) {
-    only_payments_are_in_items(outline, item, holder)
+    items_hold_only_earlier_payments(outline, item, holder)
   }
 }
 
@@ -157,7 +157,7 @@ proof fn lifted_together(entry: Entry, holder: Entry, id: Id) {
   }
 }
 
-proof fn removing_keeps_payments(outline: Outline, after: [Entry], id: Id) {
+proof fn removing_keeps_earlier_payments(outline: Outline, after: [Entry], id: Id) {
   require after == entries_without(outline, id)
   claim every scope: Id {
     if scope != id and outline.get(id)?.kind is not some(:earlier_payment(_)) {

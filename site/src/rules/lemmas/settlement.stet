@@ -63,7 +63,9 @@ proof fn opening_step_is_its_own(outline: Outline, step: Step, item: Entry) {
   require outline.entries.has(item) and item.kind is :item(_) and item.is_within(step.scope)
   claim opening_step(item) == step
 
-  if outline.get(step.scope) is some(owner) { only_payments_are_in_items(outline, owner, item) }
+  if outline.get(step.scope) is some(owner) {
+    items_hold_only_earlier_payments(outline, owner, item)
+  }
 }
 
 spec fn is_adjusted_first(line: Line, pass: Pass) -> Bool {
@@ -116,7 +118,7 @@ proof fn item_is_alone_in_its_scope(outline: Outline, lines: [Line], line: Line)
   claim lines.all_distinct(it => it.item.id)
 
   claim every other in lines { other == line or not other.item.is_within(line.item.id) } by {
-    only_payments_are_in_items(outline, line.item, other.item)
+    items_hold_only_earlier_payments(outline, line.item, other.item)
   }
 }
 

@@ -10,7 +10,7 @@ import ./rules/ledger { lacks_only_latest }
 import ./rules/order { Order }
 import ./rules/outline { Outline }
 import ./rules/payments { Payment }
-import ./rules/totals { Totals }
+import ./rules/totals { Totals, shown_causes }
 
 var history = undo.History<ClaimFile>.new(max_steps: 200)
 
@@ -28,7 +28,7 @@ pub live totals = Totals.of(@sheet.lines)
 pub live balance = @file.balance(@sheet)
 pub live paid_title = payments.paid_title(@file.ledger.payments)
 pub live still_recoverable = @file.still_recoverable(@totals.paid)
-pub live has_set_payments = @outline.has_set_payments()
+pub live causes = shown_causes(@outline)
 pub live can_undo = @history.can_undo()
 pub live can_redo = @history.can_redo()
 

@@ -45,7 +45,7 @@ with new_profile() as profile, page_until_killed(profile, url) as page:
     page.click("Add these items")
     file_all(page, 5, paid="$200,000.00")
     page.click("Undo")
-    page.expect_texts(".summary .unfiled strong", "−$200,000.00")
+    page.expect_texts(".summary .tone-unfiled strong", "−$200,000.00")
     page.click("Redo")
     expect_paid(page, "$200,000.00")
     start_next_claim(page, 5, left="$50,000.00")

@@ -1,11 +1,6 @@
 import json { Json }
 
-pub table Stage | title: Str {
-  depreciation  | "Depreciation"
-  deductibles   | "Deductibles"
-  limits        | "Limits"
-}
-
+pub type Stage = depreciation | deductibles | limits
 pub Stage is Json
 
 // The order in which a policy applies its stages. It has each of them once.

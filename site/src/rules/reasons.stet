@@ -2,14 +2,13 @@
 import ./entries { Entry, Id, Terms, policy_id }
 import ./money { Cents, Percent, dollars, round_dollars }
 import ./outline { Outline }
-import ./steps { Basis, Ceiling, Step, usual_depreciation }
+import ./steps { Basis, Cause, Ceiling, Step, usual_depreciation }
 import ./worksheet { Pass, Reduction }
 
 pub fn step_title(outline: Outline, step: Step) -> Text {
   match step.rule {
-    :unfiled => "Not yet filed"
+    :unfiled | :depreciation(_, _, _) => step.rule.cause().title
     :adjustment(_) => "Adjustment"
-    :depreciation(_, _, _) => "Depreciation"
     :deductible(_) if step.scope == policy_id => "Claim deductible"
     :deductible(_) => "{outline.name_of(step.scope)} deductible"
     :item_cap(_, level) => "{outline.name_of(level)} cap per item"
@@ -119,6 +118,6 @@ pub fn terms_in_brief(terms: Terms) -> List<Text> {
 
 // The levels that an entry is in, below the policy itself, as in "Contents › Valuables".
 pub fn place_name(outline: Outline, path: [Id]) -> Text {
-  if path.is_empty() { return "Not yet filed" }
+  if path.is_empty() { return Cause.unfiled.title }
   path[min(1, path.size - 1)..].map(id => outline.name_of(id)).join(" › ")
 }

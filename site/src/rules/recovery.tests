@@ -6,7 +6,7 @@ import ./order { Order }
 import ./totals { Totals, totals_within }
 
 fn depreciation_of(file: ClaimFile, item: Id) -> Int {
-  totals_within(file.settled(), item).depreciation
+  totals_within(file.settled(), item).taken_by(:depreciation)
 }
 
 fn pays(file: ClaimFile) -> Int { Totals.of(file.settled().lines).paid }

@@ -6,6 +6,7 @@ import ./money { Dollars }
 import ./outline { Outline }
 import ./reasons { place_name }
 import ./recovery { mark_of }
+import ./steps { ByCause, Cause }
 import ./totals { Totals }
 import ./worksheet { Line }
 
@@ -14,11 +15,7 @@ pub data Row {
   item: Text,
   level: Text,
   claimed: Dollars,
-  unfiled: Dollars,
-  adjustments: Dollars,
-  depreciation: Dollars,
-  deductibles: Dollars,
-  limits: Dollars,
+  lost: ByCause,
   paid: Dollars,
   replacement: Text,
   replaced_for: Dollars?,
@@ -33,40 +30,51 @@ pub fn Row.of(outline: Outline, line: Line) -> Row {
     item: line.item.name,
     level: place_name(outline, line.item.above),
     claimed: Dollars.units(totals.claimed),
-    unfiled: Dollars.units(totals.unfiled),
-    adjustments: Dollars.units(totals.adjustments),
-    depreciation: Dollars.units(totals.depreciation),
-    deductibles: Dollars.units(totals.deductibles),
-    limits: Dollars.units(totals.limits),
+    lost: totals.lost,
     paid: Dollars.units(totals.paid),
-    replacement: mark_of(outline, line.item, totals.depreciation)?.title else "",
+    replacement: mark_of(outline, line.item, totals.taken_by(:depreciation))?.title else "",
     replaced_for: if line.item.kind is :item(loss) { loss.replaced_for } else { none },
   }
 }
 
-pub fn as_csv(rows: [Row], paid_title: Str, has_set_payments: Bool) -> Text {
-  var sheet = csv.Writer.for_people(',', [:words, :words])
-  var headings: List<Text> = ["Item", "Filed under", "Claimed", "Not yet filed"]
-  if has_set_payments { headings.push("Adjustments") }
-  headings.extend(["Depreciation", "Deductibles", "Limits", paid_title])
-  has_replacements = rows.any(row => not row.replacement.is_empty())
-  if has_replacements { headings.extend(["Replacement", "Replaced for"]) }
-  sheet.write_row(headings)
-  for row in rows {
-    sheet.write_cell(row.item)
-    sheet.write_cell(row.level)
-    var amounts: List<Dollars> = [row.claimed, row.unfiled]
-    if has_set_payments { amounts.push(row.adjustments) }
-    amounts.extend([row.depreciation, row.deductibles, row.limits, row.paid])
-    for amount in amounts { sheet.write_cell("{amount}") }
-    if has_replacements {
-      sheet.write_cell(row.replacement)
-      sheet.write_cell(row.replaced_for.map(cost => "{cost}") else "")
-    }
+// What a table calls the field of a Row that has this cause's sum.
+pub fn field_of(cause: Cause) -> Text { "lost.{cause.name}" }
 
+data Column { heading: Text, cells: List<Text> }
+
+pub fn as_csv(rows: [Row], causes: [Cause], paid_title: Str) -> Text {
+  columns = columns_of(rows, causes, paid_title)
+  var sheet = csv.Writer.for_people(',', [:words, :words])
+  sheet.write_row(columns.map(column => column.heading))
+  for at in 0..rows.size {
+    for column in columns { sheet.write_cell(column.cells[at]) }
     sheet.end_row()
   }
 
   // Without this mark, Excel doesn't read the file as UTF-8.
   "\u{feff}{sheet.take_text()}"
+}
+
+fn columns_of(rows: [Row], causes: [Cause], paid_title: Str) -> List<Column> {
+  var columns: List<Column> = [
+    Column("Item", rows, row => row.item),
+    Column("Filed under", rows, row => row.level),
+    Column("Claimed", rows, row => "{row.claimed}"),
+  ]
+
+  for cause in causes {
+    columns.push(Column(cause.title, rows, row => "{row.lost.of(cause)}"))
+  }
+
+  columns.push(Column(paid_title, rows, row => "{row.paid}"))
+  if rows.any(row => not row.replacement.is_empty()) {
+    columns.push(Column("Replacement", rows, row => row.replacement))
+    columns.push(Column("Replaced for", rows, row => row.replaced_for.map(it => "{it}") else ""))
+  }
+
+  columns
+}
+
+fn Column.new(heading: Str, rows: [Row], cell: fn(Row) -> Text) -> Column {
+  Column { heading, cells: rows.map(cell) }
 }

@@ -6,6 +6,7 @@ import ./fixtures { recoverable_claim, replace_item, set_by_hand, sofa, televisi
 import ./money { Amount }
 import ./next_claim { next_claim }
 import ./order { Order, usual_order }
+import ./steps { ByCause }
 import ./totals { Totals, totals_within }
 
 fn payments(file: ClaimFile) -> List<Int> { file.settled().lines.map(line => line.payment) }
@@ -19,9 +20,14 @@ fn add_item(edit file: ClaimFile, holder: Id?, name: Str, loss: Loss) -> Id {
 test "a set payment has one reduction, and the other item bears the whole deductible" {
   var file = recoverable_claim()
   set_by_hand(edit file, sofa, 3500)
-  expect totals_of(file, sofa) == Totals { claimed: 400_000, adjustments: 50_000, paid: 350_000 }
-  expect totals_of(file, television)
-    == Totals { claimed: 250_000, depreciation: 50_000, deductibles: 50_000, paid: 150_000 }
+  expect totals_of(file, sofa)
+    == Totals { claimed: 400_000, lost: ByCause { adjustment: 500.00 }, paid: 350_000 }
+  expect totals_of(file, television) == Totals {
+    claimed: 250_000,
+    lost: ByCause { depreciation: 500.00, deductibles: 500.00 },
+    paid: 150_000,
+  }
+
   expect file.still_recoverable(500_000) == 50_000
   set_by_hand(edit file, sofa, none, reason: "Agreed")
   expect payments(file) == [250_833, 179_167]
@@ -30,7 +36,8 @@ test "a set payment has one reduction, and the other item bears the whole deduct
 test "an item that's denied is paid nothing, and none of it is recoverable" {
   var file = recoverable_claim()
   set_by_hand(edit file, television, 0)
-  expect totals_of(file, television) == Totals { claimed: 250_000, adjustments: 250_000 }
+  expect totals_of(file, television)
+    == Totals { claimed: 250_000, lost: ByCause { adjustment: 2500.00 } }
   expect payments(file) == [230_000, 0] and file.still_recoverable(230_000) == 120_000
 }
 
@@ -51,9 +58,10 @@ test "a set payment is the same in every order of the stages" (order: Order) {
 test "a set payment only counts once its item is filed" {
   var file = recoverable_claim()
   lamp = add_item(edit file, none, "Lamp", Loss { claimed: 300, set_payment: 250 })
-  expect totals_of(file, lamp) == Totals { claimed: 30_000, unfiled: 30_000 }
+  expect totals_of(file, lamp) == Totals { claimed: 30_000, lost: ByCause { unfiled: 300.00 } }
   expect file.payment_if_filed(lamp, policy_id) == 25_000 and file.move(lamp, policy_id)
-  expect totals_of(file, lamp).adjustments == 5000 and payments(file) == [250_833, 179_167, 25_000]
+  expect totals_of(file, lamp).taken_by(:adjustment) == 5000
+    and payments(file) == [250_833, 179_167, 25_000]
 }
 
 test "the other items share each deductible" {
@@ -88,8 +96,11 @@ test "a set payment is only cut by as much as it's over a limit or a cap" (order
   expect payments(limited_claim(order, limit: 4499.99)) == [349_999, 0]
   expect payments(limited_claim(order, limit: 900)) == [0, 0]
   expect payments(limited_claim(order, item_cap: 4500))[0] == 350_000
-  expect totals_of(limited_claim(order, item_cap: 3000), sofa)
-    == Totals { claimed: 400_000, adjustments: 50_000, limits: 150_000, paid: 200_000 }
+  expect totals_of(limited_claim(order, item_cap: 3000), sofa) == Totals {
+    claimed: 400_000,
+    lost: ByCause { adjustment: 500.00, limits: 1500.00 },
+    paid: 200_000,
+  }
 }
 
 test "set payments that are over a limit together share the excess" (order: Order) {

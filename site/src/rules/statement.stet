@@ -211,12 +211,13 @@ fn overall_account(outline: Outline, sheet: Worksheet) -> Account {
   })
 
   proof gates_are_explained(passed, differences)
-  if totals.unfiled > 0 {
+  unfiled = totals.taken_by(:unfiled)
+  if unfiled > 0 {
     reason = "Nothing is paid for an item until it has been placed under a category of the policy."
     differences.insert(0, Difference {
       cause: :unfiled,
-      title: "Not yet filed",
-      amount: totals.unfiled,
+      title: Cause.unfiled.title,
+      amount: unfiled,
       reason,
     })
   }

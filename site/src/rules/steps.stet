@@ -1,8 +1,9 @@
 // A step is one rule of the policy, applied to one item or to all the items within a level.
+import fields
 import json { Json }
 import ./entries { Entry, Id, Years }
-import ./money { Cents, Percent }
-import ./order { Stage }
+import ./money { Cents, Dollars, Percent }
+import ./order { Order, Stage }
 
 pub data Ceiling { amount: Cents, paid_earlier: Cents }
 
@@ -72,16 +73,50 @@ pub fn Rule.room(self) -> Cents? {
   }
 }
 
-// What a reduction is counted and colored as. One that's in no stage comes before them all.
-pub table Cause | stage: Stage? {
-  unfiled       | none
-  adjustment    | none
-  depreciation  | Stage.depreciation
-  deductibles   | Stage.deductibles
-  limits        | Stage.limits
+// The kinds of reduction, as the page counts, colors and heads them. One that's in no stage comes
+// before them all.
+pub table Cause | title: Str      | stage: Stage? {
+  unfiled       | "Not yet filed" | none
+  adjustment    | "Adjustments"   | none
+  depreciation  | "Depreciation"  | Stage.depreciation
+  deductibles   | "Deductibles"   | Stage.deductibles
+  limits        | "Limits"        | Stage.limits
 }
 
 pub Cause is Json
+
+pub type Sum = Dollars where it >= 0
+
+// A sum for each cause, under that cause's name. It's a record and not a list, since the Items
+// table can only sort by a field.
+pub data ByCause {
+  unfiled: Sum = 0,
+  adjustment: Sum = 0,
+  depreciation: Sum = 0,
+  deductibles: Sum = 0,
+  limits: Sum = 0,
+}
+
+pub ByCause is fields.Fields
+
+pub fn ByCause.of(self, cause: Cause) -> edit Sum {
+  match cause {
+    :unfiled => @unfiled
+    :adjustment => @adjustment
+    :depreciation => @depreciation
+    :deductibles => @deductibles
+    :limits => @limits
+  }
+}
+
+pub fn Cause.of(stage: Stage) -> Cause {
+  Cause.all.first_where(cause => cause.stage == stage) else panic("each stage has its cause")
+}
+
+// All that a filed item can lose to, in the order that it's taken.
+pub fn causes_once_filed(order: Order) -> List<Cause> {
+  [Cause.adjustment] + order.stages().map(Cause.of)
+}
 
 pub fn Rule.cause(self) -> Cause {
   match self {

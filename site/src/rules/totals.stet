@@ -1,19 +1,11 @@
 // The figures that the page shows for a whole claim, a level or an item.
 import ./entries { Id }
-import ./money { Cents }
-import ./order { Stage }
-import ./steps { Cause }
+import ./money { Cents, Dollars }
+import ./outline { Outline }
+import ./steps { ByCause, Cause }
 import ./worksheet { Line, Worksheet }
 
-pub data Totals {
-  claimed: Cents = 0,
-  unfiled: Cents = 0,
-  adjustments: Cents = 0,
-  depreciation: Cents = 0,
-  deductibles: Cents = 0,
-  limits: Cents = 0,
-  paid: Cents = 0,
-}
+pub data Totals { claimed: Cents = 0, lost: ByCause = ByCause {}, paid: Cents = 0 }
 
 pub fn Totals.of(lines: [Line]) -> Totals {
   claim result.claimed == lines.sum(line => line.item.claimed())
@@ -28,13 +20,17 @@ pub fn Totals.of(lines: [Line]) -> Totals {
   totals
 }
 
-spec fn Totals.held_back(self) -> Int {
-  @unfiled + @adjustments + @depreciation + @deductibles + @limits
-}
+spec fn Totals.held_back(self) -> Int { Cause.all.sum(cause => @lost_in(cause)) }
 
+// It names the fields itself, so that the claims don't take `ByCause.of` on trust.
 pub spec fn Totals.lost_in(self, cause: Cause) -> Int {
-  if cause.stage is some(stage) { return @taken_by(stage) }
-  if cause == :adjustment { @adjustments } else { @unfiled }
+  match cause {
+    :unfiled => @lost.unfiled.units
+    :adjustment => @lost.adjustment.units
+    :depreciation => @lost.depreciation.units
+    :deductibles => @lost.deductibles.units
+    :limits => @lost.limits.units
+  }
 }
 
 fn Totals.add(edit self, line: Line) {
@@ -47,25 +43,23 @@ fn Totals.add(edit self, line: Line) {
   for at, reduction in line.reductions {
     invariant @held_back() == old @held_back() + line.reductions[..at].sum(done => done.amount)
 
-    match reduction.pass.step.rule.cause() {
-      :unfiled => @unfiled += reduction.amount
-      :adjustment => @adjustments += reduction.amount
-      :depreciation => @depreciation += reduction.amount
-      :deductibles => @deductibles += reduction.amount
-      :limits => @limits += reduction.amount
-    }
+    @lost.of(reduction.pass.step.rule.cause()) += Dollars.units(reduction.amount)
   }
 
   @claimed += line.item.claimed()
   @paid += line.payment
 }
 
-pub fn Totals.taken_by(self, stage: Stage) -> Cents {
-  match stage {
-    :depreciation => @depreciation
-    :deductibles => @deductibles
-    :limits => @limits
-  }
+pub fn Totals.taken_by(self, cause: Cause) -> Cents {
+  claim result == @lost_in(cause)
+
+  @lost.of(cause).units
+}
+
+// The causes that the views give a figure for. Adjustments show while any filed item has a set
+// payment, even if they come to nothing.
+pub fn shown_causes(outline: Outline) -> List<Cause> {
+  Cause.all.filter(cause => cause != :adjustment or outline.has_set_payments())
 }
 
 pub fn totals_within(sheet: Worksheet, scope: Id) -> Totals {

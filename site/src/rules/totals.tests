@@ -6,15 +6,15 @@ test "reductions are added up by their stage" {
   sheet = settle(small_outline(), usual_order)
   expect Totals.of(sheet.lines) == Totals {
     claimed: 1_150_000,
-    unfiled: 50_000,
-    depreciation: 100_000,
-    deductibles: 100_000,
-    limits: 588_000,
+    lost: ByCause { unfiled: 500.00, depreciation: 1000.00, deductibles: 1000.00, limits: 5880.00 },
     paid: 312_000,
   }
 
-  expect totals_within(sheet, watches)
-    == Totals { claimed: 500_000, deductibles: 50_000, limits: 354_000, paid: 96_000 }
+  expect totals_within(sheet, watches) == Totals {
+    claimed: 500_000,
+    lost: ByCause { deductibles: 500.00, limits: 3540.00 },
+    paid: 96_000,
+  }
 }
 
 test "a limit has room left over when one above it cuts deeper" {

@@ -1,21 +1,18 @@
 import ../desk
 import ../rules/money { Cents, dollars }
+import ../rules/steps { causes_once_filed }
 import ../rules/totals { Totals, Usage }
 
 // What became of a claimed amount. The reduction that came first took the piece at the far end.
 pub view ShareBar(totals: Totals) {
   <span class="bar" aria-hidden="true">
     <span class="tone-paid" style.width="{percentage(totals.paid, totals.claimed)}%"></span>
-    for stage in desk.file.order.stages().reversed() {
+    for cause in causes_once_filed(desk.file.order).reversed() {
       <span
-        class="tone-{stage.name}"
-        style.width="{percentage(totals.taken_by(stage), totals.claimed)}%"
+        class="tone-{cause.name}"
+        style.width="{percentage(totals.taken_by(cause), totals.claimed)}%"
       ></span>
     }
-    <span
-      class="tone-adjustment"
-      style.width="{percentage(totals.adjustments, totals.claimed)}%"
-    ></span>
   </span>
 }
 

@@ -3,6 +3,7 @@ import ../rules/entries { Entry }
 import ../rules/money { dollars, minus_dollars }
 import ../rules/payments { Balance, Payment }
 import ../rules/statement { Account }
+import ../rules/steps { causes_once_filed }
 import ../rules/totals { totals_within, usage_of }
 
 // The way from what was claimed to what's paid, with a reason for each difference.
@@ -31,18 +32,11 @@ pub view LevelBreakdown(level: Entry) {
 
   <dl class="breakdown">
     <Figure title="Claimed and filed here" amount={dollars(@totals.claimed)}/>
-    if desk.has_set_payments {
+    for cause in causes_once_filed(desk.file.order).filter(it => desk.causes.has(it)) {
       <Figure
-        class="tone-adjustment"
-        title="Adjustments"
-        amount={minus_dollars(@totals.adjustments)}
-      />
-    }
-    for stage in desk.file.order.stages() {
-      <Figure
-        class="tone-{stage.name}"
-        title={stage.title}
-        amount={minus_dollars(@totals.taken_by(stage))}
+        class="tone-{cause.name}"
+        title={cause.title}
+        amount={minus_dollars(@totals.taken_by(cause))}
       />
     }
     <Figure class="total tone-paid" title={desk.paid_title} amount={dollars(@totals.paid)}/>

@@ -4,6 +4,7 @@ import ../desk
 import ../rules/entries { Entry, Id, Kind, policy_id }
 import ../rules/reasons { place_name }
 import ../rules/statement { item_account }
+import ../rules/steps { Cause }
 import ./breakdown { AccountBreakdown, LevelBreakdown }
 import ./entry_fields { ItemFields, LevelFields, EarlierPaymentFields }
 
@@ -71,7 +72,7 @@ view PlaceField(entry: Entry) {
   <label class="whole-row">
     "Filed under"
     <select value={entry.holder()} on.change={desk.move(entry.id, value)}>
-      if entry.kind is :item(_) { <option value="">"Not yet filed"</option> }
+      if entry.kind is :item(_) { <option value="">{Cause.unfiled.title}</option> }
       for holder in @holders {
         <option value="{holder.id}">{place_name(desk.outline, holder.above + [holder.id])}</option>
       }

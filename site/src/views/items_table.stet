@@ -5,26 +5,24 @@ import ../desk
 import ../rules/entries { Id }
 import ../rules/money { Dollars, dollars, minus_dollars }
 import ../rules/reasons { place_name }
-import ../rules/schedule { Row }
+import ../rules/schedule { Row, field_of }
 import ../rules/steps { Cause }
 
 // Every item in one table, to sort and search, and to file several at once.
 pub view ItemsTable() {
   live rows = desk.lines.map(line => Row.of(desk.outline, line))
 
-  // The names give up what room they can to the adjustments.
-  live name_width: data_table.Width = if desk.has_set_payments { 180 } else { 260 }
-  live columns = [
-    column("item", "Item", width: @name_width, cell_class: "wrap", also_shows: [
-      "level", "replacement",
-    ]),
-    column("claimed", "Claimed"),
-    column("adjustments", "Adjustments"),
-    column("depreciation", "Depreciation"),
-    column("deductibles", "Deductibles"),
-    column("limits", "Limits"),
-    column("paid", desk.paid_title),
-  ].filter(it => it.field != "adjustments" or desk.has_set_payments)
+  // An item that isn't filed says so under its name, so that needs no column.
+  live causes = desk.causes.filter(cause => cause != :unfiled)
+
+  // The names give up what room they can to a fourth reduction.
+  live name_width: data_table.Width = if @causes.size > 3 { 180 } else { 260 }
+  live item_column = column("item", "Item", width: @name_width, cell_class: "wrap", also_shows: [
+    "level", "replacement",
+  ])
+  live columns = [@item_column, column("claimed", "Claimed")]
+    + @causes.map(cause => column(field_of(cause), cause.title))
+    + [column("paid", desk.paid_title)]
   live table =
     data_table.table(@rows, row => "{row.id}", @columns, is_paged: false, selectable: true)
 
@@ -40,7 +38,7 @@ pub view ItemsTable() {
   }
 
   fn download() {
-    sheet = schedule.as_csv(@rows, desk.paid_title, desk.has_set_payments)
+    sheet = schedule.as_csv(@rows, desk.causes, desk.paid_title)
     Files.download(File([sheet], "items.csv"))
   }
 
@@ -91,11 +89,11 @@ view Cell(row: Row, field: Str) {
       }
     }
     "claimed" => <span class="sum">{dollars(row.claimed.units)}</span>
-    "adjustments" => <Taken cause={:adjustment} amount={row.adjustments}/>
-    "depreciation" => <Taken cause={:depreciation} amount={row.depreciation}/>
-    "deductibles" => <Taken cause={:deductibles} amount={row.deductibles}/>
-    "limits" => <Taken cause={:limits} amount={row.limits}/>
-    else => <b class="sum">{dollars(row.paid.units)}</b>
+    "paid" => <b class="sum">{dollars(row.paid.units)}</b>
+    else => {
+      cause = Cause.all.first_where(it => field_of(it) == field) else panic("{field} has no cell")
+      <Taken cause={cause} amount={row.lost.of(cause)}/>
+    }
   }
 }
 

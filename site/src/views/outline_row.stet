@@ -30,7 +30,7 @@ pub view OutlineRow(entry: Entry, is_drop_target: Bool) {
         <span class="words">
           <b>{entry.name}</b>
           if entry.is_set_by_hand() { <small class="set-by-hand">"Set by hand"</small> }
-          if mark_of(desk.outline, entry, @totals.depreciation) is some(mark) {
+          if mark_of(desk.outline, entry, @totals.taken_by(:depreciation)) is some(mark) {
             <small class="replacement {mark.name}">{mark.title}</small>
           }
         </span>

@@ -5,7 +5,7 @@
   align-items: start;
 }
 
-.adjusted { grid-template-columns: 1fr 1fr 1fr 3.6fr 1.25fr; }
+.crowded { grid-template-columns: 1fr 1fr 1fr 3.6fr 1.25fr; }
 
 .figure { display: grid; padding: .55rem .9rem; border-radius: var(--radius); }
 .figure span { color: var(--muted-foreground); font-size: .8rem; }
@@ -17,7 +17,6 @@
   white-space: nowrap;
 }
 
-.unfiled strong { color: var(--muted-foreground); }
 .payable { background: #0f6b5c; color: #fff; }
 .payable span { color: #d3efe8; }
 
@@ -63,11 +62,11 @@
 .stages .figure { padding-inline: .3rem; counter-increment: stage; }
 .stages .figure span::before { content: counter(stage) ". "; }
 
-@media (66rem <= width < 76rem) { .adjusted .figure strong { font-size: 1.05rem; } }
+@media (66rem <= width < 76rem) { .crowded .figure strong { font-size: 1.05rem; } }
 
 @media (width < 66rem) {
   .summary { grid-template-columns: repeat(3, 1fr); gap: .4rem; }
-  .adjusted { grid-template-columns: repeat(4, 1fr); }
+  .crowded { grid-template-columns: repeat(4, 1fr); }
   .stages { grid-area: 2 / 1 / 3 / -1; }
   .figure { padding-inline: .6rem; }
   .figure strong { font-size: clamp(.8rem, 3.4vw, 1.25rem); }
@@ -77,8 +76,8 @@
 
 /* On a phone, four sums take two rows, and each stage's handle goes in its corner. */
 @media (width < 32rem) {
-  .adjusted { grid-template-columns: 1fr 1fr; }
-  .adjusted .stages { grid-row: 3; }
+  .crowded { grid-template-columns: 1fr 1fr; }
+  .crowded .stages { grid-row: 3; }
   .stages :global(li) { position: relative; }
   .stages :global(li > button) { position: absolute; inset: auto -.3rem .2rem auto; }
 }

@@ -2,45 +2,34 @@ import extra/sortable { Sortable }
 import ../desk
 import ../rules/money { dollars, minus_dollars }
 import ../rules/order { Order, Stage }
+import ../rules/steps { Cause }
 
 // The whole claim as one sum, whose stages are dragged into the order that the policy specifies.
 pub view Summary() {
+  live before_stages = desk.causes.filter(cause => cause.stage is none)
+
   fn reorder(move: sortable.Move<Stage>) {
     var stages = desk.file.order.stages()
     move.apply(edit stages, stage => stage)
     desk.set_order(Order.from_stages(stages) else panic("a move never drops or repeats a row"))
   }
 
-  <section class="summary" class.adjusted={desk.has_set_payments} aria-label="Summary">
+  <section class="summary" class.crowded={@before_stages.size > 1} aria-label="Summary">
     <div class="figure claimed">
       <span>"Claimed"</span>
       <strong>{dollars(desk.totals.claimed)}</strong>
     </div>
-    <div class="figure unfiled">
-      <span>"Not yet filed"</span>
-      <strong>{minus_dollars(desk.totals.unfiled)}</strong>
-    </div>
-    if desk.has_set_payments {
-      <div class="figure tone-adjustment">
-        <span>"Adjustments"</span>
-        <strong>{minus_dollars(desk.totals.adjustments)}</strong>
-      </div>
-    }
+    for cause in @before_stages { <Reduction cause={cause}/> }
     <div class="stages">
       <Sortable
         items={desk.file.order.stages()}
         id={stage => stage}
-        name={stage => stage.title}
+        name={stage => Cause.of(stage).title}
         label="Order of stages"
         flow={:across}
         on.move={reorder(value)}
       >
-        view row(stage) {
-          <div class="figure tone-{stage.name}">
-            <span>{stage.title}</span>
-            <strong>{minus_dollars(desk.totals.taken_by(stage))}</strong>
-          </div>
-        }
+        view row(stage) { <Reduction cause={Cause.of(stage)}/> }
       </Sortable>
       <small>"Drag these into the order that the policy specifies."</small>
     </div>
@@ -50,6 +39,13 @@ pub view Summary() {
     </div>
     <Standing/>
   </section>
+}
+
+view Reduction(cause: Cause) {
+  <div class="figure tone-{cause.name}">
+    <span>{cause.title}</span>
+    <strong>{minus_dollars(desk.totals.taken_by(cause))}</strong>
+  </div>
 }
 
 view Standing() {

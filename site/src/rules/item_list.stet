@@ -2,8 +2,7 @@
 import csv
 import unicode
 import ./entries { Loss, Years }
-import ./money { Amount }
-import ./notation { dollars_in, without_dollar_sign }
+import ./notation { looks_like_one_amount, read_pasted_amount }
 
 pub data ListedItem { name: Text, loss: Loss }
 pub data ItemList { items: List<ListedItem> = [], problems: List<Text> = [] }
@@ -44,28 +43,29 @@ pub fn read_item_list(text: Str) -> ItemList {
 
 // Returns none for a blank line or a row of headings.
 fn read_line(line: Str, may_be_headings: Bool) -> ListedItem? {
-  cells = cells_of(line)
-  if cells.all(is_empty) { return none }
+  cells = Cells.of(line)
+  if cells.are_empty() { return none }
+  if is_total(cells.name()) { fail Problem.total }
+  if cells.texts.size < 2 { fail Problem.shape }
+  if cells.separator == ',' { refuse_cut_amount(cells, line) }
+  if cells.go_past_age() { fail Problem.shape }
+  if may_be_headings and are_headings(cells, line) { none } else { item_in(cells) }
+}
 
-  name = unicode.trim(cells[0])
-  if is_total(name) { fail Problem.total }
-
-  amount = cells.get(1) else fail Problem.shape
-  age = cells.get(2) else ""
-  if not line.has('\t') and ends_between_digits(cells[0], line) { fail Problem.split }
-  if not line.has('\t') and may_be_one_amount("{amount},{age}") { fail Problem.thousands }
-  if cells.size > 3 and not cells[3..].all(is_empty) { fail Problem.shape }
-
-  has_number = line.bytes.any(byte => byte.is_digit())
-  if may_be_headings and amount_headings.has(amount.trim().lower_ascii()) and not has_number {
-    if not age_headings.has(age.trim().lower_ascii()) { fail Problem.heading }
-    return none
-  }
-
+fn item_in(cells: Cells) -> ListedItem {
+  name = cells.name()
   if name.is_empty() { fail Problem.shape }
-  claimed = read_amount(amount) else fail Problem.amount
-  years = read_age(age) else fail Problem.age
-  ListedItem { name, loss: Loss { claimed, age: years } }
+  claimed = read_pasted_amount(cells.amount()) else fail Problem.amount
+  age = read_age(cells.age()) else fail Problem.age
+  ListedItem { name, loss: Loss { claimed, age } }
+}
+
+// Fails if they're headings, but the third column isn't of ages.
+fn are_headings(cells: Cells, line: Str) -> Bool {
+  if line.bytes.any(byte => byte.is_digit()) { return false }
+  if not amount_headings.has(cells.amount().trim().lower_ascii()) { return false }
+  if not age_headings.has(cells.age().trim().lower_ascii()) { fail Problem.heading }
+  true
 }
 
 // No rule can know every total, so this one is simple enough to tell to whoever pastes a list.
@@ -75,8 +75,15 @@ fn is_total(name: Str) -> Bool {
   words.ends_with("total") or words.ends_with("totals")
 }
 
-// Whether the comma after a line's first cell has a digit directly on each side, as in Ring $3,800.
-// It's the first comma that the cell doesn't hold, since a cell in quotes may have its own.
+// Where commas part the cells, an amount's own comma may have cut it in two. Its thousands would
+// then go into the name, as in "Ring $3,800", or the rest of it become an age, as in "Ring, 3,800".
+fn refuse_cut_amount(cells: Cells, line: Str) {
+  if ends_between_digits(cells.texts[0], line) { fail Problem.split }
+  if looks_like_one_amount("{cells.amount()},{cells.age()}") { fail Problem.thousands }
+}
+
+// Whether the comma after a line's first cell has a digit directly on each side. It's the first
+// comma that the cell doesn't hold, since a cell in quotes may have its own.
 fn ends_between_digits(first_cell: Str, line: Str) -> Bool {
   parts = line.split(',').list()
   at = first_cell.count(",")
@@ -86,39 +93,35 @@ fn ends_between_digits(first_cell: Str, line: Str) -> Bool {
 }
 
 fn is_blank(line: Str) -> Bool {
-  cells_of(line).all(is_empty) catch _ { false }
-}
-
-fn is_empty(cell: Str) -> Bool { unicode.trim(cell).is_empty() }
-
-fn cells_of(line: Str) -> List<Text> {
-  if line.is_blank() { return [] }
-  separator: csv.Separator = if line.has('\t') { '\t' } else { ',' }
-
-  // A bare quote is usually inches, as in 65" television.
-  repaired = csv.repair(line, separator, csv.Leniency { quotes: :allow_bare })
-  rows = csv.rows(repaired, separator) catch _ { fail Problem.shape }
-  [cells] = rows else fail Problem.shape
-  cells
-}
-
-// A comma has to mark thousands, so that 12,50 isn't taken for 1,250. Unlike a field's, it does so
-// whatever the browser's language, since the list is someone else's.
-fn read_amount(text: Str) -> Amount? {
-  number = without_dollar_sign(text)
-  if has_groups_of_three(number) { Amount.of(try dollars_in(number)) } else { none }
-}
-
-// Even one that starts wrongly, as 0,200 and 1234,567 do, is too like an amount to end in an age.
-fn may_be_one_amount(text: Str) -> Bool {
-  has_groups_of_three(unicode.trim(text)) and read_amount(text.replace(",", "")) is not none
-}
-
-fn has_groups_of_three(number: Str) -> Bool {
-  (whole, fraction) = number.cut('.')
-  whole.split(',').list()[1..].all(group => group.size == 3) and not (fraction else "").has(',')
+  Cells.of(line).are_empty() catch _ { false }
 }
 
 fn read_age(text: Str) -> Years? {
   if text.is_blank() { 0 } else { Years.of(try text.trim().to_int()) }
 }
+
+// One line, cut at its tabs if it has any, and else at its commas.
+data Cells { separator: csv.Separator, texts: List<Text> }
+
+fn Cells.of(line: Str) -> Cells {
+  separator: csv.Separator = if line.has('\t') { '\t' } else { ',' }
+  if line.is_blank() { return Cells { separator, texts: [] } }
+
+  // A bare quote is usually inches, as in 65" television.
+  repaired = csv.repair(line, separator, csv.Leniency { quotes: :allow_bare })
+  rows = csv.rows(repaired, separator) catch _ { fail Problem.shape }
+  [texts] = rows else fail Problem.shape
+  Cells { separator, texts }
+}
+
+fn Cells.name(self) -> Str { unicode.trim(@texts.get(0) else "") }
+
+fn Cells.amount(self) -> Str { @texts.get(1) else "" }
+
+fn Cells.age(self) -> Str { @texts.get(2) else "" }
+
+fn Cells.are_empty(self) -> Bool { @texts.all(is_empty) }
+
+fn Cells.go_past_age(self) -> Bool { @texts.size > 3 and not @texts[3..].all(is_empty) }
+
+fn is_empty(cell: Str) -> Bool { unicode.trim(cell).is_empty() }

@@ -1,5 +1,5 @@
 import ./fixtures { Gap }
-import ./money { Dollars }
+import ./money { Amount, Dollars }
 
 fn items_in(text: Str) -> List<Text> {
   list = read_item_list(text)

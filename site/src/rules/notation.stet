@@ -1,4 +1,5 @@
-// How a number may be written in a field, and what to tell someone who wrote it another way.
+// How a number may be written, in a field or in a pasted list, and what a field tells someone who
+// wrote it another way.
 import unicode
 import ./entries { Years }
 import ./money { Amount, Dollars, Percent, Percentage }
@@ -44,21 +45,60 @@ pub const ages = Notation<Years> {
   advice: "Enter whole years, from 0 to 999.",
 }
 
-pub fn without_dollar_sign(text: Str) -> Str {
-  trimmed = unicode.trim(text)
-  unicode.trim(trimmed.strip_prefix("$") else trimmed)
-}
-
 fn read_amount(text: Str, mark: DecimalMark) -> Amount? { Amount.of(try read_dollars(text, mark)) }
 
+// A field is typed by the person at this browser, so it takes their digits, their decimal mark and
+// lakhs.
 fn read_dollars(text: Str, mark: DecimalMark) -> Dollars? {
-  dollars_in(respelled(without_dollar_sign(text), mark))
+  dollars_in(respelled(text, mark), :thousands_or_lakhs)
 }
 
-// Reads a number that has ASCII digits, and perhaps commas and a point.
-pub fn dollars_in(number: Str) -> Dollars? {
-  if has_exponent(number) or decimals_in(number) > 2 { return none }
-  Dollars.read(try without_commas(number))
+// A list is someone else's, so it takes none of those, whatever the browser's language.
+pub fn read_pasted_amount(text: Str) -> Amount? { Amount.of(try dollars_in(text, :thousands)) }
+
+// Whether whoever wrote this may have meant one amount, even if it isn't one that a list takes.
+pub fn looks_like_one_amount(text: Str) -> Bool {
+  dollars_in(text, :loose_thousands) is some(sum) and Amount.of(sum) is not none
+}
+
+// Reads ASCII digits, which may have a dollar sign, commas and a point.
+fn dollars_in(text: Str, grouping: Grouping) -> Dollars? {
+  if text.has(',') and not grouping.allows_commas_in(text) { return none }
+  digits = text.replace(",", "")
+  number = without_dollar_sign(digits)
+  if has_exponent(number) or decimals_in(number) > 2 { none } else { Dollars.read(number) }
+}
+
+// Where an amount may have commas, so that 12,50 isn't taken for 1,250. Lakhs are written as in
+// 12,34,567. Loose thousands may have any first group, as 1234,567 and 0,200 do.
+type Grouping = thousands | thousands_or_lakhs | loose_thousands
+
+fn Grouping.allows_commas_in(self, text: Str) -> Bool {
+  (whole, fraction) = unicode.trim(text).cut('.')
+  if (fraction else "").has(',') { return false }
+
+  groups = whole.split(',').list()
+  middle = groups[1..groups.size - 1]
+  if groups[groups.size - 1].size != 3 { return false }
+  in_thousands = middle.all(group => group.size == 3)
+  in_lakhs = middle.all(group => group.size == 2)
+  match self {
+    :thousands => is_first_group(groups[0]) and in_thousands
+    :thousands_or_lakhs => is_first_group(groups[0]) and (in_thousands or in_lakhs)
+    :loose_thousands => in_thousands
+  }
+}
+
+// After any signs, it has one to three digits, and doesn't start with zero.
+fn is_first_group(group: Str) -> Bool {
+  signed = without_dollar_sign(group)
+  digits = signed.strip_prefix("+") else signed
+  1 <= digits.size <= 3 and digits.bytes.all(byte => byte.is_digit()) and digits[0] != '0'
+}
+
+fn without_dollar_sign(text: Str) -> Str {
+  trimmed = unicode.trim(text)
+  unicode.trim(trimmed.strip_prefix("$") else trimmed)
 }
 
 fn read_percent(text: Str, mark: DecimalMark) -> Percent? {
@@ -85,20 +125,6 @@ fn respelled(text: Str, mark: DecimalMark) -> Text {
   }
 
   number
-}
-
-// Commas have to mark thousands, or lakhs as in 12,34,567, so that 12,50 isn't taken for 1,250.
-fn without_commas(number: Str) -> Text? {
-  if not number.has(',') { return number }
-
-  unsigned = number.strip_prefix("+") else number
-  (whole, rest) = unicode.split_prefix_where(unsigned, char => char is '0'..='9' | ',')
-  if whole.starts_with("0") or rest.has(',') { return none }
-
-  sizes = whole.split(',').list().map(group => group.size)
-  middle = sizes[1..sizes.size - 1]
-  is_even = middle.all(size => size == 3) or middle.all(size => size == 2)
-  if 1 <= sizes[0] <= 3 and is_even and sizes.last() == 3 { number.replace(",", "") } else { none }
 }
 
 // That's the only letter that a Decimal would read, as in 1e3.

@@ -63,6 +63,24 @@ test "an amount that's malformed, unclear or out of range is refused, with or wi
   expect ["1,000", "1.000", "1,250.50", "1.250,50"].all(text => read_amount(text, :comma) is none)
 }
 
+test "a field, a list and a line's check for a cut amount differ only in digits and grouping" {
+  for (text, in_field, in_list, is_like_one) in [
+    ("$ 1,234,567.50", true, true, true),
+    ("12,34,567", true, false, false),
+    ("１２００", true, false, false),
+    ("1234,567", false, false, true),
+    ("0,200", false, false, true),
+    ("12,50", false, false, false),
+    ("1,000,000,000", false, false, false),
+  ] {
+    expect (read_amount(text, :point) is not none) == in_field
+    expect (read_pasted_amount(text) is not none) == in_list
+    expect looks_like_one_amount(text) == is_like_one
+  }
+
+  expect sums.read("-1,000", :point) is none
+}
+
 test "a percentage that's malformed or out of range is refused, with or without a sign" {
   for text in ["", "-5", "100.01", "12.345", "12.500", "12,5", "5.", "1e1", "$10", "%5", "5%%"] {
     expect read_percent(text, :point) is none and read_percent("{text}%", :point) is none

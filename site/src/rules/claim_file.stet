@@ -4,7 +4,7 @@ import ./entries { Entry, Id, Kind, Recovery, Terms, policy_id }
 import ./ledger { Ledger }
 import ./money { Cents }
 import ./order { Order, usual_order }
-import ./outline { Outline, are_moved, is_moved, is_removed, is_replaced_in_full }
+import ./outline { Outline, are_moved, is_removed, is_replaced_in_full }
 import ./payments { Balance, Payment, may_follow, net_of }
 import ./settlement { settle }
 import ./statement
@@ -133,7 +133,7 @@ pub fn ClaimFile.payment_if_filed(self, item: Id, level: Id) -> Cents? {
   // It's the item's payment once that's been moved, with the stages in the policy's order.
   claim if result is some(payment) {
     any settle(moved, order) returned sheet {
-      is_moved(@outline, moved, item, level)
+      are_moved(@outline, moved, [item], level)
         and order == @order
         and sheet.lines.any(line => line.item.id == item and line.payment == payment)
     }
@@ -149,7 +149,7 @@ pub fn ClaimFile.payment_if_filed(self, item: Id, level: Id) -> Cents? {
 pub fn ClaimFile.move(edit self, id: Id, holder: Id?, before: Id? = none) -> Bool {
   claim result or identical(self, old self)
   claim @heading == old @heading and @order == old @order and @ledger == old @ledger
-  claim if result { is_moved(old @outline, @outline, id, holder) }
+  claim if result { are_moved(old @outline, @outline, [id], holder) }
 
   // Reordering siblings changes no amount, since it changes nothing that `settle` is given.
   claim if (old @outline).get(id) is some(entry) and entry.holder() == holder {
@@ -158,14 +158,11 @@ pub fn ClaimFile.move(edit self, id: Id, holder: Id?, before: Id? = none) -> Boo
 
   is_staying = (@outline.get(id) else return false).holder() == holder
   if not is_staying and not @outline.move(id, holder) { return false }
-
-  var ids = @arranged().map(entry => entry.id).filter(other => other != id)
-  ids.insert(ids.find_where(other => before == other) else ids.size, id)
-  @arrangement = ids
+  @rearrange([id], before)
   true
 }
 
-// Puts these items last in a level, in this order.
+// Puts these items last in a level, in this order, just as moving them one at a time would.
 pub fn ClaimFile.file_all(edit self, items: [Id], level: Id) -> Bool {
   claim result or identical(self, old self)
   claim @heading == old @heading and @order == old @order and @ledger == old @ledger
@@ -174,13 +171,21 @@ pub fn ClaimFile.file_all(edit self, items: [Id], level: Id) -> Bool {
 
   last = items.last() else return true
   if not @outline.move_items(items, level) { return false }
-  filed = Set.of(items)
-  @arrangement = @arranged().map(entry => entry.id).filter(id => not filed.has(id)) + items
+  @rearrange(items)
 
-  // Like any move, it leaves the others listed as they're shown, so that they keep their place if
-  // their level is removed.
-  @arrangement = @arranged().map(entry => entry.id).filter(id => id != last) + [last]
+  // The items now end the whole arrangement, so if their level were removed they'd all drop below
+  // the levels after it. Moved one at a time, only the last would, since each move lists the ones
+  // before it where they're shown. Moving the last again does that for them all.
+  @rearrange([last])
   true
+}
+
+// Lists these entries just before another, or else last, and all the others as they're now shown.
+fn ClaimFile.rearrange(edit self, ids: [Id], before: Id? = none) {
+  moved = Set.of(ids)
+  others = @arranged().map(entry => entry.id).filter(id => not moved.has(id))
+  at = others.find_where(id => before == id) else others.size
+  @arrangement = others[..at] + ids + others[at..]
 }
 
 pub fn ClaimFile.remove(edit self, id: Id) -> Bool {

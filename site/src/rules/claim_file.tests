@@ -17,6 +17,13 @@ test "entries are shown under their holders, in the order that they were put in"
     == "Home policy, Contents, Laptop, Valuables, Watches, Bicycle, Omega, Ring, Lost brooch, Seiko"
 }
 
+test "of the items that were filed at once, all but the last keep the place of a removed level" {
+  var file = ClaimFile(small_outline())
+  expect file.file_all([laptop, bicycle], watches) and file.remove(watches)
+  expect names(file)
+    == "Home policy, Contents, Valuables, Omega, Seiko, Laptop, Ring, Lost brooch, Bicycle"
+}
+
 test "an odd cent stays with its item when equal siblings are reordered" {
   var file = ClaimFile(Outline("Policy", Terms { deductible: 100 }))
   for name in ["A", "B", "C"] {

@@ -3,7 +3,7 @@ import ./entries { Entry, Id }
 import ./ledger { Ledger }
 import ./money { Cents, Dollars, largest_amount }
 import ./outline {
-  NewEarlierPayment, Outline, earlier_within, has_no_items, keeps_levels, named_after, new_within,
+  NewEarlierPayment, Outline, earlier_within, has_no_items, keeps_levels, new_within,
 }
 import ./payments { net_of }
 import ./worksheet { Line, paid_within }
@@ -36,7 +36,7 @@ pub fn next_claim(file: ClaimFile) -> ClaimFile {
   payments = carried_forward(file.outline, file.settled().lines, name)
 
   var outline = copy file.outline
-  outline.remove_items()
+  outline.remove_items(names_of_held_payments(file.outline))
   outline.add_earlier_payments(payments)
 
   items = Set.of(file.outline.items().map(item => item.id))
@@ -47,6 +47,24 @@ pub fn next_claim(file: ClaimFile) -> ClaimFile {
     arrangement: file.arrangement.filter(id => not items.has(id)),
     ledger: Ledger(),
   }
+}
+
+// An earlier payment that an item holds is named after it, since the item is about to go.
+fn names_of_held_payments(outline: Outline) -> Map<Id, Text> {
+  items = Map.of(outline.items(), item => (item.id, item))
+  var names = Map<Id, Text>()
+  for entry in outline.entries {
+    item = items.get(entry.holder() else continue) else continue
+    names[entry.id] = named_after(item, entry.name)
+  }
+
+  names
+}
+
+// As in "Omega: Claim 7". A payment that has been carried forward before isn't named twice.
+fn named_after(item: Entry, name: Str) -> Text {
+  prefix = "{item.name}: "
+  if name.starts_with(prefix) { name } else { "{prefix}{name}" }
 }
 
 fn carried_forward(outline: Outline, lines: [Line], name: Str) -> List<NewEarlierPayment> {

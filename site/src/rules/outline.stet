@@ -210,21 +210,21 @@ pub fn Outline.replace_in_full(edit self) {
   if not @accept(proposed) { panic("an item's amounts have no bearing on its place") }
 }
 
-// One entry has a new holder, and every other has the one that it had. None is lost, renamed or
-// given another amount, and one that isn't inside the moved entry doesn't change at all.
-pub spec fn is_moved(before: Outline, after: Outline, id: Id, holder: Id?) -> Bool {
+// These entries have a new holder, and every other has the one that it had. None is lost, renamed
+// or given another amount, and one that isn't inside a moved entry doesn't change at all.
+pub spec fn are_moved(before: Outline, after: Outline, ids: [Id], holder: Id?) -> Bool {
   after.entries.size == before.entries.size and every i, was in before.entries {
     now = after.entries[i]
     now == Entry { ..was, above: now.above }
-      and now.holder() == (if was.id == id { holder } else { was.holder() })
-      and (was.is_within(id) or now == was)
+      and now.holder() == (if ids.has(was.id) { holder } else { was.holder() })
+      and (ids.any(id => was.is_within(id)) or now == was)
   }
 }
 
 // Moves an entry with all that it holds. Without a holder, it's no longer filed.
 pub fn Outline.move(edit self, id: Id, holder: Id?) -> Bool {
   claim result or identical(self, old self)
-  claim if result { is_moved(old self, self, id, holder) }
+  claim if result { are_moved(old self, self, [id], holder) }
 
   // Anything can go into a level that isn't inside it.
   claim every level in old @entries {
@@ -255,17 +255,6 @@ pub fn Outline.move(edit self, id: Id, holder: Id?) -> Bool {
   }
 
   @accept(proposed)
-}
-
-// These entries have a new holder, and every other has the one that it had. None is lost, renamed
-// or given another amount, and one that isn't inside a moved entry doesn't change at all.
-pub spec fn are_moved(before: Outline, after: Outline, ids: [Id], holder: Id) -> Bool {
-  after.entries.size == before.entries.size and every i, was in before.entries {
-    now = after.entries[i]
-    now == Entry { ..was, above: now.above }
-      and now.holder() == (if ids.has(was.id) { some(holder) } else { was.holder() })
-      and (ids.any(id => was.is_within(id)) or now == was)
-  }
 }
 
 pub spec fn Outline.are_items_and_level(self, items: [Id], level: Id) -> Bool {
@@ -337,13 +326,19 @@ pub spec fn has_no_items(outline: Outline) -> Bool {
   every entry in outline.entries { entry.kind is not :item(_) }
 }
 
-// Removes every item. The earlier payments that one held move up, and take its name.
-pub fn Outline.remove_items(edit self) {
+// Removes every item, and the earlier payments that one held move up. A payment that's in
+// `new_names` is renamed in the same change.
+pub fn Outline.remove_items(edit self, new_names: Map<Id, Text>) {
   claim keeps_levels(old self, self) and has_no_items(self)
   claim every level in old @entries {
     if level.kind is :level(_) {
       earlier_within(self, level.id) == earlier_within(old self, level.id)
     }
+  }
+
+  items = Set.of(@items().map(item => item.id))
+  prove every level in @entries {
+    if level.kind is :level(_) { not items.has(level.id) }
   }
 
   var proposed = List<Entry>()
@@ -355,31 +350,24 @@ pub fn Outline.remove_items(edit self) {
       }
     }
 
-    if entry.kind is not :item(_) { proposed.push(@lifted_out_of_item(entry)) }
+    match entry.kind {
+      :level(_) => proposed.push(entry)
+      :item(_) => {}
+      :earlier_payment(_) => proposed.push(Entry {
+        ..entry,
+        above: without(entry.above, items),
+        name: new_names.get(entry.id) else entry.name,
+      })
+    }
   }
 
   if not @accept(proposed) { panic("an item's level can hold all that the item did") }
 }
 
-fn Outline.lifted_out_of_item(self, entry: Entry) -> Entry {
-  proved require @entries.has(entry)
-  claim result.id == entry.id and result.kind == entry.kind
-  claim entry.kind is :earlier_payment(_) or result == entry
-  claim every level in @entries {
-    if level.kind is :level(_) { result.is_within(level.id) == entry.is_within(level.id) }
-  }
+fn without(ids: [Id], gone: Set<Id>) -> List<Id> {
+  claim every id: Id { result.has(id) == (ids.has(id) and not gone.has(id)) }
 
-  proof if not entry.above.is_empty() { has_holder(self, entry) }
-  if entry.holder() is some(id) and @get(id) is some(holder) and holder.kind is :item(_) {
-    Entry { ..entry, above: holder.above, name: named_after(holder, entry.name) }
-  } else {
-    entry
-  }
-}
-
-pub fn named_after(item: Entry, name: Str) -> Text {
-  prefix = "{item.name}: "
-  if name.starts_with(prefix) { name } else { "{prefix}{name}" }
+  ids.filter(id => not gone.has(id))
 }
 
 // Every change comes through here, and is refused if it would leave anything out of place.

@@ -1,5 +1,7 @@
 import test_tabs { BrowserTab, css, open_tab, role }
-import ./helpers { download, enter, names, open_small_claim, row, open_claim, standing, summary }
+import ./helpers {
+  download, enter, names, open_small_claim, row, open_claim, standing, start_new, summary,
+}
 import ./rules/entries { Loss, policy_id }
 import ./rules/fixtures {
   omega, paid_claim, payment_of, recoverable_claim, seiko, set_by_hand, sofa,
@@ -11,6 +13,44 @@ with test_tabs
 test "the page opens on a sample of forty items" {
   expect sample.burglary().outline.items().size == 40
   expect summary(open_tab("/")).starts_with("$43,509.66 −$8,624.99 ")
+}
+
+test "the README's example works as it's shown" {
+  set_time_limit(120s)
+  tab = open_claim(sample.burglary())
+  start_new(tab, "Blank policy")
+  enter(tab, "Claim deductible ($)", "500")
+  for (name, field, amount, yearly) in [
+    ("Contents", "Limit ($)", "2,200", "10"),
+    ("Watches", "Cap per item ($)", "1,500", "0"),
+  ] {
+    tab.click("Add level")
+    enter(tab, "Name", name)
+    enter(tab, field, amount)
+    enter(tab, "Depreciation a year (%)", yearly)
+  }
+
+  tab.click("Paste a list")
+  tab.type("List of items", "Sofa, 2500, 2\nWatch, 3000, 1")
+  tab.click("Add these items")
+  for (item, level) in [("Sofa", "Contents"), ("Watch", "Watches")] {
+    tab.drag(css(".slip span", text: item), css(".entry b", text: level))
+  }
+
+  tab.click("Statement")
+  expect tab.is_visible(
+    "You claimed $5,500.00 for 2 items. The policy pays $2,200.00, and the difference of $3,300.00 is explained below."
+  )
+  expect tab.texts(css(".overall dt")).join(", ")
+    == "Claimed, Depreciation, Claim deductible, Watches cap per item, Contents limit, To be paid"
+  expect tab.texts(css(".letter .sum")).join(" ")
+    == [
+      "$5,500.00 −$500.00 −$500.00 −$1,200.00 −$1,100.00 $2,200.00",
+      "$3,000.00 −$300.00 −$1,200.00 −$500.00 $1,000.00",
+      "$2,500.00 −$500.00 −$200.00 −$600.00 $1,200.00",
+    ].join(" ")
+  enter(tab, "Payment ($)", "$1,500")
+  expect standing(tab) == "Paid so far $1,500.00 Due now $700.00"
 }
 
 // Visits every screen, and ends on the statement.
